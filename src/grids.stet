@@ -1,0 +1,28 @@
+// The shape of an engine table: a row for each load, and a column for each speed.
+import ./values { Value }
+
+pub data Axes { speeds: List<Value>, loads: List<Value> }
+
+pub data Grid<T> { axes: Axes, rows: List<List<T>> }
+  where rows.size == axes.loads.size and every row in rows { row.size == axes.speeds.size }
+
+// A cell's place on the axes. Unlike a row and a column, it survives a new breakpoint.
+pub data Point { speed: Value, load: Value }
+
+// A cell's place in one grid.
+pub data Position { row: Size, column: Size }
+
+pub fn Axes.point(self, row: Size, column: Size) -> Point {
+  require row < @loads.size, column < @speeds.size
+
+  Point { speed: @speeds[column], load: @loads[row] }
+}
+
+pub fn Axes.find(self, point: Point) -> Position? {
+  Position { row: try @loads.find(point.load), column: try @speeds.find(point.speed) }
+}
+
+pub fn Grid.get(self, point: Point) -> read T? {
+  position = try @axes.find(point)
+  @rows[position.row][position.column]
+}
