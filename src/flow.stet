@@ -1,0 +1,104 @@
+// The rules for what a variant inherits. Nothing here touches a file.
+//
+// A variant's record holds each cell as the watcher last saw or wrote it. So a cell that differs
+// from the record was edited by a person, and an inherited cell that differs from the parent's is
+// due a change. Both compare states and not events, which makes a second pass harmless.
+import ./grids { Grid }
+import ./values { Value }
+
+pub type Origin =
+  | inherited(earlier: List<Value>)  // the latest values that the watcher replaced here
+  | overridden(base: Value)          // the parent's value that this was tuned against
+
+pub data Cell { value: Value, origin: Origin }
+pub type Record = Grid<Cell>
+
+// How many updates of one cell an editor can miss, and still have its stale save recognized.
+const remembered_values = 16
+
+// Returns a variant's next record, whose values are what its file should hold. `own` is what the
+// file holds now. Returns none if the table has to be held.
+pub fn follow(record: Record?, own: Grid<Value>, parent: Grid<Value>) -> Record? {
+  claim (result is none) == (own.axes != parent.axes)
+  claim if result is some(next) {
+    next.axes == own.axes and every row in 0..own.axes.loads.size {
+      every column in 0..own.axes.speeds.size {
+        obeys_rules(
+          recorded(record, own.axes.point(row, column)),
+          own.rows[row][column],
+          parent.rows[row][column],
+          next.rows[row][column],
+        )
+      }
+    }
+  }
+
+  if own.axes != parent.axes { return none }
+  rows = List.filled_by(own.axes.loads.size, row => {
+    List.filled_by(own.axes.speeds.size, column => {
+      was = recorded(record, own.axes.point(row, column))
+      next_cell(was, own.rows[row][column], parent.rows[row][column])
+    })
+  })
+
+  Record { axes: own.axes, rows }
+}
+
+fn recorded(record: Record?, point: grids.Point) -> read Cell? { (try record).get(point) }
+
+// A cell that the record doesn't have counts as tuned if it differs from the parent's.
+spec fn obeys_rules(was: Cell?, own: Value, parent: Value, next: Cell) -> Bool {
+  is_tuned = if was is some(cell) {
+    cell.origin is :overridden(_) or cell.value != own
+  } else {
+    own != parent
+  }
+
+  if is_tuned {
+    next.origin is :overridden(_) and next.value == own
+  } else {
+    next.origin is :inherited(_) and next.value == parent
+  }
+}
+
+fn next_cell(was: Cell?, own: Value, parent: Value) -> Cell {
+  claim obeys_rules(was, own, parent, result)
+
+  // An override's base stays put until someone reviews it, so no move is forgotten.
+  claim if was is some(cell) and cell.origin is :overridden(_) { result.origin == cell.origin }
+
+  cell = was else return Cell {
+    value: own,
+    origin: if own == parent { :inherited([]) } else { :overridden(parent) },
+  }
+
+  match cell.origin {
+    :overridden(base) => Cell { value: own, origin: :overridden(base) }
+    :inherited(earlier) if own != cell.value => {
+      // An editor that was open during an update puts an earlier value back. Its user never saw the
+      // base move, so the base is the one that they did see, and the cell comes up for review.
+      Cell { value: own, origin: :overridden(if earlier.has(own) { own } else { cell.value }) }
+    }
+    :inherited(earlier) if own != parent => {
+      Cell { value: parent, origin: :inherited(earlier.last_items(remembered_values - 1) + [own]) }
+    }
+    :inherited(_) => cell
+  }
+}
+
+pub fn values_of(record: Record) -> Grid<Value> {
+  Grid { axes: record.axes, rows: record.rows.map(row => row.map(cell => cell.value)) }
+}
+
+// Running an update again changes nothing, and doesn't take its own write for an edit.
+pub proof fn second_pass_changes_nothing(was: Cell?, own: Value, parent: Value) {
+  claim next_cell(next_cell(was, own, parent), next_cell(was, own, parent).value, parent)
+    == next_cell(was, own, parent)
+}
+
+// A person's edit outlasts whatever the parent does, at the time and afterward.
+pub proof fn an_edit_lasts(was: Cell, edited: Value, parent: Value, later_parent: Value) {
+  require edited != was.value
+
+  claim next_cell(next_cell(was, edited, parent), edited, later_parent).value == edited
+}

@@ -1,0 +1,53 @@
+import ./sheets { Sheet }
+
+fn grid(text: Str) -> Grid<Value> { Sheet.read(text).grid }
+
+// Follows each (variant, parent) in turn, and describes the last record. An override is shown with
+// its base, as in 7/5.
+fn after(passes: [(Str, Str)]) -> Text {
+  var record: Record? = none
+  for (own, parent) in passes { record = follow(record, grid(own), grid(parent)) else record }
+  last = record else return "held"
+  last.rows.map(row => row.map(cell => describe(cell)).join(" ")).join("; ")
+}
+
+fn describe(cell: Cell) -> Text {
+  if cell.origin is :overridden(base) { "{cell.value}/{base}" } else { "{cell.value}" }
+}
+
+test "in a new variant, the cells that differ are overrides" {
+  expect after([(",1,2\n9,5.0,7", ",1,2\n9,5,6")]) == "5 7/6"
+}
+
+test "a parent's change reaches only the inherited cells" {
+  expect after([(",1,2\n9,5,7", ",1,2\n9,5,6"), (",1,2\n9,5,7", ",1,2\n9,50,60")]) == "50 7/6"
+}
+
+test "an edit wins over a change to the parent at the same time" {
+  expect after([(",1\n9,5", ",1\n9,5"), (",1\n9,7", ",1\n9,6")]) == "7/5"
+}
+
+test "an edit is an override even if it matches the parent" {
+  expect after([(",1\n9,5", ",1\n9,5"), (",1\n9,6", ",1\n9,6"), (",1\n9,6", ",1\n9,8")]) == "6/5"
+}
+
+test "a stale editor's value is an override against the base that it showed" {
+  passes = [
+    (",1\n9,5", ",1\n9,5"),
+    (",1\n9,5", ",1\n9,6"),
+    (",1\n9,6", ",1\n9,7"),
+    (",1\n9,5", ",1\n9,7"),
+  ]
+
+  expect after(passes) == "5/5"
+}
+
+test "a table with other speeds or loads is held" {
+  expect after([(each(",1,3\n9,5,5", ",1,2\n8,5,5", ",2,1\n9,5,5", ",1\n9,5"), ",1,2\n9,5,5")])
+    == "held"
+}
+
+test "cells keep their origins when a breakpoint is added to both tables" {
+  passes = [(",1,4\n9,5,7", ",1,4\n9,5,6"), (",1,2,3,4\n9,5,2,0,7", ",1,2,3,4\n9,1,2,3,4")]
+  expect after(passes) == "1 2 0/3 7/6"
+}
