@@ -1,0 +1,85 @@
+// calflow.csv, which lists a folder's tables and says which each is a variant of.
+import csv
+import ./values { Value }
+
+pub const file_name = "calflow.csv"
+pub const review_file_name = "calflow-review.csv"
+pub const state_folder = ".calflow"
+
+// `name` is a path inside the folder, and `parent` is an index into the manifest's tables.
+pub data Table { name: Text, parent: Size?, max_step: Value }
+
+pub type Manifest { pub readonly tables: List<Table> }
+  // Parents come first, so one pass carries a change all the way down, and there are no cycles.
+  claim every index, entry in @tables {
+    if entry.parent is some(parent) { parent < index }
+  }
+
+pub data Invalid { reason: Text }
+
+data Row { name: Text, parent: Text?, max_step: Text? }
+Row is csv.Csv { name as "table" }
+
+pub fn Manifest.read(text: Str) -> Manifest {
+  var waiting = csv.decode<Row>(text, ',', csv.RecordOptions { trim_cells: true }) catch e {
+    fail Invalid { reason: "{e}" }
+  }
+
+  waiting.retain(row => row != Row { name: "", parent: none, max_step: none })
+  check_names(waiting)
+  var manifest = Manifest { tables: [] }
+  while waiting.first() is some(first) {
+    ready = waiting.find_where(row => manifest.has_parent_of(row))
+      else fail Invalid { reason: "the parents of {first.name} go around in a circle" }
+
+    manifest.add(waiting.remove(ready))
+  }
+
+  manifest
+}
+
+pub fn Manifest.find(self, name: Str) -> Size? { @tables.find_where(entry => entry.name == name) }
+
+fn Manifest.has_parent_of(self, row: Row) -> Bool {
+  if row.parent is some(name) { @find(name) is not none } else { true }
+}
+
+fn Manifest.add(edit self, row: Row) {
+  parent = if row.parent is some(name) { @find(name) } else { none }
+  max_step = if row.max_step is some(text) {
+    read_step(text)
+      else fail Invalid { reason: "the max_step of {row.name} isn't a number of 0 or more" }
+  } else {
+    @tables[
+      parent else fail Invalid { reason: "the base table {row.name} needs a max_step" }
+    ].max_step
+  }
+
+  @tables.push(Table { name: row.name, parent, max_step })
+}
+
+fn read_step(text: Str) -> Value? {
+  step = try Value.read(text)
+  if step.units >= 0 { step } else { none }
+}
+
+fn check_names(rows: [Row]) {
+  var names = Set<Text>()
+  for row in rows {
+    if not can_name_table(row.name) { fail Invalid { reason: "`{row.name}` can't name a table" } }
+    if names.has(row.name) { fail Invalid { reason: "{row.name} is listed twice" } }
+    names.add(row.name)
+  }
+
+  for row in rows {
+    if row.parent is some(parent) and not names.has(parent) {
+      fail Invalid { reason: "{parent}, the parent of {row.name}, isn't listed" }
+    }
+  }
+}
+
+// A table is inside the folder, has just one spelling, and isn't one of calflow's own files.
+fn can_name_table(name: Str) -> Bool {
+  is_ours = name == file_name or name == review_file_name or name.cut('/').0 == state_folder
+  not is_ours and name.split('/').all(part => part is not "" | "." | "..")
+}
