@@ -26,3 +26,25 @@ pub fn Grid.get(self, point: Point) -> read T? {
   position = try @axes.find(point)
   @rows[position.row][position.column]
 }
+
+// Returns every position, a row at a time.
+pub fn Axes.positions(self) -> List<Position> {
+  claim every at: Position { result.has(at) == @has(at) }
+
+  var positions = List<Position>()
+  for row in 0..@loads.size {
+    invariant every at: Position { positions.has(at) == (@has(at) and at.row < row) }
+
+    for column in 0..@speeds.size {
+      invariant every at: Position {
+        positions.has(at) == (@has(at) and (at.row < row or (at.row == row and at.column < column)))
+      }
+
+      positions.push(Position { row, column })
+    }
+  }
+
+  positions
+}
+
+pub fn Axes.has(self, at: Position) -> Bool { at.row < @loads.size and at.column < @speeds.size }

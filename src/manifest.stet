@@ -80,6 +80,8 @@ fn check_names(rows: [Row]) {
 
 // A table is inside the folder, has just one spelling, and isn't one of calflow's own files.
 fn can_name_table(name: Str) -> Bool {
-  is_ours = name == file_name or name == review_file_name or name.cut('/').0 == state_folder
-  not is_ours and name.split('/').all(part => part is not "" | "." | "..")
+  name != file_name
+    and name != review_file_name
+    and name.split('/')
+      .all(part => part is not "" | "." | ".." and not part.starts_with(state_folder))
 }

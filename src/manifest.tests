@@ -20,7 +20,17 @@ test summary {
 }
 
 test "a table can't be outside the folder, or be one of calflow's files" {
-  name =
-    each("", "/a", "../a", "./a", "a//b", "a/", "calflow.csv", "calflow-review.csv", ".calflow/x")
+  name = each(
+    "",
+    "/a",
+    "../a",
+    "./a",
+    "a//b",
+    "a/",
+    "calflow.csv",
+    "calflow-review.csv",
+    ".calflow/x",
+    "a/.calflow-draft",
+  )
   expect summary("{name},,1") == "`{name}` can't name a table"
 }

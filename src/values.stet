@@ -1,5 +1,6 @@
 // The numbers in a table. They're exact, so 12.50 equals 12.5, and a step from 0.1 to 0.4 is 0.3
 // and not a hair more.
+import bytes { Bytes }
 
 // This is enough for any float that a calibration tool prints in an ordinary range.
 const places = 20
@@ -9,6 +10,7 @@ const limit: i128 = 100_000_000_000_000_000_000_000_000_000_000_000
 // A count of 10^-places.
 pub type Units = i128 where -limit < it < limit
 pub data Value { units: Units }
+pub Value is Bytes
 
 // Reads a number such as -12.5, .5 or 1.25e-3. Returns none for anything else, and for a number
 // that would have to be rounded.

@@ -1,0 +1,122 @@
+// The review list: what an engineer has to look at, because the watcher won't decide it.
+import csv
+import ./flow { Record }
+import ./grids { Grid, Point, Position }
+import ./values { Value }
+
+pub type Finding =
+  | base_moved(at: Point, tuned: Value, was: Value, now: Value)
+  | abrupt_step(at: Point, value: Value, neighbor: Point, neighbor_value: Value, limit: Value)
+  | held(reason: Text)
+
+pub data Item { name: Text, finding: Finding }
+
+// Returns the overrides whose parent no longer has the value that they were tuned against.
+pub fn moved_bases(record: Record, parent: Grid<Value>) -> List<Finding> {
+  require record.axes == parent.axes
+
+  moved_positions(record, parent).map(at => {
+    cell = record.rows[at.row][at.column]
+    :overridden(was) = cell.origin else panic("only an override has a base")
+    Finding.base_moved(
+      record.axes.point(at.row, at.column),
+      cell.value,
+      was,
+      parent.rows[at.row][at.column],
+    )
+  })
+}
+
+fn moved_positions(record: Record, parent: Grid<Value>) -> List<Position> {
+  require record.axes == parent.axes
+  claim every at: Position {
+    result.has(at)
+      == (record.axes.has(at)
+        and record.rows[at.row][at.column].origin is :overridden(base)
+        and base != parent.rows[at.row][at.column])
+  }
+
+  record.axes.positions().filter(at => {
+    origin = record.rows[at.row][at.column].origin
+    origin is :overridden(base) and base != parent.rows[at.row][at.column]
+  })
+}
+
+// The way to a cell's next neighbor.
+table Direction | rows: Size | columns: Size {
+  next_speed    | 0          | 1
+  next_load     | 1          | 0
+}
+
+// Returns each pair of neighbors that differ by more than `limit`.
+pub fn abrupt_steps(grid: Grid<Value>, limit: Value) -> List<Finding> {
+  var findings = List<Finding>()
+  for direction in Direction.all {
+    for at in step_positions(grid, direction, limit) {
+      (row, column) = (at.row + direction.rows, at.column + direction.columns)
+      findings.push(
+        :abrupt_step(
+          at: grid.axes.point(at.row, at.column),
+          value: grid.rows[at.row][at.column],
+          neighbor: grid.axes.point(row, column),
+          neighbor_value: grid.rows[row][column],
+          limit: limit,
+        )
+      )
+    }
+  }
+
+  findings
+}
+
+fn step_positions(grid: Grid<Value>, direction: Direction, limit: Value) -> List<Position> {
+  claim every at: Position {
+    result.has(at) == match direction {
+      :next_speed => is_abrupt(grid, at, at.row, at.column + 1, limit)
+      :next_load => is_abrupt(grid, at, at.row + 1, at.column, limit)
+    }
+  }
+
+  grid.axes.positions().filter(at => {
+    (row, column) = (at.row + direction.rows, at.column + direction.columns)
+    row < grid.axes.loads.size
+      and column < grid.axes.speeds.size
+      and (grid.rows[row][column].units - grid.rows[at.row][at.column].units).abs() > limit.units
+  })
+}
+
+spec fn is_abrupt(grid: Grid<Value>, at: Position, row: Int, column: Int, limit: Value) -> Bool {
+  if not grid.axes.has(at)
+      or not (0 <= row < grid.rows.size and 0 <= column < grid.rows[row].size) {
+    return false
+  }
+
+  (here, there) = (grid.rows[at.row][at.column].units, grid.rows[row][column].units)
+  here > there + limit.units or there > here + limit.units
+}
+
+// Returns the list as CSV, which is safe to open in a spreadsheet.
+pub fn to_csv(items: [Item]) -> Text {
+  var writer = csv.Writer.for_people(',', line_ending: :lf)
+  writer.write_row(["table", "kind", "speed", "load", "detail"])
+  for item in items { writer.write_row([item.name] + columns(item.finding)) }
+  writer.take_text()
+}
+
+fn columns(finding: Finding) -> List<Text> {
+  match finding {
+    :base_moved(at, tuned, was, now) => {
+      [
+        "base moved",
+        "{at.speed}",
+        "{at.load}",
+        "kept {tuned} while the base went from {was} to {now}",
+      ]
+    }
+    :abrupt_step(at, value, neighbor, neighbor_value, limit) => {
+      step = "from {value} to {neighbor_value} at speed {neighbor.speed} and load {neighbor.load}"
+      ["abrupt step", "{at.speed}", "{at.load}", "{step} is more than {limit}"]
+    }
+    :held(reason) => ["held", "", "", reason]
+  }
+}
