@@ -90,6 +90,10 @@ pub fn values_of(record: Record) -> Grid<Value> {
   Grid { axes: record.axes, rows: record.rows.map(row => row.map(cell => cell.value)) }
 }
 
+pub fn override_count(record: Record) -> Int {
+  record.rows.sum(row => row.count(cell => cell.origin is :overridden(_)))
+}
+
 // Running an update again changes nothing, and doesn't take its own write for an edit.
 pub proof fn second_pass_changes_nothing(was: Cell?, own: Value, parent: Value) {
   claim next_cell(next_cell(was, own, parent), next_cell(was, own, parent).value, parent)

@@ -17,6 +17,10 @@ pub type Manifest { pub readonly tables: List<Table> }
 
 pub data Invalid { reason: Text }
 
+pub Invalid is Shown {
+  fn text(self) -> Text { "{file_name}: {@reason}" }
+}
+
 data Row { name: Text, parent: Text?, max_step: Text? }
 Row is csv.Csv { name as "table" }
 

@@ -2,6 +2,7 @@
 import csv
 import ./flow { Record }
 import ./grids { Grid, Point, Position }
+import ./manifest
 import ./values { Value }
 
 pub type Finding =
@@ -93,6 +94,11 @@ spec fn is_abrupt(grid: Grid<Value>, at: Position, row: Int, column: Int, limit:
 
   (here, there) = (grid.rows[at.row][at.column].units, grid.rows[row][column].units)
   here > there + limit.units or there > here + limit.units
+}
+
+pub fn summary(items: [Item]) -> Text {
+  if items.is_empty() { return "nothing to review" }
+  "{items.size.with_noun("item", "items")} to review in {manifest.review_file_name}"
 }
 
 // Returns the list as CSV, which is safe to open in a spreadsheet.

@@ -16,7 +16,7 @@ import codec
 import io
 import sha256
 import ./flow { Record }
-import ./manifest { state_folder }
+import ./manifest { review_file_name, state_folder }
 
 const intent_file = "{state_folder}/intent"
 
@@ -31,6 +31,8 @@ pub type Store { folder: read io.Folder, lock: io.Lock }
 
 // Waits for its turn, and then settles any update that was interrupted.
 pub fn Store.open(folder: io.Folder) -> Store {
+  // A folder that was named by mistake is left untouched.
+  if not folder.exists(manifest.file_name) { fail folder.error(manifest.file_name, :missing) }
   store = Store { folder, lock: folder.lock() }
   folder.make_folders(state_folder)
 
@@ -41,6 +43,12 @@ pub fn Store.open(folder: io.Folder) -> Store {
 }
 
 pub fn Store.read_text(self, name: Str) -> Text { @folder.read_text(name) }
+
+// An unchanged list isn't written again, so its time says when there was last any news.
+pub fn Store.save_review(self, text: Str) {
+  saved = @folder.read(review_file_name) catch io.Error { reason: :missing, .. } { [] }
+  if saved != text.bytes { @folder.save(review_file_name, text) }
+}
 
 pub fn Store.record(self, name: Str) -> Record? { (try @load<Saved>(record_file(name))).record }
 

@@ -18,6 +18,7 @@ fn with_store<E>(work: fn(Store) fails E) {
 
 fn set_up() {
   io.make_folders("cal/spark")
+  io.save("cal/calflow.csv", "")
   io.save("cal/spark/t", before)
   with_store(store => store.save_record("spark/t", record_of(before)))
 }

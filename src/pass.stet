@@ -1,0 +1,80 @@
+// One pass over a folder, which brings every variant up to date with its parent.
+import io
+import ./flow
+import ./manifest { Manifest }
+import ./review { Finding, Item }
+import ./sheets { Sheet }
+import ./store { Store }
+import ./values
+
+// Why one table is left as it is. The pass goes on with the others.
+data Held { reason: Text }
+
+Held is Shown {
+  fn text(self) -> Text { @reason }
+}
+
+// A table, and what the pass has found out about it so far.
+data Visit { name: Text, sheet: Sheet?, findings: List<Finding> = [] }
+
+// Returns the review list, which it has also saved.
+pub fn run(files: Store) -> List<Item> {
+  tables = Manifest.read(files.read_text(manifest.file_name)).tables
+  var visits = tables.map(entry => Visit.start(files, entry.name))
+  var items = List<Item>()
+  for index, entry in tables {
+    if entry.parent is some(parent) {
+      visits.edit_two(index, parent, (visit, above) => visit.follow(files, above)) catch e {
+        visits[index].findings.push(:held("{e}"))
+        files.settle()
+      }
+    }
+
+    items.append(visits[index].items(entry.max_step))
+  }
+
+  files.save_review(review.to_csv(items))
+  items
+}
+
+fn Visit.start(files: Store, name: Str) -> Visit {
+  sheet = Sheet.read(files.read_text(name)) catch e {
+    reason = match e {
+      io.Error(error) => "{error.reason}"
+      sheets.Malformed(malformed) => malformed.reason
+    }
+
+    return Visit { name, sheet: none, findings: [:held("it can't be read: {reason}")] }
+  }
+
+  Visit { name, sheet }
+}
+
+fn Visit.follow(edit self, files: Store, parent: Visit) {
+  own = @sheet else return
+  source = parent.sheet else fail Held { reason: "its parent {parent.name} can't be read" }
+  record = files.record(@name)
+  next = flow.follow(record, own.grid, source.grid)
+    else fail Held { reason: "its axes differ from those of {parent.name}" }
+
+  @findings.append(review.moved_bases(next, source.grid))
+  wanted = flow.values_of(next)
+  if wanted != own.grid {
+    updated = own.rewritten(wanted, source)
+    files.update(@name, updated.text, next)
+    Log.line("updated {@name} from {parent.name}")
+    @sheet = updated
+  } else if record != next {
+    files.save_record(@name, next)
+  }
+
+  overrides = flow.override_count(next)
+  if overrides != (record.map(was => flow.override_count(was)) else 0) {
+    Log.line("overrides in {@name}: {overrides}")
+  }
+}
+
+fn Visit.items(self, max_step: values.Value) -> List<Item> {
+  steps = if @sheet is some(sheet) { review.abrupt_steps(sheet.grid, max_step) } else { [] }
+  (@findings + steps).map(finding => Item { name: @name, finding })
+}
