@@ -33,6 +33,10 @@ pub fn run(files: Store) -> List<Item> {
     items.append(visits[index].items(entry.max_step))
   }
 
+  for (name, file) in files.rescued(tables.map(entry => entry.name)) {
+    items.push(Item { name, finding: :rescued(file) })
+  }
+
   files.save_review(review.to_csv(items))
   items
 }
@@ -61,7 +65,7 @@ fn Visit.follow(edit self, files: Store, parent: Visit) {
   wanted = flow.values_of(next)
   if wanted != own.grid {
     updated = own.rewritten(wanted, source)
-    files.update(@name, updated.text, next)
+    files.update(@name, own.text, updated.text, next)
     Log.line("updated {@name} from {parent.name}")
     @sheet = updated
   } else if record != next {

@@ -9,6 +9,7 @@ pub type Finding =
   | base_moved(at: Point, tuned: Value, was: Value, now: Value)
   | abrupt_step(at: Point, value: Value, neighbor: Point, neighbor_value: Value, limit: Value)
   | held(reason: Text)
+  | rescued(file: Text)
 
 pub data Item { name: Text, finding: Finding }
 
@@ -124,5 +125,6 @@ fn columns(finding: Finding) -> List<Text> {
       ["abrupt step", "{at.speed}", "{at.load}", "{step} is more than {limit}"]
     }
     :held(reason) => ["held", "", "", reason]
+    :rescued(file) => ["rescued", "", "", "two saves met an update: merge {file} and delete it"]
   }
 }

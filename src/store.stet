@@ -5,12 +5,15 @@
 //
 // 1. The new table is written to a hidden draft beside the old one.
 // 2. The new record is written to .calflow/intent.
-// 3. The draft is renamed over the table.
+// 3. The draft and the table swap names, in one system call.
 // 4. `settle` saves the record if step 3 happened, and clears up.
 //
 // After a crash, only step 4 is run. It tells by the draft and not by the table, which someone may
 // have edited since. An update that didn't reach step 3 is dropped, and the pass works it out
-// afresh.
+// again.
+//
+// Editors take no lock, so a save can land just before step 3. A rename would destroy it. The swap
+// leaves it under the draft's name, where `settle` finds it and puts it back.
 import bytes { Bytes }
 import codec
 import io
@@ -19,11 +22,12 @@ import ./flow { Record }
 import ./manifest { review_file_name, state_folder }
 
 const intent_file = "{state_folder}/intent"
+const rescued_mark = ".rescued-"
 
 data Saved { record: Record }
 Saved is Bytes { is_saved = true }
 
-data Intent { name: Text, record: Record }
+data Intent { name: Text, before: Text, after: Text, record: Record }
 Intent is Bytes { is_saved = true }
 
 // Other runs wait for as long as this is held.
@@ -56,30 +60,104 @@ pub fn Store.record(self, name: Str) -> Record? { (try @load<Saved>(record_file(
 pub fn Store.save_record(self, name: Str, record: Record) {
   // Editors seldom sync. If a power cut undid a save that we had recorded, that would look like an
   // edit.
-  @folder.sync(name)
-  @folder.sync(folder_of(name).trim_suffix("/"))
+  @sync_table(name)
   @folder.save(record_file(name), bytes.encode(Saved { record }))
 }
 
-// Replaces a table and its record. After a failure, call `settle` before anything else.
-pub fn Store.update(self, name: Str, text: Str, record: Record) {
+// Replaces a table and its record. Fails with `changed` unless the table still holds `before`.
+// After any failure, call `settle` before anything else.
+pub fn Store.update(self, name: Str, before: Str, after: Str, record: Record) {
   draft = draft_file(name)
   @folder.remove(draft, durable: false)  // A crash before step 2 may have left one.
-  @folder.stage(name, text, at: draft)
-  @folder.save(intent_file, bytes.encode(Intent { name, record }))
-  @folder.rename(draft, name)
-  @settle()
+  @folder.stage(name, after, at: draft)
+
+  // If a power cut damaged the old table after the swap, `settle` would take it for a save.
+  @sync_table(name)
+  intent = Intent { name, before, after, record }
+  @folder.save(intent_file, bytes.encode(intent))
+
+  if not @holds(name, before) { fail @folder.error(name, :changed) }
+  if not @folder.swap(draft, name) { @folder.rename(draft, name) }  // NFS can't swap.
+  if not @settle_intent(intent) { fail @folder.error(name, :changed) }
 }
 
 // Finishes or drops the update that's under way, if there is one. It's safe to interrupt.
 pub fn Store.settle(self) {
-  intent = @load<Intent>(intent_file) else return
+  if @load<Intent>(intent_file) is some(intent) { _ = @settle_intent(intent) }
+}
+
+// Returns whether the update stands.
+fn Store.settle_intent(self, intent: Intent) -> Bool {
   draft = draft_file(intent.name)
-  if not @folder.exists(draft) { @save_record(intent.name, intent.record) }
+  if @has_displaced_save(intent) and @holds(intent.name, intent.after) {
+    _ = @folder.swap(draft, intent.name) catch io.Error { reason: :busy, .. } { false }
+  }
+
+  // If one is still displaced, the table was saved again meanwhile, and a person has to merge them.
+  if @has_displaced_save(intent) { @rescue(intent.name) }
+
+  is_applied = not @holds(draft, intent.after)
+  if is_applied { @save_record(intent.name, intent.record) } else { @sync_table(intent.name) }
 
   // The intent has to go first, since one with no draft means that the table was replaced.
   @folder.remove(intent_file)
   @folder.remove(draft)
+  is_applied
+}
+
+fn Store.has_displaced_save(self, intent: Intent) -> Bool {
+  draft = draft_file(intent.name)
+  if not @folder.exists(draft) { return false }
+
+  // This is asked first, since a writer that closes in between has finished by the time we read.
+  @is_open(draft) or not (@holds(draft, intent.before) or @holds(draft, intent.after))
+}
+
+fn Store.rescue(self, name: Str) {
+  var number = 1
+  while @folder.exists("{name}{rescued_mark}{number}") { number += 1 }
+  @folder.rename_new(draft_file(name), "{name}{rescued_mark}{number}")
+}
+
+// Returns the saves that were set aside in these tables' folders, as (table, file).
+pub fn Store.rescued(self, names: [Text]) -> List<(Text, Text)> {
+  var found = List<(Text, Text)>()
+  for place in Set.of(names.map(name => Text(folder_of(name)))) {
+    // The tables in a folder that can't be listed are reported when they're read.
+    files = @folder.list_names(place.trim_suffix("/")) catch io.Error {
+      reason: :missing | :not_folder | :link | :denied,
+      ..,
+    } {
+      continue
+    }
+
+    for file in files {
+      if file.cut_text(rescued_mark) is (original, some(_)) {
+        found.push((place + original, place + file))
+      }
+    }
+  }
+
+  found
+}
+
+fn Store.holds(self, path: Str, text: Str) -> Bool {
+  contents = @folder.read(path) catch io.Error {
+    reason: :missing | :link | :is_folder | :not_file,
+    ..,
+  } {
+    return false
+  }
+
+  contents == text.bytes
+}
+
+// Linux answers this through a lease, which it only grants to the file's owner or to root.
+fn Store.is_open(self, path: Str) -> Bool { @folder.is_open_for_writing(path) == true }
+
+fn Store.sync_table(self, name: Str) {
+  @folder.sync(name)
+  @folder.sync(folder_of(name).trim_suffix("/"))
 }
 
 // A file that can't be decoded is an error. Starting over would turn overrides back into guesses.

@@ -25,10 +25,11 @@ fn set_up() {
 
 test "a table and its record change together, whenever the power fails" {
   set_up()
+  Fs.supports_swaps = each(true, false)
   changes = each(0..=40)
   Disk.power_loss_after = changes
   var has_finished = true
-  with_store(store => store.update("spark/t", after, record_of(after))) catch _ {
+  with_store(store => store.update("spark/t", before, after, record_of(after))) catch _ {
     has_finished = false
   }
 
@@ -48,5 +49,44 @@ test "a damaged record isn't taken for a missing one" {
   with_store(store => {
     expect store.record("spark/t") fails Damaged { .. }
     expect store.record("other") is none
+  })
+}
+
+// Leaves things as a crash does just after a swap that displaced `saved`.
+fn crash_after_displacing(saved: Str) {
+  set_up()
+  io.save("cal/spark/t", after)
+  io.save("cal/spark/.calflow-draft", saved)
+  intent = Intent { name: "spark/t", before, after, record: record_of(after) }
+  io.save("cal/.calflow/intent", bytes.encode(intent))
+}
+
+test "a displaced save is put back, even if the power fails meanwhile" {
+  crash_after_displacing("tuned")
+  Disk.power_loss_after = each(0..20)
+  with_store(_ => {}) catch _ {}
+  Disk.restart(each(0..10))
+  with_store(store => {
+    expect store.read_text("spark/t") == "tuned" and store.record("spark/t") == record_of(before)
+    expect store.rescued(["spark/t"]).is_empty()
+  })
+}
+
+test "a file that a writer opened just before the swap is put back" {
+  crash_after_displacing(before)
+  writer = io.open_to_write("cal/spark/.calflow-draft")
+  with_store(_ => {})
+  writer.add("8,0\n")
+  expect io.read_text("cal/spark/t") == "{before}8,0\n"
+}
+
+test "a displaced save is set aside if the table has been saved again" {
+  crash_after_displacing("first")
+  io.save("cal/spark/t", "second")
+  io.save("cal/spark/t.rescued-1", "older")
+  with_store(store => {
+    expect store.read_text("spark/t") == "second" and store.record("spark/t") == record_of(after)
+    expect store.rescued(["spark/t"]).map(((name, file)) => "{name} {store.read_text(file)}")
+      == ["spark/t older", "spark/t first"]
   })
 }

@@ -1,0 +1,95 @@
+// Crashes, failing disks, and saves that come in the middle of an update.
+import io
+import sim
+import tasks
+import server/scenarios { main_host, power_loss, read_file, run_command, write_file }
+import ./family { Member, all_values, review_rows, save, sync, table_text, values_in, with_family }
+
+with scenarios
+
+// sport has tuned its second cell, and an edit of the whole base is waiting to flow down.
+fn with_update_due(scene: fn()) {
+  with_family(() => {
+    save(:sport, "1,9,3")
+    sync()
+    save(:base, "4,5,6")
+    io.sync_tree("cal") catch e { panic("{e}") }
+    scene()
+  })
+}
+
+type SaveStyle = in_place | by_rename
+
+// Sets sport's last cell to 20, as an editor that has just loaded the file would.
+fn tune_last_cell(style: SaveStyle) {
+  text = table_text("{values_in(:sport).cut_last(',').0},20")
+  match style {
+    :in_place => write_file(Member.sport.path, text)
+    :by_rename => io.save("cal/cars/sport.csv", text, durable: false) catch e { panic("{e}") }
+  }
+}
+
+test "whatever fails, the next run finishes the update, and no write becomes an override" {
+  with_update_due(() => {
+    _ = simulate(() => run_command("sync cal"))
+    expect values_in(:sport) is "1,9,3" | "4,9,6"
+    sync()
+    power_loss()
+    expect all_values() == "4,5,6 | 4,9,6 | 4,9,6"
+
+    save(:base, "7,8,0")
+    sync()
+    expect all_values() == "7,8,0 | 7,9,0 | 7,9,0"
+    expect review_rows()
+      == ["cars/sport.csv,base moved,2000,20,kept 9 while the base went from 2 to 8"]
+  })
+}
+
+test "an edit between a crash and the next run is the only new override" {
+  with_update_due(() => {
+    _ = simulate(() => run_command("sync cal"))
+    tune_last_cell(:in_place)
+    save(:base, "7,8,0")
+    sync()
+    expect all_values() == "7,8,0 | 7,9,20 | 7,9,20"
+  })
+}
+
+test "the recovery can be interrupted too" {
+  with_update_due(() => {
+    simulate(() => for _ in 0..2 { _ = run_command("sync cal") })
+    save(:base, "7,8,0")
+    sync()
+    expect all_values() == "7,8,0 | 7,9,0 | 7,9,0"
+  })
+}
+
+test "several runs at once take turns" {
+  with_update_due(() => {
+    results = simulate(only: [], () => tasks.map_index(3, _ => run_command("sync cal")))
+    expect results.all(result => result.exit_code == 0)
+    expect results.sum(result => result.stderr.count("updated")) == 2
+    expect all_values() == "4,5,6 | 4,9,6 | 4,9,6"
+  })
+}
+
+const last_operation = 300
+
+test "a save at any moment of an update is kept" {
+  with_update_due(() => {
+    operation = each(1..=last_operation)
+    style = each(SaveStyle.all)
+    (_, saved) = sim.pause_at_file_operation(
+      operation,
+      1m,
+      () => run_command("sync cal"),
+      _ => tune_last_cell(style),
+    )
+
+    if operation == last_operation { expect saved is none }  // So no operation was left out.
+    if saved is none { return }
+    sync()
+    expect all_values() == "4,5,6 | 4,9,20 | 4,9,20"
+    expect review_rows().all(row => row.contains(",base moved,"))
+  })
+}
