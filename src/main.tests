@@ -1,6 +1,8 @@
 // These tests run the real main on a simulated machine.
+import file_details
+import io
 import server/scenarios { CommandResult, read_file, remove_file, run_command, write_file }
-import ./family { all_values, review_rows, save, sync, values_in, with_family }
+import ./family { all_values, review_rows, save, sync, table_text, values_in, with_family }
 
 with scenarios
 
@@ -82,6 +84,58 @@ test "a table that's missing or broken holds its variants, and keeps its overrid
     save(:base, "4,5,6")
     sync()
     expect all_values() == "4,5,6 | 4,9,6 | 4,9,6"
+  })
+}
+
+test "half of a number is neither passed on nor taken for an edit" {
+  with_family(() => {
+    save(:base, "1,2,35")
+    sync()
+    {
+      editor =
+        io.open_to_write(if each(true, false) { "cal/base.csv" } else { "cal/cars/sport.csv" })
+      editor.resize(table_text("1,2,3").size - 1)
+      sync(exit_code: 3)
+      expect review_rows()[0].ends_with("it can't be read: it's still being written")
+      expect values_in(:track) == "1,2,35"
+      editor.add("5\n")
+    } catch e {
+      panic("{e}")
+    }
+
+    save(:base, "1,2,4")
+    sync()
+    expect all_values() == "1,2,4 | 1,2,4 | 1,2,4"
+  })
+}
+
+test "a table that an editor keeps open passes its saves on, but is only updated once it's closed" {
+  with_family(() => {
+    {
+      _editor = io.open_to_write("cal/cars/sport.csv")
+      save(:sport, "1,9,3")
+      sync()
+      save(:base, "4,2,3")
+      sync(exit_code: 3)
+      expect all_values() == "4,2,3 | 1,9,3 | 1,9,3"
+      expect review_rows()
+        == ["cars/sport.csv,held,,,its update waits until another program closes it"]
+    } catch e {
+      panic("{e}")
+    }
+
+    sync()
+    expect all_values() == "4,2,3 | 4,9,3 | 4,9,3"
+  })
+}
+
+test "a read-only variant is held" {
+  with_family(() => {
+    file_details.chmod("cal/track.csv", 0o444) catch e { panic("{e}") }
+    save(:base, "4,2,3")
+    sync(exit_code: 3)
+    expect all_values() == "4,2,3 | 4,2,3 | 1,2,3"
+    expect review_rows() == ["track.csv,held,,,its update waits until it's writable"]
   })
 }
 

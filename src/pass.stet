@@ -15,11 +15,11 @@ Held is Shown {
 }
 
 // A table, and what the pass has found out about it so far.
-data Visit { name: Text, sheet: Sheet?, findings: List<Finding> = [] }
+data Visit { name: Text, sheet: Sheet?, is_open: Bool = false, findings: List<Finding> = [] }
 
 // Returns the review list, which it has also saved.
 pub fn run(files: Store) -> List<Item> {
-  tables = Manifest.read(files.read_text(manifest.file_name)).tables
+  tables = Manifest.read(files.read(manifest.file_name).text).tables
   var visits = tables.map(entry => Visit.start(files, entry.name))
   var items = List<Item>()
   for index, entry in tables {
@@ -42,16 +42,18 @@ pub fn run(files: Store) -> List<Item> {
 }
 
 fn Visit.start(files: Store, name: Str) -> Visit {
-  sheet = Sheet.read(files.read_text(name)) catch e {
+  {
+    contents = files.read(name)
+    Visit { name, sheet: Sheet.read(contents.text), is_open: contents.is_open }
+  } catch e {
     reason = match e {
+      io.Error { reason: :changed, .. } => "it's still being written"
       io.Error(error) => "{error.reason}"
       sheets.Malformed(malformed) => malformed.reason
     }
 
-    return Visit { name, sheet: none, findings: [:held("it can't be read: {reason}")] }
+    Visit { name, sheet: none, findings: [:held("it can't be read: {reason}")] }
   }
-
-  Visit { name, sheet }
 }
 
 fn Visit.follow(edit self, files: Store, parent: Visit) {
@@ -64,10 +66,17 @@ fn Visit.follow(edit self, files: Store, parent: Visit) {
   @findings.append(review.moved_bases(next, source.grid))
   wanted = flow.values_of(next)
   if wanted != own.grid {
+    if @is_open {
+      fail Held { reason: "its update waits until another program closes it" }
+    }
+
+    if files.is_read_only(@name) { fail Held { reason: "its update waits until it's writable" } }
     updated = own.rewritten(wanted, source)
     files.update(@name, own.text, updated.text, next)
     Log.line("updated {@name} from {parent.name}")
     @sheet = updated
+  } else if @is_open {
+    return  // Its edits are recorded once it's closed, and so known to be whole.
   } else if record != next {
     files.save_record(@name, next)
   }

@@ -16,6 +16,7 @@
 // leaves it under the draft's name, where `settle` finds it and puts it back.
 import bytes { Bytes }
 import codec
+import file_details
 import io
 import sha256
 import ./flow { Record }
@@ -46,7 +47,28 @@ pub fn Store.open(folder: io.Folder) -> Store {
   store
 }
 
-pub fn Store.read_text(self, name: Str) -> Text { @folder.read_text(name) }
+// `is_open` says that a program has the file open for writing, as some editors do all day.
+pub data Contents { text: Text, is_open: Bool }
+
+// Fails with `changed` if the file may be only partly written.
+pub fn Store.read(self, name: Str) -> Contents {
+  text = @folder.read_text(name)
+  is_open = @is_open(name)
+
+  // A number that's cut short still reads as a number, so an open file has to end in a line break.
+  // The second read catches a writer that finished between the first and the question.
+  if (is_open and not text.ends_with("\n")) or not @holds(name, text) {
+    fail @folder.error(name, :changed)
+  }
+
+  Contents { text, is_open }
+}
+
+// A swap needs no permission on the file itself, so it wouldn't stop at one that's marked
+// read-only.
+pub fn Store.is_read_only(self, name: Str) -> Bool {
+  file_details.metadata_in(@folder, name) is some(file) and (file.mode & 0o222) == 0
+}
 
 // An unchanged list isn't written again, so its time says when there was last any news.
 pub fn Store.save_review(self, text: Str) {

@@ -37,7 +37,7 @@ test "a table and its record change together, whenever the power fails" {
 
   if changes == 40 { expect has_finished }  // So no step was left out.
   with_store(store => {
-    text = store.read_text("spark/t")
+    text = store.read("spark/t").text
     expect text == after or (text == before and not has_finished)
     expect store.record("spark/t") == record_of(text)
   })
@@ -67,7 +67,7 @@ test "a displaced save is put back, even if the power fails meanwhile" {
   with_store(_ => {}) catch _ {}
   Disk.restart(each(0..10))
   with_store(store => {
-    expect store.read_text("spark/t") == "tuned" and store.record("spark/t") == record_of(before)
+    expect store.read("spark/t").text == "tuned" and store.record("spark/t") == record_of(before)
     expect store.rescued(["spark/t"]).is_empty()
   })
 }
@@ -85,8 +85,8 @@ test "a displaced save is set aside if the table has been saved again" {
   io.save("cal/spark/t", "second")
   io.save("cal/spark/t.rescued-1", "older")
   with_store(store => {
-    expect store.read_text("spark/t") == "second" and store.record("spark/t") == record_of(after)
-    expect store.rescued(["spark/t"]).map(((name, file)) => "{name} {store.read_text(file)}")
+    expect store.read("spark/t").text == "second" and store.record("spark/t") == record_of(after)
+    expect store.rescued(["spark/t"]).map(((name, file)) => "{name} {store.read(file).text}")
       == ["spark/t older", "spark/t first"]
   })
 }
