@@ -1,9 +1,10 @@
 // A folder of tables for the tests that run the whole program: base, its variant sport, and sport's
 // variant track. Each has one load and three speeds.
+import csv
 import server/scenarios { read_file, run_command, write_file }
 import ./main
 
-const listing =
+pub const listing =
   "table,parent,max_step\nbase.csv,,50\ncars/sport.csv,base.csv,\ntrack.csv,cars/sport.csv,\n"
 
 pub table Member | path: Str {
@@ -36,8 +37,9 @@ pub fn values_in(member: Member) -> Text {
 
 pub fn all_values() -> Text { Member.all.map(member => values_in(member)).join(" | ") }
 
-// The review list's rows, without its header.
+// The review list's rows, without its header and without the quotes that its writer may add.
 pub fn review_rows() -> List<Text> {
   text = read_file("cal/calflow-review.csv") else panic("every pass leaves a review list")
-  text.lines()[1..].map(line => Text(line))
+  rows = csv.rows(text, ',') catch e { panic("{e}") }
+  rows[1..].map(cells => cells.join(","))
 }

@@ -86,6 +86,17 @@ fn next_cell(was: Cell?, own: Value, parent: Value) -> Cell {
   }
 }
 
+pub type Decision = keep | inherit
+
+// Returns an override after an engineer has decided about it. Its value is still the one in the
+// file, and `follow` changes that if it's to be inherited.
+pub fn decided(cell: Cell, parent: Value, decision: Decision) -> Cell {
+  claim next_cell(result, cell.value, parent).value
+    == if decision is :keep { cell.value } else { parent }
+
+  Cell { ..cell, origin: if decision is :keep { :overridden(parent) } else { :inherited([]) } }
+}
+
 pub fn values_of(record: Record) -> Grid<Value> {
   Grid { axes: record.axes, rows: record.rows.map(row => row.map(cell => cell.value)) }
 }

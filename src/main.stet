@@ -2,13 +2,20 @@
 import cli
 import io
 import system
+import ./decisions
+import ./flow { Decision }
+import ./grids { Point }
 import ./pass
 import ./review { Item }
 import ./store { Store }
+import ./values { Value }
 
 // Carries edits from base engine tables into their variants.
 type Command =
   | sync(folder: cli.File)  // bring the variants up to date, and exit
+  // mark an override as reviewed
+  | keep(folder: cli.File, variant: Text, speed: Value, load: Value)
+  | inherit(folder: cli.File, variant: Text, speed: Value, load: Value)  // give up an override
 
 Command is cli.Cli
 
@@ -17,11 +24,25 @@ const exit_held: u8 = 3
 
 fn run(command: Command) -> u8 {
   match command {
-    :sync(folder) => {
-      opened = io.Folder.open_to_edit(folder.path())
-      summarize(pass.run(Store.open(opened)))
-    }
+    :sync(folder) => sync_once(folder.path())
+    :keep(folder, variant, speed, load) =>
+      decide(folder.path(), variant, Point { speed, load }, :keep)
+    :inherit(folder, variant, speed, load) =>
+      decide(folder.path(), variant, Point { speed, load }, :inherit)
   }
+}
+
+fn sync_once(path: Path) -> u8 {
+  folder = io.Folder.open_to_edit(path)
+  summarize(pass.run(Store.open(folder)))
+}
+
+fn decide(path: Path, variant: Str, point: Point, decision: Decision) -> u8 {
+  folder = io.Folder.open_to_edit(path)
+  files = Store.open(folder)
+  _ = pass.run(files)
+  Console.print(decisions.apply(files, variant, point, decision))
+  summarize(pass.run(files))
 }
 
 fn summarize(items: [Item]) -> u8 {

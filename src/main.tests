@@ -1,8 +1,10 @@
 // These tests run the real main on a simulated machine.
+import codec
 import file_details
 import io
+import sha256
 import server/scenarios { CommandResult, read_file, remove_file, run_command, write_file }
-import ./family { all_values, review_rows, save, sync, table_text, values_in, with_family }
+import ./family { all_values, listing, review_rows, save, sync, table_text, values_in, with_family }
 
 with scenarios
 
@@ -139,6 +141,97 @@ test "a read-only variant is held" {
   })
 }
 
+test "a copy that's listed while its parent is due an update inherits that update" {
+  with_family(() => {
+    write_file("cal/rally.csv", table_text("1,2,7"))
+    write_file("cal/calflow.csv", "{listing}rally.csv,cars/sport.csv,\n")
+    save(:base, "4,5,6")
+    expect run_command("sync cal").stderr.starts_with("found rally.csv with overrides: 1\n")
+    expect read_file("cal/rally.csv") == table_text("4,5,7")
+  })
+}
+
+test "a variant keeps its overrides while it's unlisted, and under a new parent" {
+  with_family(() => {
+    save(:sport, "1,9,3")
+    save(:track, "1,2,7")
+    sync()
+    write_file("cal/calflow.csv", "table,parent,max_step\nbase.csv,,50\n")
+    save(:base, "4,5,7")
+    sync()
+    write_file("cal/calflow.csv", "table,parent,max_step\nbase.csv,,50\ntrack.csv,base.csv,\n")
+    save(:base, "4,5,6")
+    sync()
+    expect all_values() == "4,5,6 | 1,9,3 | 4,5,7"
+  })
+}
+
+test "a variant whose record is damaged is held" {
+  with_family(() => {
+    record = ".calflow/{codec.hex(sha256.sha256("track.csv"))}"
+    write_file("cal/{record}", "nonsense")
+    save(:base, "4,5,6")
+    sync(exit_code: 3)
+    expect all_values() == "4,5,6 | 4,5,6 | 1,2,3"
+    expect review_rows() == ["track.csv,held,,,{record} is damaged"]
+  })
+}
+
+test "a rescued save is listed until it's deleted" {
+  with_family(() => {
+    write_file("cal/cars/sport.csv.rescued-1", "")
+    sync()
+    expect review_rows() == [
+      "cars/sport.csv,rescued,,,two saves met an update: merge cars/sport.csv.rescued-1 and delete it",
+    ]
+
+    remove_file("cal/cars/sport.csv.rescued-1")
+    sync()
+    expect review_rows().is_empty()
+  })
+}
+
+test "keep takes an override off the list until its base moves again" {
+  with_family(() => {
+    save(:sport, "1,9,3")
+    save(:base, "1,5,3")
+    expect run_command("keep cal cars/sport.csv 2e3 20").stdout
+      == "cars/sport.csv keeps 9 at speed 2000 and load 20, where base.csv has 5\nnothing to review\n"
+
+    save(:base, "1,6,3")
+    sync()
+    expect review_rows()
+      == ["cars/sport.csv,base moved,2000,20,kept 9 while the base went from 5 to 6"]
+  })
+}
+
+test "inherit gives up an override, and the parent's value flows down" {
+  with_family(() => {
+    save(:sport, "1,9,8")
+    expect run_command("inherit cal cars/sport.csv 2000 20").exit_code == 0
+    expect all_values() == "1,2,3 | 1,2,8 | 1,2,8"
+
+    save(:base, "4,5,6")
+    sync()
+    expect all_values() == "4,5,6 | 4,5,8 | 4,5,8"
+  })
+}
+
+test "a decision has to name an override of a variant that isn't held" {
+  with_family(() => {
+    write_file("cal/track.csv", ",2000\n20,7\n")
+    (arguments, message) = each(
+      ("other.csv 2000 20", "other.csv isn't a listed table"),
+      ("base.csv 2000 20", "base.csv is a base table"),
+      ("cars/sport.csv 2000 -20", "cars/sport.csv has no cell at speed 2000 and load -20"),
+      ("cars/sport.csv 2000 20", "cars/sport.csv has no override at speed 2000 and load 20"),
+      ("track.csv 2000 20", "track.csv is held, open or being saved"),
+    )
+    expect run_command("inherit cal {arguments}")
+      == CommandResult { exit_code: 1, stderr: "calflow: {message}\n" }
+  })
+}
+
 test "mistakes in the command or the manifest" {
   with_family(() => {
     expect run_command("").exit_code == 2
@@ -152,5 +245,9 @@ test "mistakes in the command or the manifest" {
       exit_code: 1,
       stderr: "calflow: calflow.csv: the base table base.csv needs a max_step\n",
     }
+
+    expect review_rows() == [
+      "calflow.csv,held,,,no table is updated: calflow.csv: the base table base.csv needs a max_step",
+    ]
   })
 }

@@ -19,8 +19,14 @@ data Visit { name: Text, sheet: Sheet?, is_open: Bool = false, findings: List<Fi
 
 // Returns the review list, which it has also saved.
 pub fn run(files: Store) -> List<Item> {
-  tables = Manifest.read(files.read(manifest.file_name).text).tables
+  tables = read_manifest(files).tables
   var visits = tables.map(entry => Visit.start(files, entry.name))
+
+  // This comes before any update, so that a fresh copy is compared with what it was copied from.
+  for index, entry in tables {
+    if entry.parent is some(parent) { visits[index].adopt(files, visits[parent]) }
+  }
+
   var items = List<Item>()
   for index, entry in tables {
     if entry.parent is some(parent) {
@@ -41,6 +47,15 @@ pub fn run(files: Store) -> List<Item> {
   items
 }
 
+// Nothing flows without the manifest. The review list says so, since that's where engineers look.
+pub fn read_manifest(files: Store) -> Manifest {
+  Manifest.read(files.read(manifest.file_name).text) catch e {
+    item = Item { name: manifest.file_name, finding: :held("no table is updated: {e}") }
+    files.save_review(review.to_csv([item]))
+    fail e
+  }
+}
+
 fn Visit.start(files: Store, name: Str) -> Visit {
   {
     contents = files.read(name)
@@ -54,6 +69,17 @@ fn Visit.start(files: Store, name: Str) -> Visit {
 
     Visit { name, sheet: none, findings: [:held("it can't be read: {reason}")] }
   }
+}
+
+// Gives a new variant its first record, in which the cells that differ from the parent's are
+// overrides.
+fn Visit.adopt(self, files: Store, parent: Visit) {
+  if files.has_record(@name) { return }
+  own = @sheet else return
+  source = parent.sheet else return
+  record = flow.follow(none, own.grid, source.grid) else return
+  files.save_record(@name, record)
+  Log.line("found {@name} with overrides: {flow.override_count(record)}")
 }
 
 fn Visit.follow(edit self, files: Store, parent: Visit) {

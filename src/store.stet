@@ -76,6 +76,8 @@ pub fn Store.save_review(self, text: Str) {
   if saved != text.bytes { @folder.save(review_file_name, text) }
 }
 
+pub fn Store.has_record(self, name: Str) -> Bool { @folder.exists(record_file(name)) }
+
 pub fn Store.record(self, name: Str) -> Record? { (try @load<Saved>(record_file(name))).record }
 
 // Records what a person has saved in a table.
@@ -191,7 +193,7 @@ fn Store.load<T: Bytes<bytes.Anywhere> + Owned>(self, path: Str) -> T? {
 pub data Damaged { path: Text }
 
 pub Damaged is Shown {
-  fn text(self) -> LogLine { "{@path} is damaged" }
+  fn text(self) -> Text { "{@path} is damaged" }
 }
 
 fn record_file(name: Str) -> Text { "{state_folder}/{codec.hex(sha256.sha256(name))}" }
