@@ -1,6 +1,7 @@
 // calflow carries edits from base engine tables into their variants. README.md has the details.
 import cli
 import io
+import sockets
 import system
 import ./decisions
 import ./flow { Decision }
@@ -9,10 +10,12 @@ import ./pass
 import ./review { Item }
 import ./store { Store }
 import ./values { Value }
+import ./watcher
 
 // Carries edits from base engine tables into their variants.
 type Command =
-  | sync(folder: cli.File)  // bring the variants up to date, and exit
+  | watch(folder: cli.File)  // keep the variants up to date as tables are saved
+  | sync(folder: cli.File)   // bring the variants up to date, and exit
   // mark an override as reviewed
   | keep(folder: cli.File, variant: Text, speed: Value, load: Value)
   | inherit(folder: cli.File, variant: Text, speed: Value, load: Value)  // give up an override
@@ -22,14 +25,24 @@ Command is cli.Cli
 const exit_failed: u8 = 1
 const exit_held: u8 = 3
 
+// How long a pass may go on after a signal. The next run finishes one that takes longer.
+const grace = 10s
+
 fn run(command: Command) -> u8 {
   match command {
+    :watch(folder) => watch(folder.path())
     :sync(folder) => sync_once(folder.path())
     :keep(folder, variant, speed, load) =>
       decide(folder.path(), variant, Point { speed, load }, :keep)
     :inherit(folder, variant, speed, load) =>
       decide(folder.path(), variant, Point { speed, load }, :inherit)
   }
+}
+
+fn watch(path: Path) -> u8 {
+  (_, received) = sockets.until_signal([:int, :term, :hup], grace, () => watcher.run(path))
+  if received is some(signal) { Signals.exit_with_signal(signal) }
+  0
 }
 
 fn sync_once(path: Path) -> u8 {

@@ -22,6 +22,7 @@ import sha256
 import ./flow { Record }
 import ./manifest { review_file_name, state_folder }
 
+pub const draft_name = "{state_folder}-draft"
 const intent_file = "{state_folder}/intent"
 const rescued_mark = ".rescued-"
 
@@ -36,8 +37,7 @@ pub type Store { folder: read io.Folder, lock: io.Lock }
 
 // Waits for its turn, and then settles any update that was interrupted.
 pub fn Store.open(folder: io.Folder) -> Store {
-  // A folder that was named by mistake is left untouched.
-  if not folder.exists(manifest.file_name) { fail folder.error(manifest.file_name, :missing) }
+  check_folder(folder)
   store = Store { folder, lock: folder.lock() }
   folder.make_folders(state_folder)
 
@@ -45,6 +45,11 @@ pub fn Store.open(folder: io.Folder) -> Store {
   folder.sync(state_folder)
   store.settle()
   store
+}
+
+// A folder with no manifest was named by mistake, and is left untouched.
+pub fn check_folder(folder: io.Folder) {
+  if not folder.exists(manifest.file_name) { fail folder.error(manifest.file_name, :missing) }
 }
 
 // `is_open` says that a program has the file open for writing, as some editors do all day.
@@ -200,7 +205,7 @@ fn record_file(name: Str) -> Text { "{state_folder}/{codec.hex(sha256.sha256(nam
 
 // A rename between folders isn't atomic through a power cut on every disk, so this is in the
 // table's.
-fn draft_file(name: Str) -> Text { "{folder_of(name)}{state_folder}-draft" }
+fn draft_file(name: Str) -> Text { "{folder_of(name)}{draft_name}" }
 
 // Returns "a/b/" for a/b/c, and "" for c.
 fn folder_of(name: Str) -> Str { name.first_bytes((name.find_last('/') else -1) + 1) }
