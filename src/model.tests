@@ -1,0 +1,117 @@
+// Runs generated edits through the whole program, and through a plain model of the spec.
+import server/scenarios { run_command }
+import ./family { Member, review_rows, save, sync, values_in, with_family }
+
+with scenarios
+
+type Column = Int where 0 <= it <= 2
+
+// With so few values, edits often match the parent or undo each other. The largest makes a step.
+table Setting | number: Int {
+  low         | 1
+  high        | 2
+  spike       | 52
+}
+
+data Edit { member: Member, column: Column, setting: Setting }
+type Edits = List<Edit> where it.size <= 4
+
+// `saves` is all that's saved between two passes.
+type Step = saves(Edits) | keep(Member, Column) | inherit(Member, Column)
+type Steps = List<Step> where it.size <= 8
+
+// `base` is none unless the cell is an override. `replaced` has what the watcher overwrote.
+data ModelCell { number: Int, base: Int? = none, replaced: List<Int> = [] }
+
+// Each table is a variant of the one before it.
+data Model { tables: List<List<ModelCell>> }
+
+fn Model.save_edits(edit self, edits: [Edit]) {
+  var numbers = @tables.map(cells => cells.map(cell => cell.number))
+  for change in edits {
+    numbers[Int(change.member)][change.column] = change.setting.number
+  }
+
+  for member in Member.all {
+    save(member, numbers[Int(member)].map(number => "{number}").join(","))
+    for column, number in numbers[Int(member)] {
+      edit cell = @tables[Int(member)][column]
+      if number != cell.number and member != :base and cell.base is none {
+        cell.base = if cell.replaced.has(number) { number } else { cell.number }
+      }
+
+      cell.number = number
+    }
+  }
+}
+
+fn Model.flow_down(edit self) {
+  for level in 1..3 {
+    for column in 0..3 {
+      above = @tables[level - 1][column].number
+      edit cell = @tables[level][column]
+      if cell.base is none and cell.number != above {
+        cell.replaced.push(cell.number)
+        cell.number = above
+      }
+    }
+  }
+}
+
+fn Model.decide(edit self, command: Str, member: Member, column: Column) {
+  name = member.path.trim_prefix("cal/")
+  result = run_command("{command} cal {name} {speed(column)} 20")
+  cell = @tables[Int(member)][column]
+  expect result.exit_code == if cell.base is none { 1 } else { 0 }
+  if cell.base is none { return }
+  base = if command == "keep" { some(@tables[Int(member) - 1][column].number) } else { none }
+  @tables[Int(member)][column] = ModelCell { number: cell.number, base }
+}
+
+fn speed(column: Int) -> Int { (column + 1) * 1000 }
+
+fn Model.review(self) -> List<Text> {
+  var rows = List<Text>()
+  for level, cells in @tables {
+    name = Member.all[level].path.trim_prefix("cal/")
+    for column, cell in cells {
+      was = cell.base else continue
+      now = @tables[level - 1][column].number
+      detail = "kept {cell.number} while the base went from {was} to {now}"
+      if was != now { rows.push("{name},base moved,{speed(column)},20,{detail}") }
+    }
+
+    for column in 0..2 {
+      (left, right) = (cells[column].number, cells[column + 1].number)
+      detail = "from {left} to {right} at speed {speed(column + 1)} and load 20 is more than 50"
+      if (left - right).abs() > 50 { rows.push("{name},abrupt step,{speed(column)},20,{detail}") }
+    }
+  }
+
+  rows
+}
+
+test "the tables and the review list match a plain model" (steps: Steps) {
+  with_family(() => {
+    var model = Model {
+      tables: List.filled(3, List.filled_by(3, at => ModelCell { number: at + 1 })),
+    }
+
+    for step in steps {
+      match step {
+        :saves(edits) => {
+          model.save_edits(edits)
+          sync()
+        }
+        :keep(member, column) => model.decide("keep", member, column)
+        :inherit(member, column) => model.decide("inherit", member, column)
+      }
+
+      model.flow_down()
+      expect review_rows() == model.review()
+      for member in Member.all {
+        expect values_in(member) == model.tables[Int(member)].map(cell => "{cell.number}").join(",")
+      }
+    }
+  })
+}
