@@ -1,0 +1,79 @@
+#!/usr/bin/env python3
+# Runs the built program, $PROGRAM, on a large family of tables, with real kills and real races.
+import os
+import subprocess
+import time
+from pathlib import Path
+
+PROGRAM = os.environ["PROGRAM"]
+
+
+def table(size, value, tuned=None):
+    rows = [[value] * size for _ in range(size)]
+    if tuned is not None:
+        rows[0][0] = tuned
+    lines = [["load/rpm", *range(size)]] + [[load, *row] for load, row in enumerate(rows)]
+    return "".join(",".join(map(str, line)) + "\n" for line in lines)
+
+
+def make_family(folder, size, variants):
+    """Makes a binary tree of tables, in which each variant has tuned its first cell to -1."""
+    folder.mkdir()
+    listing = "".join(f"{n}.csv,{n // 2}.csv,\n" for n in range(2, variants + 2))
+    (folder / "calflow.csv").write_text("table,parent,max_step\n1.csv,,1e9\n" + listing)
+    (folder / "1.csv").write_text(table(size, 0))
+    for n in range(2, variants + 2):
+        (folder / f"{n}.csv").write_text(table(size, 0, tuned=-1))
+    assert start_sync(folder).wait() == 0
+
+
+def start_sync(folder, log=subprocess.DEVNULL):
+    return subprocess.Popen(
+        [PROGRAM, "sync", folder], stdout=subprocess.DEVNULL, stderr=log
+    )
+
+
+def kills(size=32, variants=100):
+    folder = Path("kills")
+    make_family(folder, size, variants)
+    for value in range(1, 21):
+        (folder / "1.csv").write_text(table(size, value))
+        with start_sync(folder, log=subprocess.PIPE) as run:
+            run.stderr.readline()  # It has updated one table, and is starting on the next.
+            time.sleep(value / 2000)
+            run.kill()
+
+    # A write that had become an override would miss this change.
+    (folder / "1.csv").write_text(table(size, 99))
+    assert start_sync(folder).wait() == 0
+    for n in range(2, variants + 2):
+        assert (folder / f"{n}.csv").read_text() == table(size, 99, tuned=-1), n
+    assert not (folder / ".calflow-draft").exists()
+
+
+def races():
+    folder = Path("races")
+    make_family(folder, 2, 1)
+    variant = folder / "2.csv"
+    for value in range(1, 101):
+        (folder / "1.csv").write_text(table(2, value))
+        with start_sync(folder) as run:
+            time.sleep(value / 5000)
+
+            lines = variant.read_text().split("\n")
+            lines[1] = f"0,{-value},{lines[1].split(',')[2]}"
+            (folder / "new").write_text("\n".join(lines))
+            (folder / "new").rename(variant)
+            assert run.wait() in (0, 3)
+
+        assert variant.read_text().split("\n")[1].startswith(f"0,{-value},"), value
+
+        # If the update came between that read and that save, the save made overrides of stale values.
+        for speed, load in (1, 0), (0, 1), (1, 1):
+            arguments = [PROGRAM, "inherit", folder, "2.csv", str(speed), str(load)]
+            subprocess.run(arguments, capture_output=True)
+        assert variant.read_text() == table(2, value, tuned=-value), value
+
+
+kills()
+races()
