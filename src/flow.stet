@@ -98,6 +98,11 @@ pub fn decided(cell: Cell, parent: Value, decision: Decision) -> Cell {
 }
 
 pub fn values_of(record: Record) -> Grid<Value> {
+  claim result.axes == record.axes
+  claim every row, cells in record.rows {
+    every column, cell in cells { result.rows[row][column] == cell.value }
+  }
+
   Grid { axes: record.axes, rows: record.rows.map(row => row.map(cell => cell.value)) }
 }
 

@@ -19,10 +19,20 @@ pub fn Axes.point(self, row: Size, column: Size) -> Point {
 }
 
 pub fn Axes.find(self, point: Point) -> Position? {
+  claim (result is none) == not (@loads.has(point.load) and @speeds.has(point.speed))
+  claim if result is some(at) {
+    @loads[at.row] == point.load and @speeds[at.column] == point.speed
+  }
+
   Position { row: try @loads.find(point.load), column: try @speeds.find(point.speed) }
 }
 
 pub fn Grid.get(self, point: Point) -> read T? {
+  claim (result is none) == (@axes.find(point) is none)
+  claim if @axes.find(point) is some(at) {
+    result is some(cell) and identical(cell, @rows[at.row][at.column])
+  }
+
   position = try @axes.find(point)
   @rows[position.row][position.column]
 }
