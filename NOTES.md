@@ -2,7 +2,8 @@
 
 ## Open questions
 - **Is an edit that matches the parent's value an override?** The spec says that direct edits become
-  overrides, so it is. Only an explicit command makes the cell inherit again.
+  overrides, so it is. Only `inherit` makes the cell follow again. This includes variants that arrive already
+  updated, as by a pull from another clone, so give each set of tables one shared folder.
 - **What if an editor saves a stale copy of a variant over the watcher's update?** That can't be told
   from putting the old values back on purpose. Those cells become overrides, and go on the review
   list at once.
@@ -16,3 +17,28 @@
 5. After a crash, the update finishes, and nothing is applied twice.
 6. A save of mine is never lost, even if it comes in the middle of an update.
 7. The review list has every override whose base value moved, and every abrupt step.
+
+## Other rules
+- An edit is a difference from what calflow last saw, so one that's undone between two passes, or while the
+  table is held, leaves no override. Writing 12.50 for 12.5 isn't an edit.
+- In a newly listed variant, and at a new breakpoint, a cell that differs from the parent's is an override.
+  So list a copy before you edit its parent, and give a new row or column the parent's values. A renamed
+  table counts as new.
+- A variant keeps its overrides while it's missing, held or unlisted, and when it gets another parent.
+- An edit that puts back one of the last 16 values that calflow replaced in that cell is listed as a moved base.
+- Tuning an override again doesn't take it off the review list. `keep` and `inherit` do, and so does the base
+  moving back.
+- While a table's axes differ, or it or its parent can't be read, it's listed as held in place of its moved bases.
+- A held table that can be read still passes its own values on to its variants.
+- A step is listed for every table that has it, base or variant. Diagonal cells aren't neighbors.
+- An update changes only the cells that get new values, spells them as the parent does, and keeps the file's mode.
+- A table is UTF-8 with commas. Its speeds and loads each rise or fall, with no repeats. A number has at most 15
+  digits before the point and 20 after it, and may have an exponent. Nothing is rounded.
+- Tables may be in subfolders, but not outside the folder or behind a symbolic link.
+- A file that's open for writing isn't read until it ends in a line break.
+- If a save lands in the instant of an update, it's put back. If the table has been saved yet again by then, the
+  earlier save is kept as NAME.rescued-N, and listed until it's deleted.
+- While calflow.csv is invalid, nothing is updated, and the review list says only that.
+- A variant whose record in .calflow/ is damaged is held. Deleting that record makes it a new variant.
+- The watcher waits for 200 ms of quiet, or 2 s at most, and also looks every 30 s. At SIGINT, SIGTERM or SIGHUP
+  it gives a pass 10 s to finish. It exits with 1 if its folder is moved or removed.
