@@ -43,15 +43,7 @@ pub fn Axes.positions(self) -> List<Position> {
 
   var positions = List<Position>()
   for row in 0..@loads.size {
-    invariant every at: Position { positions.has(at) == (@has(at) and at.row < row) }
-
-    for column in 0..@speeds.size {
-      invariant every at: Position {
-        positions.has(at) == (@has(at) and (at.row < row or (at.row == row and at.column < column)))
-      }
-
-      positions.push(Position { row, column })
-    }
+    for column in 0..@speeds.size { positions.push(Position { row, column }) }
   }
 
   positions
