@@ -46,13 +46,13 @@ These are proved of the code that decides, given the numbers in the tables and w
 - An override, or a cell that has just been edited, keeps its value. Every other cell gets its parent's.
 - No values are chosen for a table whose axes differ from its parent's, and they are for every other.
 - Deciding a cell again changes nothing, so calflow's own write isn't taken for an edit.
-- Every table comes after its parent in a pass.
+- In the list that a pass works through, every table comes after its parent.
 - The cells picked for review are exactly the overrides whose base differs from the one they were tuned
   against, and the neighbors that differ by more than the limit.
 
 It's checked on every write that the new CSV reads back as the values that were decided.
 
-The rest is only tested: reading numbers and files, wording the review list, watching, and everything about
-crashes and saves at the same time. The tests compare the whole program with a plain model, and try a kill,
-a power cut, a failing disk and an editor's save at each file operation of an update. The scripts in test/
-use real files, signals and kills.
+The rest is only tested: reading files, matching cells to what was remembered, wording the review list,
+watching, and everything about crashes and saves at the same time. The tests compare the whole program
+with a plain model, and try a kill, a power cut, a failing disk and an editor's save at each file
+operation of an update. The scripts in test/ use real files, signals and kills.
