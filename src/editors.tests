@@ -1,0 +1,75 @@
+// Editors that keep a table open, write it slowly, or save a stale copy of it.
+import sim
+import tasks
+import server/scenarios { run_command, wait, wait_for, write_file }
+import ./family { review_rows, sync }
+import ./fleet { Member, all_values, open_editor, save, table_text, values_in, with_fleet }
+
+with scenarios
+
+test "what a table holds only while it's open never becomes an override" {
+  with_fleet(() => {
+    {
+      _editor = open_editor(:sport)
+      save(:sport, "1,9,3/4,8,6")
+      sync()
+      expect values_in(:track) == "1,9,3/4,8,6"
+      save(:sport, "1,9,3/4,5,6")
+    }
+
+    save(:base, "1,12,3/4,15,6")
+    sync()
+    expect all_values() == "1,12,3/4,15,6 | 1,9,3/4,15,6 | 1,12,3/4,15,6 | 1,9,3/4,15,6"
+  })
+}
+
+const last_operation = 400
+
+test "half of a number isn't passed on, whenever its writer finishes" {
+  with_fleet(() => {
+    whole = "1,2,3/4,5,35"
+    write_file(Member.base.path(), table_text(whole).trim_suffix("5\n"))
+    operation = each(1..=last_operation)
+    (_, (_, finished)) = tasks.all(
+      () => {
+        _editor = open_editor(:base)
+        wait_for(10s, () => values_in(:base) == whole)
+      },
+      () => {
+        wait(1s)
+        sim.pause_at_file_operation(
+          operation,
+          1m,
+          () => run_command("sync cal"),
+          _ => {
+            save(:base, whole)
+            wait(1s)  // The editor closes the table in this time.
+          },
+        )
+      },
+    )
+
+    if operation == last_operation { expect finished is none }  // So no operation was left out.
+    if operation == 1 { expect values_in(:eco) == whole }
+    expect values_in(:eco) == whole or values_in(:eco) == "1,2,3/4,5,6"
+  })
+}
+
+test "a stale save is recognized if it missed up to 16 updates of the cell" {
+  with_fleet(() => {
+    (updates, base) = each((16, 6), (17, 23))
+    for count in 1..=updates {
+      save(:base, "1,2,3/4,5,{6 + count}")
+      sync()
+    }
+
+    save(:eco, "1,2,3/4,5,6")
+    sync()
+    expect review_rows().size == if updates == 16 { 1 } else { 0 }
+
+    save(:base, "1,2,3/4,5,40")
+    sync()
+    expect review_rows()
+      == ["cars/eco.csv,base moved,3000,80,kept 6 while the base went from {base} to 40"]
+  })
+}
