@@ -1,21 +1,30 @@
 // Crashes, failing disks, and saves that come in the middle of an update.
-import io
 import sim
 import tasks
-import server/scenarios { main_host, power_loss, read_file, run_command, write_file }
-import ./family { Member, all_values, review_rows, save, sync, table_text, values_in, with_family }
+import server/scenarios { main_host, power_loss, run_command, write_file }
+import ./family { review_rows, sync }
+import ./fleet { Member, all_values, in_folder, save, table_text, values_in, with_fleet }
 
 with scenarios
 
 // sport has tuned its second cell, and an edit of the whole base is waiting to flow down.
 fn with_update_due(scene: fn()) {
-  with_family(() => {
-    save(:sport, "1,9,3")
+  with_fleet(() => {
+    save(:sport, "1,9,3/4,5,6")
     sync()
-    save(:base, "4,5,6")
-    io.sync_tree("cal") catch e { panic("{e}") }
+    save(:base, "4,5,6/7,8,0")
+    in_folder(folder => folder.sync_tree())
     scene()
   })
+}
+
+// A write that had become an override would miss this edit of the whole base.
+fn expect_no_new_override() {
+  save(:base, "7,8,0/1,2,3")
+  sync()
+  expect all_values() == "7,8,0/1,2,3 | 7,9,0/1,2,3 | 7,8,0/1,2,3 | 7,9,0/1,2,3"
+  expect review_rows()
+    == ["cars/sport.csv,base moved,2000,20,kept 9 while the base went from 2 to 8"]
 }
 
 type SaveStyle = in_place | by_rename
@@ -24,24 +33,33 @@ type SaveStyle = in_place | by_rename
 fn tune_last_cell(style: SaveStyle) {
   text = table_text("{values_in(:sport).cut_last(',').0},20")
   match style {
-    :in_place => write_file(Member.sport.path, text)
-    :by_rename => io.save("cal/cars/sport.csv", text, durable: false) catch e { panic("{e}") }
+    :in_place => write_file(Member.sport.path(), text)
+    :by_rename => in_folder(folder => folder.save(Member.sport.file, text, durable: false))
   }
 }
 
 test "whatever fails, the next run finishes the update, and no write becomes an override" {
   with_update_due(() => {
     _ = simulate(() => run_command("sync cal"))
-    expect values_in(:sport) is "1,9,3" | "4,9,6"
+    expect values_in(:sport) is "1,9,3/4,5,6" | "4,9,6/7,8,0"
     sync()
     power_loss()
-    expect all_values() == "4,5,6 | 4,9,6 | 4,9,6"
+    expect all_values() == "4,5,6/7,8,0 | 4,9,6/7,8,0 | 4,5,6/7,8,0 | 4,9,6/7,8,0"
+    expect_no_new_override()
+  })
+}
 
-    save(:base, "7,8,0")
-    sync()
-    expect all_values() == "7,8,0 | 7,9,0 | 7,9,0"
-    expect review_rows()
-      == ["cars/sport.csv,base moved,2000,20,kept 9 while the base went from 2 to 8"]
+const last_change = 150
+
+test "an update that meets one disk error is settled before its sibling's begins" {
+  with_update_due(() => {
+    change = each(0..=last_change)
+    main_host().edit_disk(disk => disk.failing_changes = [change])
+    exit_code = run_command("sync cal").exit_code
+    main_host().edit_disk(disk => disk.failing_changes = [])
+
+    if change == last_change { expect exit_code == 0 }  // So no change was left out.
+    expect_no_new_override()
   })
 }
 
@@ -49,18 +67,17 @@ test "an edit between a crash and the next run is the only new override" {
   with_update_due(() => {
     _ = simulate(() => run_command("sync cal"))
     tune_last_cell(:in_place)
-    save(:base, "7,8,0")
+    save(:base, "7,8,0/1,2,3")
     sync()
-    expect all_values() == "7,8,0 | 7,9,20 | 7,9,20"
+    expect all_values() == "7,8,0/1,2,3 | 7,9,0/1,2,20 | 7,8,0/1,2,3 | 7,9,0/1,2,20"
   })
 }
 
 test "the recovery can be interrupted too" {
+  set_time_limit(120s)
   with_update_due(() => {
     simulate(() => for _ in 0..2 { _ = run_command("sync cal") })
-    save(:base, "7,8,0")
-    sync()
-    expect all_values() == "7,8,0 | 7,9,0 | 7,9,0"
+    expect_no_new_override()
   })
 }
 
@@ -68,12 +85,12 @@ test "several runs at once take turns" {
   with_update_due(() => {
     results = simulate(only: [], () => tasks.map_index(3, _ => run_command("sync cal")))
     expect results.all(result => result.exit_code == 0)
-    expect results.sum(result => result.stderr.count("updated")) == 2
-    expect all_values() == "4,5,6 | 4,9,6 | 4,9,6"
+    expect results.sum(result => result.stderr.count("updated")) == 3
+    expect all_values() == "4,5,6/7,8,0 | 4,9,6/7,8,0 | 4,5,6/7,8,0 | 4,9,6/7,8,0"
   })
 }
 
-const last_operation = 300
+const last_operation = 450
 
 test "a save at any moment of an update is kept" {
   with_update_due(() => {
@@ -89,7 +106,7 @@ test "a save at any moment of an update is kept" {
     if operation == last_operation { expect saved is none }  // So no operation was left out.
     if saved is none { return }
     sync()
-    expect all_values() == "4,5,6 | 4,9,20 | 4,9,20"
+    expect all_values() == "4,5,6/7,8,0 | 4,9,6/7,8,20 | 4,5,6/7,8,0 | 4,9,6/7,8,20"
     expect review_rows().all(row => row.contains(",base moved,"))
   })
 }
