@@ -3,29 +3,12 @@ import sim
 import tasks
 import server/scenarios { main_host, power_loss, run_command, write_file }
 import ./family { review_rows, sync }
-import ./fleet { Member, all_values, in_folder, save, table_text, values_in, with_fleet }
+import ./fleet {
+  Member, all_values, expect_no_new_override, in_folder, save, table_text, values_in,
+  with_update_due,
+}
 
 with scenarios
-
-// sport has tuned its second cell, and an edit of the whole base is waiting to flow down.
-fn with_update_due(scene: fn()) {
-  with_fleet(() => {
-    save(:sport, "1,9,3/4,5,6")
-    sync()
-    save(:base, "4,5,6/7,8,0")
-    in_folder(folder => folder.sync_tree())
-    scene()
-  })
-}
-
-// A write that had become an override would miss this edit of the whole base.
-fn expect_no_new_override() {
-  save(:base, "7,8,0/1,2,3")
-  sync()
-  expect all_values() == "7,8,0/1,2,3 | 7,9,0/1,2,3 | 7,8,0/1,2,3 | 7,9,0/1,2,3"
-  expect review_rows()
-    == ["cars/sport.csv,base moved,2000,20,kept 9 while the base went from 2 to 8"]
-}
 
 type SaveStyle = in_place | by_rename
 

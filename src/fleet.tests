@@ -3,7 +3,7 @@
 // track. Each table has two loads, and its values are written as in 1,2,3/4,5,6.
 import io
 import server/scenarios { read_file, write_file }
-import ./family { sync }
+import ./family { review_rows, sync }
 import ./main
 
 pub const listing = """
@@ -56,3 +56,23 @@ pub fn values_in(member: Member) -> Text {
 }
 
 pub fn all_values() -> Text { Member.all.map(member => values_in(member)).join(" | ") }
+
+// sport has tuned its second cell, and an edit of the whole base is waiting to flow down.
+pub fn with_update_due(scene: fn()) {
+  with_fleet(() => {
+    save(:sport, "1,9,3/4,5,6")
+    sync()
+    save(:base, "4,5,6/7,8,0")
+    in_folder(folder => folder.sync_tree())
+    scene()
+  })
+}
+
+// A write that had become an override would miss this edit of the whole base.
+pub fn expect_no_new_override() {
+  save(:base, "7,8,0/1,2,3")
+  sync()
+  expect all_values() == "7,8,0/1,2,3 | 7,9,0/1,2,3 | 7,8,0/1,2,3 | 7,9,0/1,2,3"
+  expect review_rows()
+    == ["cars/sport.csv,base moved,2000,20,kept 9 while the base went from 2 to 8"]
+}

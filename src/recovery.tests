@@ -1,0 +1,76 @@
+// What people do to the folder between a crash and the next run.
+import file_details
+import server/scenarios { remove_file, run_command, write_file }
+import ./family { review_rows, sync }
+import ./fleet {
+  Member, all_values, expect_no_new_override, in_folder, listing, open_editor, save, values_in,
+  with_update_due,
+}
+
+with scenarios
+
+fn crash_during(command: Str) {
+  _ = simulate(only: [:crash, :power_loss], () => run_command(command))
+}
+
+fn after_a_crash(scene: fn()) {
+  with_update_due(() => {
+    crash_during("sync cal")
+    scene()
+    expect_no_new_override()
+  })
+}
+
+fn move(from: Str, to: Str) { in_folder(folder => folder.rename(from, to)) }
+
+fn set_mode(path: Path, mode: Int) {
+  file_details.chmod(path, mode) catch e { panic("{e}") }
+}
+
+test "after a crash, a table can be missing for a while" {
+  after_a_crash(() => {
+    move("cars/sport.csv", "aside")
+    sync(exit_code: 3)
+    expect values_in(:sport) == "missing" and values_in(:eco) == "4,5,6/7,8,0"
+    move("aside", "cars/sport.csv")
+  })
+}
+
+test "after a crash, the tables can be unlisted for a while, or the manifest broken" {
+  after_a_crash(() => {
+    (text, exit_code) = each(("table,parent,max_step\n", 0), ("nonsense", 1))
+    write_file("cal/calflow.csv", text)
+    sync(exit_code)
+    write_file("cal/calflow.csv", listing)
+  })
+}
+
+test "after a crash, a table can be open in an editor" {
+  after_a_crash(() => {
+    _editor = open_editor(:sport)
+    sync(exit_code: if values_in(:sport) == "4,9,6/7,8,0" { 0 } else { 3 })
+  })
+}
+
+test "after a crash, the next command can be a decision" {
+  with_update_due(() => {
+    crash_during("sync cal")
+    expect run_command("inherit cal cars/sport.csv 2000 20").exit_code == 0
+    save(:base, "7,8,0/1,2,3")
+    sync()
+    expect Member.all.all(member => values_in(member) == "7,8,0/1,2,3")
+  })
+}
+
+test "an inherit that's interrupted gives up the override, or leaves it as it was" {
+  with_update_due(() => {
+    sync()
+    crash_during("inherit cal cars/sport.csv 2000 20")
+    sync()
+    if values_in(:sport) == "4,9,6/7,8,0" { return expect_no_new_override() }
+
+    save(:base, "7,8,0/1,2,3")
+    sync()
+    expect Member.all.all(member => values_in(member) == "7,8,0/1,2,3") and review_rows().is_empty()
+  })
+}
