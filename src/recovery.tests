@@ -74,3 +74,19 @@ test "an inherit that's interrupted gives up the override, or leaves it as it wa
     expect Member.all.all(member => values_in(member) == "7,8,0/1,2,3") and review_rows().is_empty()
   })
 }
+
+test "after a crash, a table that can't be opened holds up no other" {
+  after_a_crash(() => {
+    move("cars/sport.csv", "aside")
+    if each(true, false) {
+      file_details.make_symlink("../aside", "cal/cars/sport.csv") catch e { panic("{e}") }
+    } else {
+      save(:sport, "")
+      set_mode("cal/cars/sport.csv", 0)
+    }
+
+    sync(exit_code: 3)
+    expect values_in(:eco) == "4,5,6/7,8,0"
+    move("aside", "cars/sport.csv")
+  })
+}

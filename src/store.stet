@@ -185,7 +185,9 @@ fn Store.holds(self, path: Str, text: Str) -> Bool {
 fn Store.is_open(self, path: Str) -> Bool { @folder.is_open_for_writing(path) == true }
 
 fn Store.sync_table(self, name: Str) {
-  @folder.sync(name)
+  // A table that can't be opened is held when it's read, and mustn't stop `settle` for all the
+  // rest.
+  @folder.sync(name) catch io.Error { reason: :link | :denied | :not_file, .. } {}
   @folder.sync(folder_of(name).trim_suffix("/"))
 }
 
