@@ -1,6 +1,6 @@
 // What people do to the folder between a crash and the next run.
 import file_details
-import server/scenarios { remove_file, run_command, write_file }
+import server/scenarios { main_host, remove_file, run_command, write_file }
 import ./family { review_rows, sync }
 import ./fleet {
   Member, all_values, expect_no_new_override, in_folder, listing, open_editor, save, values_in,
@@ -11,6 +11,10 @@ with scenarios
 
 fn crash_during(command: Str) {
   _ = simulate(only: [:crash, :power_loss], () => run_command(command))
+}
+
+fn crash_before_the_swap() {
+  _ = simulate(replay: "crash(FileControl.swap_in, 1)", () => run_command("sync cal"))
 }
 
 fn after_a_crash(scene: fn()) {
@@ -88,5 +92,38 @@ test "after a crash, a table that can't be opened holds up no other" {
     sync(exit_code: 3)
     expect values_in(:eco) == "4,5,6/7,8,0"
     move("aside", "cars/sport.csv")
+  })
+}
+
+test "after a crash, the draft can be tidied away" {
+  after_a_crash(() => {
+    remove_file("cal/cars/.calflow-draft")
+    remove_file("cal/.calflow-draft")
+  })
+}
+
+test "if the draft is gone and the table was saved too, the cells that missed the update are listed" {
+  with_update_due(() => {
+    crash_before_the_swap()
+    remove_file("cal/cars/.calflow-draft")
+    save(:sport, "1,9,6/7,8,20")
+    sync()
+    expect values_in(:sport) == "1,9,6/7,8,20"
+    expect review_rows() == [
+      "cars/sport.csv,base moved,1000,20,kept 1 while the base went from 1 to 4",
+      "cars/sport.csv,base moved,2000,20,kept 9 while the base went from 2 to 5",
+    ]
+  })
+}
+
+test "an update that someone undoes after a crash isn't applied again" {
+  with_update_due(() => {
+    supports_swaps = each(true, false)
+    main_host().edit_disk(disk => disk.supports_swaps = supports_swaps)
+    crash_during("sync cal")
+    if values_in(:sport) == "1,9,3/4,5,6" { return }
+    save(:sport, "1,9,3/4,5,6")
+    sync()
+    expect values_in(:sport) == "1,9,3/4,5,6"
   })
 }

@@ -19,6 +19,7 @@ import codec
 import file_details
 import io
 import sha256
+import system { FileTime }
 import ./flow { Record }
 import ./manifest { review_file_name, state_folder }
 
@@ -29,7 +30,8 @@ const rescued_mark = ".rescued-"
 data Saved { record: Record }
 Saved is Bytes { is_saved = true }
 
-data Intent { name: Text, before: Text, after: Text, record: Record }
+// `modified` is when the table was last saved before the update.
+data Intent { name: Text, before: Text, after: Text, record: Record, modified: FileTime? = none }
 Intent is Bytes { is_saved = true }
 
 // Other runs wait for as long as this is held.
@@ -102,7 +104,7 @@ pub fn Store.update(self, name: Str, before: Str, after: Str, record: Record) {
 
   // If a power cut damaged the old table after the swap, `settle` would take it for a save.
   @sync_table(name)
-  intent = Intent { name, before, after, record }
+  intent = Intent { name, before, after, record, modified: @modified(name) }
   @folder.save(intent_file, bytes.encode(intent))
 
   if not @holds(name, before) { fail @folder.error(name, :changed) }
@@ -125,14 +127,25 @@ fn Store.settle_intent(self, intent: Intent) -> Bool {
   // If one is still displaced, the table was saved again meanwhile, and a person has to merge them.
   if @has_displaced_save(intent) { @rescue(intent.name) }
 
-  is_applied = not @holds(draft, intent.after)
+  is_applied = @is_applied(intent)
   if is_applied { @save_record(intent.name, intent.record) } else { @sync_table(intent.name) }
 
-  // The intent has to go first, since one with no draft means that the table was replaced.
+  // The intent has to go first, since without the draft it's harder to tell what happened.
   @folder.remove(intent_file)
   @folder.remove(draft)
   is_applied
 }
+
+fn Store.is_applied(self, intent: Intent) -> Bool {
+  draft = draft_file(intent.name)
+  if @folder.exists(draft) { return not @holds(draft, intent.after) }
+
+  // The draft was renamed, or else someone deleted it. The time tells a table that was never
+  // replaced from one whose old values were put back.
+  not (@holds(intent.name, intent.before) and @modified(intent.name) == intent.modified)
+}
+
+fn Store.modified(self, name: Str) -> FileTime? { @folder.stat(name)?.modified }
 
 fn Store.has_displaced_save(self, intent: Intent) -> Bool {
   draft = draft_file(intent.name)
