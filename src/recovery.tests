@@ -127,3 +127,21 @@ test "an update that someone undoes after a crash isn't applied again" {
     expect values_in(:sport) == "1,9,3/4,5,6"
   })
 }
+
+test "after a crash, a subfolder can be away for a while" {
+  after_a_crash(() => {
+    move("cars", "aside")
+    if each(true, false) {
+      file_details.make_symlink("aside", "cal/cars") catch e { panic("{e}") }
+    }
+
+    // Another table is updated meanwhile, with an intent of its own.
+    write_file("cal/calflow.csv", listing.replace("track.csv,cars/sport.csv", "track.csv,base.csv"))
+    sync(exit_code: 3)
+    expect values_in(:track) == "4,5,6/7,8,0"
+
+    write_file("cal/calflow.csv", listing)
+    in_folder(folder => folder.remove("cars"))
+    move("aside", "cars")
+  })
+}

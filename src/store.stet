@@ -10,7 +10,8 @@
 //
 // After a crash, only step 4 is run. It tells by the draft and not by the table, which someone may
 // have edited since. An update that didn't reach step 3 is dropped, and the pass works it out
-// again.
+// again. If both the draft and the table are gone, as with a subfolder that isn't mounted yet,
+// there's no telling, so the intent waits under another name until the table is back.
 //
 // Editors take no lock, so a save can land just before step 3. A rename would destroy it. The swap
 // leaves it under the draft's name, where `settle` finds it and puts it back.
@@ -25,6 +26,7 @@ import ./manifest { review_file_name, state_folder }
 
 pub const draft_name = "{state_folder}-draft"
 const intent_file = "{state_folder}/intent"
+const waiting_mark = ".waiting"
 const rescued_mark = ".rescued-"
 
 data Saved { record: Record }
@@ -46,6 +48,7 @@ pub fn Store.open(folder: io.Folder) -> Store {
   // A run that was killed may have left changes here that a power cut could still undo.
   folder.sync(state_folder)
   store.settle()
+  store.settle_waiting()
   store
 }
 
@@ -85,7 +88,11 @@ pub fn Store.save_review(self, text: Str) {
 
 pub fn Store.has_record(self, name: Str) -> Bool { @folder.exists(record_file(name)) }
 
-pub fn Store.record(self, name: Str) -> Record? { (try @load<Saved>(record_file(name))).record }
+// Fails with `changed` if the table came back during this run, and its update isn't settled yet.
+pub fn Store.record(self, name: Str) -> Record? {
+  if @folder.exists(waiting_file(name)) { fail @folder.error(name, :changed) }
+  (try @load<Saved>(record_file(name))).record
+}
 
 // Records what a person has saved in a table.
 pub fn Store.save_record(self, name: Str, record: Record) {
@@ -114,7 +121,27 @@ pub fn Store.update(self, name: Str, before: Str, after: Str, record: Record) {
 
 // Finishes or drops the update that's under way, if there is one. It's safe to interrupt.
 pub fn Store.settle(self) {
-  if @load<Intent>(intent_file) is some(intent) { _ = @settle_intent(intent) }
+  intent = @load<Intent>(intent_file) else return
+  if @can_find(intent.name) or @can_find(draft_file(intent.name)) {
+    _ = @settle_intent(intent)
+  } else {
+    @folder.rename(intent_file, waiting_file(intent.name))
+  }
+}
+
+fn Store.settle_waiting(self) {
+  for file in @folder.list_names(state_folder) {
+    if not file.ends_with(waiting_mark) { continue }
+    intent = @load<Intent>("{state_folder}/{file}") else continue
+    if @can_find(intent.name) {
+      @folder.rename("{state_folder}/{file}", intent_file)
+      @settle()
+    }
+  }
+}
+
+fn Store.can_find(self, path: Str) -> Bool {
+  @folder.exists(path) catch io.Error { reason: :link | :denied, .. } { false }
 }
 
 // Returns whether the update stands.
@@ -217,6 +244,8 @@ pub Damaged is Shown {
 }
 
 fn record_file(name: Str) -> Text { "{state_folder}/{codec.hex(sha256.sha256(name))}" }
+
+fn waiting_file(name: Str) -> Text { "{record_file(name)}{waiting_mark}" }
 
 // A rename between folders isn't atomic through a power cut on every disk, so this is in the
 // table's.

@@ -90,3 +90,28 @@ test "a displaced save is set aside if the table has been saved again" {
       == ["spark/t older", "spark/t first"]
   })
 }
+
+test "a displaced save is put back once its folder returns, even if the power fails meanwhile" {
+  crash_after_displacing("tuned")
+  io.rename("cal/spark", "cal/aside")
+  with_store(store => {
+    io.rename("cal/aside", "cal/spark")
+
+    // It's back too late for this run, which mustn't go by a record that may be behind.
+    expect store.record("spark/t") fails io.Error { reason: :changed, .. }
+  })
+
+  Disk.power_loss_after = each(0..25)
+  with_store(_ => {}) catch _ {}
+  Disk.restart(each(0..10))
+  with_store(store => {
+    expect store.read("spark/t").text == "tuned" and store.record("spark/t") == record_of(before)
+  })
+}
+
+test "nothing is done while the intent is damaged" {
+  crash_after_displacing("tuned")
+  Fs.files["cal/.calflow/intent"].truncate(9)
+  expect with_store(_ => {}) fails Damaged { .. }
+  expect io.read_text("cal/spark/.calflow-draft") == "tuned"
+}
