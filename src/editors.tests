@@ -23,6 +23,25 @@ test "what a table holds only while it's open never becomes an override" {
   })
 }
 
+test "a row that's still to be written keeps its overrides" {
+  with_fleet(() => {
+    save(:eco, "1,2,3/4,8,6")
+    save(:base, "1,2,3/4,8,6")
+    sync()
+    {
+      _editors = (open_editor(:base), open_editor(:eco))
+      for member in [Member.base, :eco] { save(member, "1,2,3") }
+      sync(exit_code: 3)
+      for member in [Member.base, :eco] { save(member, "1,2,3/4,8,6") }
+    }
+
+    sync()
+    save(:base, "1,2,3/4,15,6")
+    sync()
+    expect values_in(:eco) == "1,2,3/4,8,6"
+  })
+}
+
 const last_operation = 400
 
 test "half of a number isn't passed on, whenever its writer finishes" {

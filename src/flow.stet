@@ -44,6 +44,20 @@ pub fn follow(record: Record?, own: Grid<Value>, parent: Grid<Value>) -> Record?
   Record { axes: own.axes, rows }
 }
 
+// Returns the record on the table's axes, with the cells that it lacked. It takes in no edit and
+// no change to the parent, which are left for `follow`. Returns none if the table has to be held.
+pub fn adopt(record: Record?, own: Grid<Value>, parent: Grid<Value>) -> Record? {
+  if own.axes != parent.axes { return none }
+  rows = List.filled_by(own.axes.loads.size, row => {
+    List.filled_by(own.axes.speeds.size, column => {
+      was = recorded(record, own.axes.point(row, column))
+      was else next_cell(none, own.rows[row][column], parent.rows[row][column])
+    })
+  })
+
+  Record { axes: own.axes, rows }
+}
+
 fn recorded(record: Record?, point: grids.Point) -> read Cell? { (try record).get(point) }
 
 // A cell that the record doesn't have counts as tuned if it differs from the parent's.

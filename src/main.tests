@@ -151,6 +151,21 @@ test "a copy that's listed while its parent is due an update inherits that updat
   })
 }
 
+test "a column that's copied from a parent that's due an update inherits that update" {
+  with_family(() => {
+    copied = ",1000,2000,3000,4000\n20,1,2,3,8\n"
+    write_file("cal/base.csv", copied)
+    write_file("cal/cars/sport.csv", copied)
+    sync(exit_code: 3)
+
+    edited = ",1000,2000,3000,4000\n20,1,2,3,9\n"
+    write_file("cal/track.csv", copied)
+    write_file("cal/base.csv", edited)
+    sync()
+    expect read_file("cal/track.csv") == edited
+  })
+}
+
 test "a variant keeps its overrides while it's unlisted, and under a new parent" {
   with_family(() => {
     save(:sport, "1,9,3")

@@ -71,13 +71,25 @@ fn Visit.start(files: Store, name: Str) -> Visit {
   }
 }
 
-// Gives a new variant its first record, in which the cells that differ from the parent's are
-// overrides.
+// Records the cells of a new variant, or those at a new breakpoint. The ones that differ from the
+// parent's are overrides.
 fn Visit.adopt(self, files: Store, parent: Visit) {
-  if files.has_record(@name) { return }
   own = @sheet else return
   source = parent.sheet else return
-  record = flow.follow(none, own.grid, source.grid) else return
+
+  var was: flow.Record? = none
+  if files.has_record(@name) {
+    // An open table may lack rows that are still to be written, whose overrides mustn't be dropped.
+    if @is_open { return }
+    {
+      if files.recorded_axes(@name) == own.grid.axes { return }
+      was = files.record(@name)
+    } catch _ {
+      return  // `follow` reports a record that can't be read.
+    }
+  }
+
+  record = flow.adopt(was, own.grid, source.grid) else return
   files.save_record(@name, record)
   Log.line("found {@name} with overrides: {flow.override_count(record)}")
 }

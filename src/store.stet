@@ -22,6 +22,7 @@ import io
 import sha256
 import system { FileTime }
 import ./flow { Record }
+import ./grids { Axes }
 import ./manifest { review_file_name, state_folder }
 
 pub const draft_name = "{state_folder}-draft"
@@ -31,6 +32,12 @@ const rescued_mark = ".rescued-"
 
 data Saved { record: Record }
 Saved is Bytes { is_saved = true }
+
+// A Saved whose cells aren't decoded, which is most of the cost of reading one.
+data Outline { record: GridOutline }
+data GridOutline { axes: Axes }
+Outline is Bytes
+GridOutline is Bytes { removed = ["rows"] }
 
 // `modified` is when the table was last saved before the update.
 data Intent { name: Text, before: Text, after: Text, record: Record, modified: FileTime? = none }
@@ -87,6 +94,10 @@ pub fn Store.save_review(self, text: Str) {
 }
 
 pub fn Store.has_record(self, name: Str) -> Bool { @folder.exists(record_file(name)) }
+
+pub fn Store.recorded_axes(self, name: Str) -> Axes? {
+  (try @load<Outline>(record_file(name))).record.axes
+}
 
 // Fails with `changed` if the table came back during this run, and its update isn't settled yet.
 pub fn Store.record(self, name: Str) -> Record? {
