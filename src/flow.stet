@@ -47,6 +47,20 @@ pub fn follow(record: Record?, own: Grid<Value>, parent: Grid<Value>) -> Record?
 // Returns the record on the table's axes, with the cells that it lacked. It takes in no edit and
 // no change to the parent, which are left for `follow`. Returns none if the table has to be held.
 pub fn adopt(record: Record?, own: Grid<Value>, parent: Grid<Value>) -> Record? {
+  claim (result is none) == (own.axes != parent.axes)
+  claim if result is some(next) {
+    next.axes == own.axes and every row in 0..own.axes.loads.size {
+      every column in 0..own.axes.speeds.size {
+        cell = next.rows[row][column]
+        if recorded(record, own.axes.point(row, column)) is some(was) {
+          cell == was
+        } else {
+          obeys_rules(none, own.rows[row][column], parent.rows[row][column], cell)
+        }
+      }
+    }
+  }
+
   if own.axes != parent.axes { return none }
   rows = List.filled_by(own.axes.loads.size, row => {
     List.filled_by(own.axes.speeds.size, column => {
@@ -69,17 +83,36 @@ spec fn obeys_rules(was: Cell?, own: Value, parent: Value, next: Cell) -> Bool {
   }
 
   if is_tuned {
-    next.origin is :overridden(_) and next.value == own
+    next.value == own
+      and next.origin is :overridden(base)
+      and base == tuned_against(was, own, parent)
   } else {
-    next.origin is :inherited(_) and next.value == parent
+    next.value == parent and next.origin is :inherited(earlier) and earlier == replaced(was, parent)
   }
+}
+
+// An override's base stays put until someone reviews it, so no move is forgotten. A new one's base
+// is the value that its engineer saw.
+spec fn tuned_against(was: Cell?, own: Value, parent: Value) -> Value {
+  cell = was else return parent
+  match cell.origin {
+    :overridden(base) => base
+    :inherited(earlier) => if earlier.has(own) { own } else { cell.value }
+  }
+}
+
+// What an inherited cell has to remember. The 16 is from NOTES.md, and is written out so that it
+// checks `remembered_values`.
+spec fn replaced(was: Cell?, parent: Value) -> [Value] {
+  cell = was else return []
+  :inherited(earlier) = cell.origin else return []
+  if cell.value == parent { return earlier }
+  history = earlier + [cell.value]
+  history[max(history.size - 16, 0)..]
 }
 
 fn next_cell(was: Cell?, own: Value, parent: Value) -> Cell {
   claim obeys_rules(was, own, parent, result)
-
-  // An override's base stays put until someone reviews it, so no move is forgotten.
-  claim if was is some(cell) and cell.origin is :overridden(_) { result.origin == cell.origin }
 
   cell = was else return Cell {
     value: own,
@@ -135,4 +168,19 @@ pub proof fn an_edit_lasts(was: Cell, edited: Value, parent: Value, later_parent
   require edited != was.value
 
   claim next_cell(next_cell(was, edited, parent), edited, later_parent).value == edited
+}
+
+// An edit doesn't hide a move of the base in the same pass, unless the cell ends up at that base.
+pub proof fn an_edit_hides_no_move(was: Cell, edited: Value, parent: Value) {
+  require was.origin is :inherited(_), edited != was.value, parent != was.value, edited != parent
+
+  claim next_cell(was, edited, parent).origin is :overridden(base) and base != parent
+}
+
+// An editor that saves its stale copy over an update doesn't undo that update unnoticed.
+pub proof fn a_stale_save_is_noticed(was: Cell, parent: Value) {
+  require was.origin is :inherited(_), parent != was.value
+
+  claim next_cell(next_cell(was, was.value, parent), was.value, parent).origin
+    == :overridden(was.value)
 }
