@@ -14,6 +14,7 @@ pub data Position { row: Size, column: Size }
 
 pub fn Axes.point(self, row: Size, column: Size) -> Point {
   require row < @loads.size, column < @speeds.size
+  claim result.load == @loads[row] and result.speed == @speeds[column]
 
   Point { speed: @speeds[column], load: @loads[row] }
 }

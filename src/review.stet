@@ -16,6 +16,13 @@ pub data Item { name: Text, finding: Finding }
 // Returns the overrides whose parent no longer has the value that they were tuned against.
 pub fn moved_bases(record: Record, parent: Grid<Value>) -> List<Finding> {
   require record.axes == parent.axes
+  claim every at: Position {
+    if move_at(record, parent, at) is some(finding) { result.has(finding) }
+  }
+
+  claim every finding in result {
+    any at: Position { move_at(record, parent, at) == finding }
+  }
 
   moved_positions(record, parent).map(at => {
     cell = record.rows[at.row][at.column]
@@ -27,6 +34,14 @@ pub fn moved_bases(record: Record, parent: Grid<Value>) -> List<Finding> {
       parent.rows[at.row][at.column],
     )
   })
+}
+
+pub spec fn move_at(record: Record, parent: Grid<Value>, at: Position) -> Finding? {
+  if not (record.axes.has(at) and parent.axes.has(at)) { return none }
+  (cell, now) = (record.rows[at.row][at.column], parent.rows[at.row][at.column])
+  :overridden(was) = cell.origin else return none
+  if was == now { return none }
+  :base_moved(at: record.axes.point(at.row, at.column), tuned: cell.value, was: was, now: now)
 }
 
 fn moved_positions(record: Record, parent: Grid<Value>) -> List<Position> {
@@ -52,23 +67,41 @@ table Direction | rows: Size | columns: Size {
 
 // Returns each pair of neighbors that differ by more than `limit`.
 pub fn abrupt_steps(grid: Grid<Value>, limit: Value) -> List<Finding> {
-  var findings = List<Finding>()
-  for direction in Direction.all {
-    for at in step_positions(grid, direction, limit) {
-      (row, column) = (at.row + direction.rows, at.column + direction.columns)
-      findings.push(
-        :abrupt_step(
-          at: grid.axes.point(at.row, at.column),
-          value: grid.rows[at.row][at.column],
-          neighbor: grid.axes.point(row, column),
-          neighbor_value: grid.rows[row][column],
-          limit: limit,
-        )
-      )
-    }
+  claim every at: Position, next: Position {
+    if step_between(grid, at, next, limit) is some(finding) { result.has(finding) }
   }
 
-  findings
+  claim every finding in result {
+    any at: Position, next: Position { step_between(grid, at, next, limit) == finding }
+  }
+
+  steps_along(grid, :next_speed, limit) + steps_along(grid, :next_load, limit)
+}
+
+spec fn step_between(grid: Grid<Value>, at: Position, next: Position, limit: Value) -> Finding? {
+  is_next = (next.row == at.row and next.column == at.column + 1)
+    or (next.row == at.row + 1 and next.column == at.column)
+  if not (is_next and is_abrupt(grid, at, next.row, next.column, limit)) { return none }
+  :abrupt_step(
+    at: grid.axes.point(at.row, at.column),
+    value: grid.rows[at.row][at.column],
+    neighbor: grid.axes.point(next.row, next.column),
+    neighbor_value: grid.rows[next.row][next.column],
+    limit: limit,
+  )
+}
+
+fn steps_along(grid: Grid<Value>, direction: Direction, limit: Value) -> List<Finding> {
+  step_positions(grid, direction, limit).map(at => {
+    (row, column) = (at.row + direction.rows, at.column + direction.columns)
+    Finding.abrupt_step(
+      at: grid.axes.point(at.row, at.column),
+      value: grid.rows[at.row][at.column],
+      neighbor: grid.axes.point(row, column),
+      neighbor_value: grid.rows[row][column],
+      limit: limit,
+    )
+  })
 }
 
 fn step_positions(grid: Grid<Value>, direction: Direction, limit: Value) -> List<Position> {
