@@ -141,6 +141,13 @@ pub fn decided(cell: Cell, parent: Value, decision: Decision) -> Cell {
   claim next_cell(result, cell.value, parent).value
     == if decision is :keep { cell.value } else { parent }
 
+  // A kept override is listed again only when the parent leaves the value that was reviewed.
+  claim if decision is :keep {
+    every later: Value {
+      next_cell(result, cell.value, later).origin == :overridden(parent)
+    }
+  }
+
   Cell { ..cell, origin: if decision is :keep { :overridden(parent) } else { :inherited([]) } }
 }
 
