@@ -25,14 +25,28 @@ data Row { name: Text, parent: Text?, max_step: Text? }
 Row is csv.Csv { name as "table" }
 
 pub fn Manifest.read(text: Str) -> Manifest {
-  var waiting = csv.decode<Row>(text, ',', csv.RecordOptions { trim_cells: true }) catch e {
+  var rows = csv.decode<Row>(text, ',', csv.RecordOptions { trim_cells: true }) catch e {
     fail Invalid { reason: "{e}" }
   }
 
-  waiting.retain(row => row != Row { name: "", parent: none, max_step: none })
-  check_names(waiting)
-  var manifest = Manifest { tables: [] }
+  rows.retain(row => row != Row { name: "", parent: none, max_step: none })
+  Manifest.of(rows)
+}
+
+fn Manifest.of(rows: [Row]) -> Manifest {
+  // No listed table is dropped, and none is added.
+  claim if succeeds {
+    result.tables.size == rows.size and every row in rows { has_row(result.tables, row) }
+  }
+
+  claim if succeeds { has_no_repeat(rows) }
+
+  check_names(rows)
+  var manifest = Manifest { tables: [] }, waiting = copy rows
   while waiting.first() is some(first) {
+    invariant manifest.tables.size + waiting.size == rows.size
+    invariant every row in rows { waiting.has(row) or has_row(manifest.tables, row) }
+
     ready = waiting.find_where(row => manifest.has_parent_of(row))
       else fail Invalid { reason: "the parents of {first.name} go around in a circle" }
 
@@ -42,6 +56,28 @@ pub fn Manifest.read(text: Str) -> Manifest {
   manifest
 }
 
+spec fn has_no_repeat(rows: [Row]) -> Bool {
+  every at, row in rows {
+    every earlier in 0..at { rows[earlier].name != row.name }
+  }
+}
+
+spec fn has_row(tables: [Table], row: Row) -> Bool {
+  any entry in tables { matches_row(tables, entry, row) }
+}
+
+// A table has the parent that its row names, and the row's step limit or else that parent's.
+spec fn matches_row(tables: [Table], entry: Table, row: Row) -> Bool {
+  parent = if entry.parent is some(index) { tables.get(index) } else { none }
+  entry.name == row.name
+    and parent?.name == row.parent
+    and if row.max_step is some(text) {
+      Value.read(text) == entry.max_step
+    } else {
+      parent?.max_step == entry.max_step
+    }
+}
+
 pub fn Manifest.find(self, name: Str) -> Size? { @tables.find_where(entry => entry.name == name) }
 
 fn Manifest.has_parent_of(self, row: Row) -> Bool {
@@ -49,6 +85,15 @@ fn Manifest.has_parent_of(self, row: Row) -> Bool {
 }
 
 fn Manifest.add(edit self, row: Row) {
+  proved require @has_parent_of(row)
+  claim if succeeds {
+    @tables.size == (old @tables).size + 1 and has_row(@tables, row)
+  }
+
+  claim every earlier: Row {
+    if has_row(old @tables, earlier) { has_row(@tables, earlier) }
+  }
+
   parent = if row.parent is some(name) { @find(name) } else { none }
   max_step = if row.max_step is some(text) {
     read_step(text)
@@ -68,8 +113,12 @@ fn read_step(text: Str) -> Value? {
 }
 
 fn check_names(rows: [Row]) {
+  claim if succeeds { has_no_repeat(rows) }
+
   var names = Set<Text>()
-  for row in rows {
+  for at, row in rows {
+    invariant has_no_repeat(rows[..at]) and every earlier in 0..at { names.has(rows[earlier].name) }
+
     if not can_name_table(row.name) { fail Invalid { reason: "`{row.name}` can't name a table" } }
     if names.has(row.name) { fail Invalid { reason: "{row.name} is listed twice" } }
     names.add(row.name)

@@ -34,3 +34,37 @@ test "a table can't be outside the folder, or be one of calflow's files" {
   )
   expect summary("{name},,1") == "`{name}` can't name a table"
 }
+
+// A table's own limit is its number. Returns none if its parents go in a circle or give it no
+// limit.
+fn plain_limit(parents: [Int?], has_limits: [Bool], table_number: Int) -> Int? {
+  var line: List<Int> = [table_number]
+  while parents[line[line.size - 1]] is some(parent) {
+    if line.has(parent) { return none }
+    line.push(parent)
+  }
+
+  line.first_where(number => has_limits[number])
+}
+
+test "every list of three tables is read as it's written, unless it has a circle or lacks a limit" {
+  parents: List<Int?> = List.filled_by(3, _ => each(none, some(0), some(1), some(2)))
+  has_limits = List.filled_by(3, _ => each(true, false))
+  parent_names = parents.map(parent => parent.map(number => "t{number}"))
+  var text = "table,parent,max_step\n"
+  for number, parent in parent_names {
+    text.add("t{number},{parent else ""},{if has_limits[number] { "{number}" } else { "" }}\n")
+  }
+
+  limits = List.filled_by(3, number => plain_limit(parents, has_limits, number))
+  if limits.has(none) {
+    expect Manifest.read(text) fails Invalid { .. }
+    return
+  }
+
+  tables = Manifest.read(text).tables
+  by_name = tables.sorted_by(entry => entry.name[..])
+  expect by_name.map(entry => entry.name) == ["t0", "t1", "t2"]
+  expect by_name.map(entry => entry.parent.map(index => tables[index].name)) == parent_names
+  expect by_name.map(entry => "{entry.max_step}".to_int()) == limits
+}
