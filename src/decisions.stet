@@ -25,7 +25,7 @@ pub fn apply(files: Store, name: Str, point: Point, decision: Decision) -> Text 
       and last Store.record(_, name) returned some(was)
       and (any read_grid(_, own) returned grid { own == name and grid == flow.values_of(was) })
       and any read_grid(_, above) returned grid {
-        is_parent(above, name) and is_decided(was, grid, point, decision, saved)
+        pass.is_parent(above, name) and is_decided(was, grid, point, decision, saved)
       }
   }
 
@@ -51,14 +51,6 @@ pub fn apply(files: Store, name: Str, point: Point, decision: Decision) -> Text 
   match decision {
     :keep => "{name} keeps {cell.value} at {place}, where {parent_name} has {base}"
     :inherit => "{name} gives up {cell.value} at {place}, and inherits {base} from {parent_name}"
-  }
-}
-
-spec fn is_parent(parent: Str, variant: Str) -> Bool {
-  any pass.read_manifest(_) returned listed {
-    any entry in listed.tables {
-      entry.name == variant and entry.parent is some(index) and listed.tables[index].name == parent
-    }
   }
 }
 

@@ -22,6 +22,19 @@ type Command =
 
 Command is cli.Cli
 
+// The only way to replace a table is through `Visit.follow`, whose claims say what it may write.
+claim never uses Store.update except [pass.Visit.follow]
+
+claim never uses files except [
+  files.read,
+  io.Folder.open_to_edit,
+  Store.open,
+  Store.settle,
+  Store.update,
+  Store.save_record,
+  Store.save_review,
+]
+
 const exit_failed: u8 = 1
 const exit_held: u8 = 3
 

@@ -19,6 +19,14 @@ data Visit { name: Text, sheet: Sheet?, is_open: Bool = false, findings: List<Fi
 
 // Returns the review list, which it has also saved.
 pub fn run(files: Store) -> List<Item> {
+  claim before Visit.adopt(visit, _, above) { is_parent(above.name, visit.name) }
+  claim before Visit.follow(visit, _, above) { is_parent(above.name, visit.name) }
+
+  // There's only one intent, so the next update would wipe out that of one which failed.
+  claim before Store.update {
+    after Store.update failed { Store.settle returned _ }
+  }
+
   tables = read_manifest(files).tables
   var visits = tables.map(entry => Visit.start(files, entry.name))
 
@@ -29,6 +37,9 @@ pub fn run(files: Store) -> List<Item> {
 
   var items = List<Item>()
   for index, entry in tables {
+    invariant visits.size == tables.size
+      and every at, visit in visits { visit.name == tables[at].name }
+
     if entry.parent is some(parent) {
       visits.edit_two(index, parent, (visit, above) => visit.follow(files, above)) catch e {
         visits[index].findings.push(:held("{e}"))
@@ -47,6 +58,14 @@ pub fn run(files: Store) -> List<Item> {
   items
 }
 
+pub spec fn is_parent(parent: Str, variant: Str) -> Bool {
+  any read_manifest(_) returned listed {
+    any entry in listed.tables {
+      entry.name == variant and entry.parent is some(index) and listed.tables[index].name == parent
+    }
+  }
+}
+
 // Nothing flows without the manifest. The review list says so, since that's where engineers look.
 pub fn read_manifest(files: Store) -> Manifest {
   Manifest.read(files.read(manifest.file_name).text) catch e {
@@ -57,6 +76,8 @@ pub fn read_manifest(files: Store) -> Manifest {
 }
 
 fn Visit.start(files: Store, name: Str) -> Visit {
+  claim result.name == name
+
   {
     contents = files.read(name)
     Visit { name, sheet: Sheet.read(contents.text), is_open: contents.is_open }
@@ -95,6 +116,19 @@ fn Visit.adopt(self, files: Store, parent: Visit) {
 }
 
 fn Visit.follow(edit self, files: Store, parent: Visit) {
+  claim @name == old @name
+  claim before Store.update(_, name, old_text, new_text, next) {
+    is_next_record(old self, parent, name, next)
+      and last Store.is_read_only(_, name) returned false
+      and (old @sheet)?.text == old_text
+      and last Sheet.read(new_text) returned written
+      and written.grid == flow.values_of(next)
+  }
+
+  claim before Store.save_record(_, name, next) {
+    is_next_record(old self, parent, name, next)
+  } except [Store.update]
+
   own = @sheet else return
   source = parent.sheet else fail Held { reason: "its parent {parent.name} can't be read" }
   record = files.record(@name)
@@ -123,6 +157,16 @@ fn Visit.follow(edit self, files: Store, parent: Visit) {
   if overrides != (record.map(was => flow.override_count(was)) else 0) {
     Log.line("overrides in {@name}: {overrides}")
   }
+}
+
+// The table isn't open, and `next` is what the rules make of its record, its file and its parent.
+spec fn is_next_record(visit: Visit, parent: Visit, name: Str, next: flow.Record) -> Bool {
+  name == visit.name
+    and not visit.is_open
+    and visit.sheet is some(own)
+    and parent.sheet is some(source)
+    and last Store.record(_, name) returned was
+    and flow.follow(was, own.grid, source.grid) == next
 }
 
 fn Visit.items(self, max_step: values.Value) -> List<Item> {
