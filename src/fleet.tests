@@ -1,6 +1,7 @@
 // A wider folder than the family's, for what a chain of one-row tables can't show. base has the
 // variants sport and eco, which share a folder and so a draft's name, and sport has the variant
 // track. Each table has two loads, and its values are written as in 1,2,3/4,5,6.
+import file_details
 import io
 import server/scenarios { read_file, write_file }
 import ./family { review_rows, sync }
@@ -45,6 +46,12 @@ pub fn in_folder<T: Owned>(action: fn(io.Folder) -> T fails io.Error) -> T {
 }
 
 pub fn save(member: Member, values: Str) { write_file(member.path(), table_text(values)) }
+
+pub fn set_mode(member: Member, mode: Int) {
+  folder: Path = "cal"
+  path = folder.inside(member.file) else panic("it's in the folder")
+  file_details.chmod(path, mode) catch e { panic("{e}") }
+}
 
 // An editor has the table open for writing until the result is dropped.
 pub fn open_editor(member: Member) -> io.File {

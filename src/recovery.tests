@@ -3,8 +3,8 @@ import file_details
 import server/scenarios { main_host, remove_file, run_command, write_file }
 import ./family { review_rows, sync }
 import ./fleet {
-  Member, all_values, expect_no_new_override, in_folder, listing, open_editor, save, values_in,
-  with_update_due,
+  Member, all_values, expect_no_new_override, in_folder, listing, open_editor, save, set_mode,
+  values_in, with_update_due,
 }
 
 with scenarios
@@ -26,10 +26,6 @@ fn after_a_crash(scene: fn()) {
 }
 
 fn move(from: Str, to: Str) { in_folder(folder => folder.rename(from, to)) }
-
-fn set_mode(path: Path, mode: Int) {
-  file_details.chmod(path, mode) catch e { panic("{e}") }
-}
 
 test "after a crash, a table can be missing for a while" {
   after_a_crash(() => {
@@ -86,7 +82,7 @@ test "after a crash, a table that can't be opened holds up no other" {
       file_details.make_symlink("../aside", "cal/cars/sport.csv") catch e { panic("{e}") }
     } else {
       save(:sport, "")
-      set_mode("cal/cars/sport.csv", 0)
+      set_mode(:sport, 0)
     }
 
     sync(exit_code: 3)

@@ -1,0 +1,299 @@
+// Long random histories of the fleet, run through the whole program and through a plain model of
+// SPEC.md and NOTES.md. Unlike the short ones in model.tests, they have holds, changes of axes and
+// changes to calflow.csv.
+import io
+import random { Rng }
+import server/scenarios { read_file, run_command, write_file }
+import ./family { review_rows }
+import ./fleet { Member, in_folder, open_editor, set_mode, with_fleet }
+
+with scenarios
+
+data Place { speed: Int, load: Int }
+data Shape { speeds: List<Int>, loads: List<Int> }
+
+const shapes: List<Shape> = [
+  Shape { speeds: [1000, 2000, 3000], loads: [20, 80] },
+  Shape { speeds: [1000, 2000, 3000], loads: [80, 20] },
+  Shape { speeds: [1000, 1500, 2000], loads: [20, 80] },
+  Shape { speeds: [3000, 2000], loads: [20, 50, 80] },
+]
+
+fn Shape.places(self) -> List<Place> {
+  @loads.flat_map(load => @speeds.map(speed => Place { speed, load }))
+}
+
+data Listed { member: Member, parent: Member? = none, limit: Int? = none }
+
+fn base(member: Member, limit: Int) -> Listed { Listed { member, limit } }
+
+fn variant(member: Member, parent: Member, limit: Int? = none) -> Listed {
+  Listed { member, parent, limit }
+}
+
+// Parents come first here. manifest.tests has the other orders.
+const listings: List<List<Listed>> = [
+  [base(:base, 50), variant(:sport, :base), variant(:eco, :base), variant(:track, :sport)],
+  [base(:base, 50), variant(:eco, :base, 3), variant(:sport, :eco), variant(:track, :sport)],
+  [base(:base, 49), variant(:eco, :base), base(:track, 51), variant(:sport, :track)],
+  [base(:base, 50), variant(:track, :base)],
+  [base(:eco, 50), variant(:base, :eco), variant(:sport, :base)],
+]
+
+type Condition = usual | open | read_only | missing
+
+// `base` is none unless the cell is an override. `replaced` has what the watcher overwrote.
+data SeenCell { number: Int, base: Int? = none, replaced: List<Int> = [] }
+
+// `numbers` is what the file holds, and `seen` is what calflow should remember.
+data ModelTable {
+  shape: Shape,
+  numbers: Map<Place, Int>,
+  seen: Map<Place, SeenCell> = Map(),
+  seen_shape: Shape? = none,
+  condition: Condition = :usual,
+}
+
+data Model { tables: List<ModelTable>, listing: List<Listed>, review: List<Text> = [] }
+
+fn Model.new() -> Model {
+  var numbers = Map<Place, Int>()
+  for at, place in shapes[0].places() { numbers[place] = at + 1 }
+  tables = Member.all.map(_ => ModelTable { shape: shapes[0], numbers })
+  var model = Model { tables, listing: listings[0] }
+  model.pass()
+  model
+}
+
+fn ModelTable.number(self, place: Place) -> Int {
+  @numbers.get(place) else panic("it's on the axes")
+}
+
+fn ModelTable.text(self) -> Text {
+  var text = "load/rpm,{@shape.speeds.map(speed => "{speed}").join(",")}\n"
+  for load in @shape.loads {
+    cells = @shape.speeds.map(speed => "{@number(Place { speed, load })}")
+    text.add("{load},{cells.join(",")}\n")
+  }
+
+  text
+}
+
+fn ModelTable.lines_up_with(self, above: ModelTable) -> Bool {
+  @condition != :missing and above.condition != :missing and @shape == above.shape
+}
+
+// Returns what's remembered of each cell that the file has. A new one is an override if it differs.
+fn ModelTable.cells(self, above: ModelTable) -> Map<Place, SeenCell> {
+  Map.of(@shape.places(), place => {
+    (number, inherited) = (@number(place), above.number(place))
+    fresh = SeenCell { number, base: if number == inherited { none } else { inherited } }
+    (place, @seen.get(place) else fresh)
+  })
+}
+
+fn ModelTable.remember(edit self, take cells: Map<Place, SeenCell>) {
+  @seen = cells
+  @seen_shape = @shape
+}
+
+fn Model.pass(edit self) {
+  for entry in @listing {
+    above = @tables[Int(entry.parent else continue)]
+    edit own = @tables[Int(entry.member)]
+    if own.lines_up_with(above) and (own.condition != :open or own.seen_shape is none) {
+      own.remember(own.cells(above))
+    }
+  }
+
+  @review.clear()
+  for entry in @listing {
+    var rows = List<Text>()
+    if @tables[Int(entry.member)].condition == :missing {
+      rows.push("held,,,it can't be read: no such file or folder")
+    } else {
+      if entry.parent is some(parent) {
+        above = @tables[Int(parent)]
+        rows = @tables[Int(entry.member)].follow(above, parent.file)
+      }
+
+      rows.append(@tables[Int(entry.member)].steps(@limit(entry.member)))
+    }
+
+    for row in rows { @review.push("{entry.member.file},{row}") }
+  }
+}
+
+// Returns the table's moved bases, and why it's held.
+fn ModelTable.follow(edit self, above: ModelTable, parent: Str) -> List<Text> {
+  if above.condition == :missing { return ["held,,,its parent {parent} can't be read"] }
+  if above.shape != @shape { return ["held,,,its axes differ from those of {parent}"] }
+
+  var cells = @cells(above), numbers = Map<Place, Int>(), rows = List<Text>()
+  for place in @shape.places() {
+    edit cell = cells.get(place) else panic("it's on the axes")
+    (number, now) = (@number(place), above.number(place))
+    if number != cell.number and cell.base is none {
+      cell.base = if cell.replaced.last_items(16).has(number) { number } else { cell.number }
+    }
+
+    cell.number = if cell.base is none { now } else { number }
+    if cell.number != number { cell.replaced.push(number) }
+    numbers[place] = cell.number
+    if cell.base is some(was) and was != now {
+      detail = "kept {number} while the base went from {was} to {now}"
+      rows.push("base moved,{place.speed},{place.load},{detail}")
+    }
+  }
+
+  if numbers != @numbers and @condition != :usual {
+    until = if @condition == :open { "another program closes it" } else { "it's writable" }
+    rows.push("held,,,its update waits until {until}")
+  } else if @condition != :open {
+    @numbers = numbers
+    @remember(cells)
+  }
+
+  rows
+}
+
+fn ModelTable.steps(self, limit: Int) -> List<Text> {
+  places = @shape.places()
+  width = @shape.speeds.size
+  var pairs = List<(Place, Place)>()
+  for at in 1..places.size {
+    if at % width != 0 { pairs.push((places[at - 1], places[at])) }
+  }
+
+  for at in width..places.size { pairs.push((places[at - width], places[at])) }
+
+  pairs.filter_map(((here, there)) => {
+    (from, to) = (@number(here), @number(there))
+    if (from - to).abs() <= limit { return none }
+    step = "from {from} to {to} at speed {there.speed} and load {there.load}"
+    some("abrupt step,{here.speed},{here.load},{step} is more than {limit}")
+  })
+}
+
+fn Model.entry(self, member: Member) -> Listed? {
+  @listing.first_where(entry => entry.member == member)
+}
+
+fn Model.limit(self, member: Member) -> Int {
+  entry = @entry(member) else panic("it's listed")
+  entry.limit else @limit(entry.parent else panic("a base has a limit"))
+}
+
+// Returns false if the decision is refused.
+fn Model.decide(edit self, command: Str, member: Member, place: Place) -> Bool {
+  above = @tables[Int(@entry(member)?.parent else return false)]
+  edit own = @tables[Int(member)]
+  if not own.lines_up_with(above) or own.seen_shape != own.shape { return false }
+  if own.seen.any((at, cell) => cell.number != own.number(at)) { return false }
+  if own.seen.get(place)?.base is none { return false }
+  reviewed = if command == "keep" { some(above.number(place)) } else { none }
+  own.seen[place] = SeenCell { number: own.number(place), base: reviewed }
+  true
+}
+
+fn Model.exit_code(self) -> Int {
+  if @review.any(row => row.contains(",held,")) { 3 } else { 0 }
+}
+
+// Runs the program with each table in its condition, and expects it to end up as the model has.
+fn Model.expect_same_after(self, command: Str, exit_code: Int) {
+  var editors = List<io.File>()
+  for member in Member.all {
+    match @tables[Int(member)].condition {
+      :usual => {}
+      :open => editors.push(open_editor(member))
+      :read_only => set_mode(member, 0o444)
+      :missing => in_folder(folder => folder.rename(member.file, member.name))
+    }
+  }
+
+  expect run_command(command).exit_code == exit_code
+  editors.clear()
+  expect review_rows() == @review
+  for member in Member.all {
+    own = @tables[Int(member)]
+    if own.condition == :missing {
+      in_folder(folder => folder.rename_new(member.name, member.file))
+    }
+
+    if own.condition == :read_only { set_mode(member, 0o644) }
+    expect read_file(member.path()) == own.text()
+  }
+}
+
+fn pick<T: Copy>(edit rng: Rng, choices: [T]) -> T { choices[rng.below(choices.size)] }
+
+fn Model.save(self, member: Member) { write_file(member.path(), @tables[Int(member)].text()) }
+
+// New cells get the parent's values where it has them, as NOTES.md advises.
+fn Model.reshape(edit self, member: Member, shape: Shape) {
+  above = @tables[Int(@entry(member)?.parent else member)]
+  edit own = @tables[Int(member)]
+  own.numbers = Map.of(shape.places(), place => {
+    (place, own.numbers.get(place) else above.numbers.get(place) else 1)
+  })
+
+  own.shape = shape
+  @save(member)
+}
+
+fn Model.change_something(edit self, edit rng: Rng) {
+  member = pick(edit rng, Member.all)
+  match rng.below(16) {
+    0 => {
+      @listing = pick(edit rng, listings)
+      lines = @listing.map(entry => {
+        limit = entry.limit.map(number => "{number}") else ""
+        "{entry.member.file},{entry.parent?.file else ""},{limit}\n"
+      })
+
+      write_file("cal/calflow.csv", "table,parent,max_step\n{lines.join("")}")
+    }
+    1 => @reshape(member, pick(edit rng, shapes))
+    2 | 3 => {
+      // Most of the tables catch up with this one's axes.
+      shape = @tables[Int(member)].shape
+      for other in Member.all {
+        if rng.below(6) > 0 { @reshape(other, shape) }
+      }
+    }
+    4 | 5 => @tables[Int(member)].condition = pick(edit rng, Condition.all)
+    6 | 7 => for edit own in @tables { own.condition = :usual }
+    else => {
+      // With so few values, edits often match the parent or undo each other. 52 makes a step.
+      edit own = @tables[Int(member)]
+      own.numbers[pick(edit rng, own.shape.places())] = pick(edit rng, [1, 2, 3, 52])
+      @save(member)
+    }
+  }
+}
+
+test "a long history of edits, holds, axes and manifests matches a plain model" (seed: u32) {
+  set_time_limit(120s)
+  with_fleet(() => {
+    var model = Model.new(), rng = random.new(seed)
+    for _ in 0..50 {
+      for _ in 0..rng.below(5) { model.change_something(edit rng) }
+      model.pass()
+      command = pick(edit rng, ["sync", "sync", "keep", "inherit", "inherit"])
+      if command == "sync" {
+        model.expect_same_after("sync cal", model.exit_code())
+        continue
+      }
+
+      member = pick(edit rng, Member.all)
+      place = pick(edit rng, model.tables[Int(member)].shape.places())
+      is_accepted = model.decide(command, member, place)
+      if is_accepted { model.pass() }
+      model.expect_same_after(
+        "{command} cal {member.file} {place.speed} {place.load}",
+        if is_accepted { model.exit_code() } else { 1 },
+      )
+    }
+  })
+}
