@@ -125,9 +125,7 @@ fn Visit.follow(edit self, files: Store, parent: Visit) {
       and written.grid == flow.values_of(next)
   }
 
-  claim before Store.save_record(_, name, next) {
-    is_next_record(old self, parent, name, next)
-  } except [Store.update]
+  claim before Store.save_record(_, name, next) { is_next_record(old self, parent, name, next) }
 
   own = @sheet else return
   source = parent.sheet else fail Held { reason: "its parent {parent.name} can't be read" }

@@ -48,6 +48,12 @@ pub type Store { folder: read io.Folder, lock: io.Lock }
 
 // Waits for its turn, and then settles any update that was interrupted.
 pub fn Store.open(folder: io.Folder) -> Store {
+  claim before Store.settle {
+    io.Folder.lock returned _ and io.Folder.sync(_, state_folder) returned _
+  }
+
+  claim if succeeds { Store.settle returned _ }
+
   check_folder(folder)
   store = Store { folder, lock: folder.lock() }
   folder.make_folders(state_folder)
@@ -116,6 +122,14 @@ pub fn Store.save_record(self, name: Str, record: Record) {
 // Replaces a table and its record. Fails with `changed` unless the table still holds `before`.
 // After any failure, call `settle` before anything else.
 pub fn Store.update(self, name: Str, before: Str, after: Str, record: Record) {
+  // A second swap only puts a displaced save back.
+  claim before io.Folder.swap {
+    is_prepared(name, before, after) or io.Folder.swap returned _
+  }
+
+  claim before io.Folder.rename { is_prepared(name, before, after) }
+  claim if succeeds { Store.settle_intent returned true }
+
   draft = draft_file(name)
   @folder.remove(draft, durable: false)  // A crash before step 2 may have left one.
   @folder.stage(name, after, at: draft)
@@ -128,6 +142,15 @@ pub fn Store.update(self, name: Str, before: Str, after: Str, record: Record) {
   if not @holds(name, before) { fail @folder.error(name, :changed) }
   if not @folder.swap(draft, name) { @folder.rename(draft, name) }  // NFS can't swap.
   if not @settle_intent(intent) { fail @folder.error(name, :changed) }
+}
+
+// The draft, the old table and the intent are on the disk, and the table was unchanged at last
+// look.
+spec fn is_prepared(name: Str, old_text: Str, new_text: Str) -> Bool {
+  io.Folder.stage(_, name, new_text) returned _
+    and Store.sync_table(_, name) returned _
+    and io.Folder.save(_, intent_file) returned _
+    and last Store.holds(_, name, old_text) returned true
 }
 
 // Finishes or drops the update that's under way, if there is one. It's safe to interrupt.
@@ -157,6 +180,11 @@ fn Store.can_find(self, path: Str) -> Bool {
 
 // Returns whether the update stands.
 fn Store.settle_intent(self, intent: Intent) -> Bool {
+  claim before io.Folder.remove(_, path) {
+    Store.sync_table(_, intent.name) returned _
+      and (path == intent_file or io.Folder.remove(_, intent_file) returned _)
+  }
+
   draft = draft_file(intent.name)
   if @has_displaced_save(intent) and @holds(intent.name, intent.after) {
     _ = @folder.swap(draft, intent.name) catch io.Error { reason: :busy, .. } { false }

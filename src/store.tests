@@ -43,6 +43,34 @@ test "a table and its record change together, whenever the power fails" {
   })
 }
 
+test "a power cut doesn't undo a save that has been recorded" {
+  set_up()
+  if each(true, false) {
+    io.save("cal/spark/t", after, durable: false)
+  } else {
+    io.open_to_write("cal/spark/t").write_at(0, after)
+  }
+
+  with_store(store => store.save_record("spark/t", record_of(after)))
+  Disk.restart(each(0..10))
+  expect io.read_text("cal/spark/t") == after
+}
+
+test "a table that was saved after it was read isn't replaced, even on a disk that can't swap" {
+  set_up()
+  Fs.supports_swaps = each(true, false)
+  io.save("cal/spark/t", "tuned")
+  with_store(store => {
+    expect store.update("spark/t", before, after, record_of(after)) fails io.Error {
+      reason: :changed,
+      ..,
+    }
+
+    store.settle()
+    expect store.read("spark/t").text == "tuned" and store.record("spark/t") == record_of(before)
+  })
+}
+
 test "a damaged record isn't taken for a missing one" {
   set_up()
   Fs.files["cal/{record_file("spark/t")}"].truncate(9)
@@ -114,4 +142,13 @@ test "nothing is done while the intent is damaged" {
   Fs.files["cal/.calflow/intent"].truncate(9)
   expect with_store(_ => {}) fails Damaged { .. }
   expect io.read_text("cal/spark/.calflow-draft") == "tuned"
+}
+
+test "a displaced save is set aside if the table has been deleted" {
+  crash_after_displacing("tuned")
+  io.remove("cal/spark/t")
+  with_store(store => {
+    expect store.rescued(["spark/t", "gone/t"]) == [("spark/t", "spark/t.rescued-1")]
+    expect store.read("spark/t.rescued-1").text == "tuned"
+  })
 }
