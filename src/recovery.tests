@@ -1,6 +1,7 @@
 // What people do to the folder between a crash and the next run.
 import file_details
-import server/scenarios { main_host, remove_file, run_command, write_file }
+import sim
+import server/scenarios { main_host, read_file, remove_file, run_command, write_file }
 import ./family { review_rows, sync }
 import ./fleet {
   Member, all_values, expect_no_new_override, in_folder, listing, open_editor, save, set_mode,
@@ -139,5 +140,41 @@ test "after a crash, a subfolder can be away for a while" {
     write_file("cal/calflow.csv", listing)
     in_folder(folder => folder.remove("cars"))
     move("aside", "cars")
+  })
+}
+
+const last_operation = 500
+
+test "a second save at any moment doesn't cost the one that the crash left displaced, or itself" {
+  with_update_due(() => {
+    // This is how a crash leaves a save that landed just before the swap.
+    (first, second) = ("1,9,3/4,5,20", "1,9,3/4,30,6")
+    crash_before_the_swap()
+    save(:sport, first)
+    expect in_folder(folder => folder.swap("cars/.calflow-draft", "cars/sport.csv"))
+
+    operation = each(1..=last_operation)
+    (_, overwritten) = sim.pause_at_file_operation(
+      operation,
+      1m,
+      () => run_command("sync cal"),
+      _ => {
+        seen = values_in(:sport)
+        save(:sport, second)
+        seen
+      },
+    )
+
+    if operation == last_operation { expect overwritten is none }  // So no operation was left out.
+    saved_over = overwritten else return
+    sync()
+    rescued = read_file("cal/cars/sport.csv.rescued-1")
+
+    // The cells that a save left alone may have been updated since, so look for the ones that it
+    // tuned.
+    kept = "{read_file("cal/cars/sport.csv") else ""}{rescued else ""}"
+    expect kept.contains(",30,")
+    expect kept.contains(",20\n") or saved_over.ends_with(",20")
+    expect review_rows().any(row => row.contains(",rescued,")) == (rescued is not none)
   })
 }
