@@ -29,3 +29,15 @@ test "a rewrite changes only the cells that get new values" {
   expect variant.rewritten(wanted, parent).text
     == "\u{feff}\"a, b\",1e3,2000\r\n\r\n20, 1.50,2.00\r\n,,\r\n80,9,\"4.0\""
 }
+
+test "a rewrite finds its cell however the two files are laid out" {
+  ending = each("\n", "\r\n")
+  gap = each("", ending, " , {ending}")
+  corner = each("", "\"load{ending}rpm\"")
+  spelling = each("7", "\"7\"", " 7\t", "\"7\n\"", "+0.7E1")
+  start = "{each("", "\u{feff}")}{gap}{corner},1,2{ending}{gap}5,1,2{ending}{gap}6,3,"
+  variant = Sheet.read("{start}{each("4", "\"4\"")}{each("", ending)}")
+  parent = Sheet.read(",1,2\n5,1,2\n\n6,3,{spelling}")
+  rewritten = variant.rewritten(parent.grid, parent).text
+  expect rewritten.starts_with(start) and Sheet.read(rewritten).grid == parent.grid
+}

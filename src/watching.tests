@@ -1,5 +1,6 @@
 // The watcher, on a simulated machine.
 import io
+import unix { SignalKind }
 import server/scenarios {
   HostProcess, becomes_true, main_host, run_command, set_disk_fault, start_command, wait,
   write_file,
@@ -86,12 +87,38 @@ test "a decision can be made beside the watcher" {
   })
 }
 
-test "SIGTERM lets a pass finish" {
-  with_watcher(watcher => {
+test "a table that's saved in two parts is read once the folder is quiet" {
+  with_watcher(_ => {
+    wait(5s)
+    save(:sport, "1,2,0")
+    wait(150ms)
+    save(:sport, "1,2,3")
     save(:base, "4,5,6")
-    expect becomes_true(1s, () => watcher.stderr().contains("updated"))
-    watcher.signal(:term)
-    expect watcher.wait_for_exit(5s) == 143
+    expect soon("4,5,6 | 4,5,6 | 4,5,6")
+  })
+}
+
+test "a review list that hasn't changed isn't written again" {
+  with_watcher(_ => {
+    written = review_stat()
+    wait(1m)
+    expect review_stat() == written
+  })
+}
+
+fn review_stat() -> io.Stat? {
+  io.stat("cal/calflow-review.csv") catch e { panic("{e}") }
+}
+
+test "a signal lets a pass finish, even on a slow disk" {
+  with_watcher(watcher => {
+    (signal, exit_code) = each((SignalKind.term, 143), (SignalKind.int, 130), (SignalKind.hup, 129))
+    is_slow = each(false, true)
+    if is_slow { set_disk_fault(:slow(200ms)) }
+    save(:base, "4,5,6")
+    expect becomes_true(if is_slow { 10s } else { 1s }, () => watcher.stderr().contains("updated"))
+    watcher.signal(signal)
+    expect watcher.wait_for_exit(5s) == exit_code
     expect all_values() == "4,5,6 | 4,5,6 | 4,5,6"
   })
 }
