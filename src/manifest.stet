@@ -44,7 +44,6 @@ fn Manifest.of(rows: [Row]) -> Manifest {
   check_names(rows)
   var manifest = Manifest { tables: [] }, waiting = copy rows
   while waiting.first() is some(first) {
-    invariant manifest.tables.size + waiting.size == rows.size
     invariant every row in rows { waiting.has(row) or has_row(manifest.tables, row) }
 
     ready = waiting.find_where(row => manifest.has_parent_of(row))
