@@ -6,7 +6,10 @@
   updated, as by a pull from another clone, so give each set of tables one shared folder.
 - **What if an editor saves a stale copy of a variant over the watcher's update?** That can't be told
   from putting the old values back on purpose. Those cells become overrides, and go on the review
-  list at once.
+  list at once, unless the copy missed more than 16 updates of the cell.
+- **What if, after a crash, someone both deletes the hidden .calflow-draft and saves its table?** Then there's
+  no telling whether the update reached the table. It counts as done, so no tuning is overwritten. Cells that
+  still have their old values become overrides, and go on the review list.
 - **How large is an abrupt step?** That depends on the table's unit, so each base table has to state it.
 
 ## Rules that must always hold
@@ -23,7 +26,9 @@
   table is held, leaves no override. Writing 12.50 for 12.5 isn't an edit.
 - In a newly listed variant, and at a new breakpoint, a cell that differs from the parent's is an override.
   So list a copy before you edit its parent, and give a new row or column the parent's values. A renamed
-  table counts as new.
+  table counts as new. The comparison is with the parent's file as it was before that pass updated it.
+- A table that's open for writing passes its values on, but its edits and new breakpoints only count once it's
+  closed. A newly listed variant is compared with its parent at once, even if it's open.
 - A variant keeps its overrides while it's missing, held or unlisted, and when it gets another parent.
 - An edit that puts back one of the last 16 values that calflow replaced in that cell is listed as a moved base.
 - Tuning an override again doesn't take it off the review list. `keep` and `inherit` do, and so does the base
@@ -36,8 +41,13 @@
   digits before the point and 20 after it, and may have an exponent. Nothing is rounded.
 - Tables may be in subfolders, but not outside the folder or behind a symbolic link.
 - A file that's open for writing isn't read until it ends in a line break.
-- If a save lands in the instant of an update, it's put back. If the table has been saved yet again by then, the
-  earlier save is kept as NAME.rescued-N, and listed until it's deleted.
+- If a save lands in the instant of an update, it's put back. If the table has been saved yet again by then, one
+  of the two, nearly always the earlier, is kept as NAME.rescued-N, and listed until it's deleted.
+- If a table and its draft are both gone after a crash, as when their subfolder is away, its update is settled when
+  the table is back. The other tables carry on meanwhile.
+- While .calflow/intent is damaged, every run fails and says so, and changes nothing.
+- `keep` and `inherit` are refused while the table or its parent can't be read, their axes differ, or the table has an
+  edit that isn't recorded yet. Being open or read-only only delays the update that `inherit` asks for.
 - While calflow.csv is invalid, nothing is updated, and the review list says only that.
 - A variant whose record in .calflow/ is damaged is held. Deleting that record makes it a new variant.
 - The watcher waits for 200 ms of quiet, or 2 s at most, and also looks every 30 s. At SIGINT, SIGTERM or SIGHUP

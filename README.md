@@ -41,18 +41,35 @@ tables' owner, on a local disk. Otherwise Linux won't tell it that an editor sti
 NFS a save in the instant before an update can be lost.
 
 ## What's proved
-These are proved of the code that decides, given the numbers in the tables and what was remembered:
+Of the cells, given the numbers in the tables and what was remembered:
 
 - An override, or a cell that has just been edited, keeps its value. Every other cell gets its parent's.
 - No values are chosen for a table whose axes differ from its parent's, and they are for every other.
 - Deciding a cell again changes nothing, so calflow's own write isn't taken for an edit.
-- In the list that a pass works through, every table comes after its parent.
-- The cells picked for review are exactly the overrides whose base differs from the one they were tuned
-  against, and the neighbors that differ by more than the limit.
+- A new override's base is the value that it replaced, or its own if that's one of the last 16 that calflow
+  replaced there. In a new cell it's the parent's. No pass changes an override's base.
+- The moved bases and abrupt steps that are found in a table are exactly the overrides whose parent differs
+  from their base, and the neighbors that differ by more than the limit, each with the right place and values.
+  Putting them on the review list is only tested.
+- What `keep` or `inherit` records is no longer a moved base, and changes no other cell. Neither records
+  anything if the table, as it was read, has an edit that calflow hasn't recorded.
 
-It's checked on every write that the new CSV reads back as the values that were decided.
+Of calflow.csv, once its rows are parsed and accepted:
 
-The rest is only tested: reading files, matching cells to what was remembered, wording the review list,
-watching, and everything about crashes and saves at the same time. The tests compare the whole program
-with a plain model, and try a kill, a power cut, a failing disk and an editor's save at each file
-operation of an update. The scripts in test/ use real files, signals and kills.
+- Each row gives one table, which comes after the parent that it names, and has the row's step limit or else
+  that parent's. That a valid list is accepted is only tested.
+
+Of what's written:
+
+- A table is only updated by those rules, from its listed parent, and not if it was found open or read-only.
+  It's checked on every write that the new CSV reads back as the values that were decided.
+- Before a table is replaced, the new copy and a note of the update have been saved, and the table has been
+  seen to be unchanged. Recovery runs when the folder is opened, and between an update that fails and the next.
+  These are about the order of the steps. That recovery comes out right, and that an update which is due does
+  happen, are only tested.
+
+The rest is only tested too: reading files and records, watching, and saves at the same time. The tests
+compare the whole program with plain models, through edits, decisions, holds, new axes and changes to
+calflow.csv. They try a kill, a power cut, a failing disk and an editor's save at each file operation of an
+update, and move, delete, open or unlist files between a crash and the next run. The scripts in test/ use
+real files, signals and kills.
