@@ -143,15 +143,36 @@ test "after a crash, a subfolder can be away for a while" {
   })
 }
 
+// This is how a crash leaves a save of sport that landed just before the swap.
+fn crash_after_displacing(values: Str) {
+  crash_before_the_swap()
+  save(:sport, values)
+  expect in_folder(folder => folder.swap("cars/.calflow-draft", "cars/sport.csv"))
+}
+
+test "a displaced save that waits for its table outlasts an update of the table beside it" {
+  with_update_due(() => {
+    crash_after_displacing("1,9,3/4,5,20")
+    move("cars", "aside")
+    sync(exit_code: 3)
+
+    move("aside/sport.csv", "late")
+    move("aside", "cars")
+    sync(exit_code: 3)
+    expect values_in(:eco) == "4,5,6/7,8,0"
+
+    move("late", "cars/sport.csv")
+    sync()
+    expect values_in(:sport) == "4,9,6/7,8,20"
+  })
+}
+
 const last_operation = 500
 
 test "a second save at any moment doesn't cost the one that the crash left displaced, or itself" {
   with_update_due(() => {
-    // This is how a crash leaves a save that landed just before the swap.
     (first, second) = ("1,9,3/4,5,20", "1,9,3/4,30,6")
-    crash_before_the_swap()
-    save(:sport, first)
-    expect in_folder(folder => folder.swap("cars/.calflow-draft", "cars/sport.csv"))
+    crash_after_displacing(first)
 
     operation = each(1..=last_operation)
     (_, overwritten) = sim.pause_at_file_operation(

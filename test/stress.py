@@ -75,5 +75,28 @@ def races():
         assert variant.read_text() == table(2, value, tuned=-value), value
 
 
+def nested(variants=20):
+    """The outer folder's variants are beside the tables of an inner one, and both run at once."""
+    outer, inner = Path("nested"), Path("nested/inner")
+    make_family(outer, 2, 0)
+    make_family(inner, 2, variants)
+    copies = [f"inner/copy{n}.csv" for n in range(variants)]
+    for name in copies:
+        (outer / name).write_text(table(2, 0))
+    with open(outer / "calflow.csv", "a") as listing:
+        listing.writelines(f"{name},1.csv,\n" for name in copies)
+    assert start_sync(outer).wait() == 0
+
+    (outer / "1.csv").write_text(table(2, 1))
+    (inner / "1.csv").write_text(table(2, 500))
+    exit_codes = [run.wait() for run in [start_sync(outer), start_sync(inner)]]
+    for name in copies:
+        assert (outer / name).read_text() == table(2, 1), name
+    for n in range(2, variants + 2):
+        assert (inner / f"{n}.csv").read_text() == table(2, 500, tuned=-1), n
+    assert exit_codes == [0, 0]
+
+
 kills()
 races()
+nested()
