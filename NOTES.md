@@ -7,7 +7,7 @@
 - **What if an editor saves a stale copy of a variant over the watcher's update?** That can't be told
   from putting the old values back on purpose. Those cells become overrides, and go on the review
   list at once, unless the copy missed more than 16 updates of the cell.
-- **What if, after a crash, someone both deletes the hidden .calflow-draft and saves its table?** Then there's
+- **What if, after a crash, someone both deletes a table's hidden draft and saves the table?** Then there's
   no telling whether the update reached the table. It counts as done, so no tuning is overwritten. Cells that
   still have their old values become overrides, and go on the review list.
 - **How large is an abrupt step?** That depends on the table's unit, so each base table has to state it.
@@ -43,6 +43,9 @@
 - A file that's open for writing isn't read until it ends in a line break.
 - If a save lands in the instant of an update, it's put back. If the table has been saved yet again by then, one
   of the two, nearly always the earlier, is kept as NAME.rescued-N, and listed until it's deleted.
+- Each table has its own hidden draft beside it, .calflow-draft-KEY. One that a crash leaves goes at that table's
+  next update.
+- One calflow folder may be inside another, and both may run at once.
 - If a table and its draft are both gone after a crash, as when their subfolder is away, its update is settled when
   the table is back. The other tables carry on meanwhile.
 - While .calflow/intent is damaged, every run fails and says so, and changes nothing.

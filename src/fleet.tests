@@ -1,6 +1,6 @@
 // A wider folder than the family's, for what a chain of one-row tables can't show. base has the
-// variants sport and eco, which share a folder and so a draft's name, and sport has the variant
-// track. Each table has two loads, and its values are written as in 1,2,3/4,5,6.
+// variants sport and eco, which share a folder, and sport has the variant track. Each table has two
+// loads, and its values are written as in 1,2,3/4,5,6.
 import file_details
 import io
 import server/scenarios { read_file, write_file }

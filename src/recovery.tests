@@ -7,6 +7,7 @@ import ./fleet {
   Member, all_values, expect_no_new_override, in_folder, listing, open_editor, save, set_mode,
   values_in, with_update_due,
 }
+import ./store { draft_file }
 
 with scenarios
 
@@ -27,6 +28,8 @@ fn after_a_crash(scene: fn()) {
 }
 
 fn move(from: Str, to: Str) { in_folder(folder => folder.rename(from, to)) }
+
+fn remove_draft(member: Member) { remove_file("cal/{draft_file(member.file)}") }
 
 test "after a crash, a table can be missing for a while" {
   after_a_crash(() => {
@@ -93,16 +96,13 @@ test "after a crash, a table that can't be opened holds up no other" {
 }
 
 test "after a crash, the draft can be tidied away" {
-  after_a_crash(() => {
-    remove_file("cal/cars/.calflow-draft")
-    remove_file("cal/.calflow-draft")
-  })
+  after_a_crash(() => for member in Member.all { remove_draft(member) })
 }
 
 test "if the draft is gone and the table was saved too, the cells that missed the update are listed" {
   with_update_due(() => {
     crash_before_the_swap()
-    remove_file("cal/cars/.calflow-draft")
+    remove_draft(:sport)
     save(:sport, "1,9,6/7,8,20")
     sync()
     expect values_in(:sport) == "1,9,6/7,8,20"
@@ -147,7 +147,7 @@ test "after a crash, a subfolder can be away for a while" {
 fn crash_after_displacing(values: Str) {
   crash_before_the_swap()
   save(:sport, values)
-  expect in_folder(folder => folder.swap("cars/.calflow-draft", "cars/sport.csv"))
+  expect in_folder(folder => folder.swap(draft_file("cars/sport.csv"), "cars/sport.csv"))
 }
 
 test "a displaced save that waits for its table outlasts an update of the table beside it" {

@@ -25,7 +25,7 @@ import ./flow { Record }
 import ./grids { Axes }
 import ./manifest { review_file_name, state_folder }
 
-pub const draft_name = "{state_folder}-draft"
+const draft_prefix = "{state_folder}-draft"
 const intent_file = "{state_folder}/intent"
 const waiting_mark = ".waiting"
 const rescued_mark = ".rescued-"
@@ -39,9 +39,19 @@ data GridOutline { axes: Axes }
 Outline is Bytes
 GridOutline is Bytes { removed = ["rows"] }
 
-// `modified` is when the table was last saved before the update.
-data Intent { name: Text, before: Text, after: Text, record: Record, modified: FileTime? = none }
+data Intent {
+  name: Text,
+  before: Text,
+  after: Text,
+  record: Record,
+  modified: FileTime? = none,  // when the table was last saved before the update
+  draft: Text? = none,
+}
+
 Intent is Bytes { is_saved = true }
+
+// An older build's intent names no draft, since it had one for each directory.
+fn Intent.draft_file(self) -> Text { @draft else "{folder_of(@name)}{draft_prefix}" }
 
 // Other runs wait for as long as this is held.
 pub type Store { folder: read io.Folder, lock: io.Lock }
@@ -136,7 +146,7 @@ pub fn Store.update(self, name: Str, before: Str, after: Str, record: Record) {
 
   // If a power cut damaged the old table after the swap, `settle` would take it for a save.
   @sync_table(name)
-  intent = Intent { name, before, after, record, modified: @modified(name) }
+  intent = Intent { name, before, after, record, modified: @modified(name), draft }
   @folder.save(intent_file, bytes.encode(intent))
 
   if not @holds(name, before) { fail @folder.error(name, :changed) }
@@ -156,7 +166,7 @@ spec fn is_prepared(name: Str, old_text: Str, new_text: Str) -> Bool {
 // Finishes or drops the update that's under way, if there is one. It's safe to interrupt.
 pub fn Store.settle(self) {
   intent = @load<Intent>(intent_file) else return
-  if @can_find(intent.name) or @can_find(draft_file(intent.name)) {
+  if @can_find(intent.name) or @can_find(intent.draft_file()) {
     _ = @settle_intent(intent)
   } else {
     @folder.rename(intent_file, waiting_file(intent.name))
@@ -185,13 +195,13 @@ fn Store.settle_intent(self, intent: Intent) -> Bool {
       and (path == intent_file or io.Folder.remove(_, intent_file) returned _)
   }
 
-  draft = draft_file(intent.name)
+  draft = intent.draft_file()
   if @has_displaced_save(intent) and @holds(intent.name, intent.after) {
     _ = @folder.swap(draft, intent.name) catch io.Error { reason: :busy, .. } { false }
   }
 
   // If one is still displaced, the table was saved again meanwhile, and a person has to merge them.
-  if @has_displaced_save(intent) { @rescue(intent.name) }
+  if @has_displaced_save(intent) { @rescue(intent.name, draft) }
 
   is_applied = @is_applied(intent)
   if is_applied { @save_record(intent.name, intent.record) } else { @sync_table(intent.name) }
@@ -203,7 +213,7 @@ fn Store.settle_intent(self, intent: Intent) -> Bool {
 }
 
 fn Store.is_applied(self, intent: Intent) -> Bool {
-  draft = draft_file(intent.name)
+  draft = intent.draft_file()
   if @folder.exists(draft) { return not @holds(draft, intent.after) }
 
   // The draft was renamed, or else someone deleted it. The time tells a table that was never
@@ -214,17 +224,17 @@ fn Store.is_applied(self, intent: Intent) -> Bool {
 fn Store.modified(self, name: Str) -> FileTime? { @folder.stat(name)?.modified }
 
 fn Store.has_displaced_save(self, intent: Intent) -> Bool {
-  draft = draft_file(intent.name)
+  draft = intent.draft_file()
   if not @folder.exists(draft) { return false }
 
   // This is asked first, since a writer that closes in between has finished by the time we read.
   @is_open(draft) or not (@holds(draft, intent.before) or @holds(draft, intent.after))
 }
 
-fn Store.rescue(self, name: Str) {
+fn Store.rescue(self, name: Str, draft: Str) {
   var number = 1
   while @folder.exists("{name}{rescued_mark}{number}") { number += 1 }
-  @folder.rename_new(draft_file(name), "{name}{rescued_mark}{number}")
+  @folder.rename_new(draft, "{name}{rescued_mark}{number}")
 }
 
 // Returns the saves that were set aside in these tables' folders, as (table, file).
@@ -282,13 +292,18 @@ pub Damaged is Shown {
   fn text(self) -> Text { "{@path} is damaged" }
 }
 
-fn record_file(name: Str) -> Text { "{state_folder}/{codec.hex(sha256.sha256(name))}" }
+fn key_of(name: Str) -> Text { codec.hex(sha256.sha256(name)) }
+
+fn record_file(name: Str) -> Text { "{state_folder}/{key_of(name)}" }
 
 fn waiting_file(name: Str) -> Text { "{record_file(name)}{waiting_mark}" }
 
 // A rename between folders isn't atomic through a power cut on every disk, so this is in the
-// table's.
-fn draft_file(name: Str) -> Text { "{folder_of(name)}{draft_name}" }
+// table's. The key keeps it from a sibling's, and from those of a calflow folder above or below
+// this one, which has another lock, and another name for any table here.
+pub fn draft_file(name: Str) -> Text { "{folder_of(name)}{draft_prefix}-{key_of(name)}" }
+
+pub fn is_draft(path: Str) -> Bool { path.trim_prefix(folder_of(path)).starts_with(draft_prefix) }
 
 // Returns "a/b/" for a/b/c, and "" for c.
 fn folder_of(name: Str) -> Str { name.first_bytes((name.find_last('/') else -1) + 1) }

@@ -6,6 +6,11 @@ with Fs, Disk, FileInfo, FileControl = FakeDisk.new()
 const before = ",1\n9,5\n"
 const after = ",1\n9,6\n"
 
+fn draft_path() -> Path {
+  folder: Path = "cal"
+  folder.inside(draft_file("spark/t")) else panic("it's in the folder")
+}
+
 fn record_of(text: Str) -> Record {
   grid = Sheet.read(text).grid
   flow.follow(none, grid, grid) else panic("a table has its own axes")
@@ -84,8 +89,9 @@ test "a damaged record isn't taken for a missing one" {
 fn crash_after_displacing(saved: Str) {
   set_up()
   io.save("cal/spark/t", after)
-  io.save("cal/spark/.calflow-draft", saved)
-  intent = Intent { name: "spark/t", before, after, record: record_of(after) }
+  io.save(draft_path(), saved)
+  draft = draft_file("spark/t")
+  intent = Intent { name: "spark/t", before, after, record: record_of(after), draft }
   io.save("cal/.calflow/intent", bytes.encode(intent))
 }
 
@@ -100,9 +106,22 @@ test "a displaced save is put back, even if the power fails meanwhile" {
   })
 }
 
+test "a save that an older build left displaced, in the directory's one draft, is put back" {
+  set_up()
+  io.save("cal/spark/t", after)
+  io.save("cal/spark/.calflow-draft", "tuned")
+  intent = Intent { name: "spark/t", before, after, record: record_of(after) }
+  io.save("cal/.calflow/intent", bytes.encode(intent))
+  with_store(store => {
+    expect store.read("spark/t").text == "tuned" and store.record("spark/t") == record_of(before)
+  })
+
+  expect io.list_names("cal/spark") == ["t"]
+}
+
 test "a file that a writer opened just before the swap is put back" {
   crash_after_displacing(before)
-  writer = io.open_to_write("cal/spark/.calflow-draft")
+  writer = io.open_to_write(draft_path())
   with_store(_ => {})
   writer.add("8,0\n")
   expect io.read_text("cal/spark/t") == "{before}8,0\n"
@@ -141,7 +160,7 @@ test "nothing is done while the intent is damaged" {
   crash_after_displacing("tuned")
   Fs.files["cal/.calflow/intent"].truncate(9)
   expect with_store(_ => {}) fails Damaged { .. }
-  expect io.read_text("cal/spark/.calflow-draft") == "tuned"
+  expect io.read_text(draft_path()) == "tuned"
 }
 
 test "a displaced save is set aside if the table has been deleted" {

@@ -24,7 +24,7 @@ const recheck_time = 30s
 // Runs until the task is canceled, or the folder is moved or removed.
 pub fn run(path: Path) {
   // The watch begins before the first pass, so that no save can come unseen between the two.
-  var tree = file_watch.watch_tree(path, ["/{state_folder}", store.draft_name, ".git"])
+  var tree = file_watch.watch_tree(path, ["/{state_folder}", ".git"])
   folder = io.Folder.open_to_edit(path)
   store.check_folder(folder)  // The wrong folder is refused now, while someone is there to see it.
 
@@ -51,7 +51,7 @@ fn run_pass(folder: io.Folder) -> Text {
 
 fn wait_for_change(edit tree: TreeWatch, folder: io.Folder) {
   while next_changes(edit tree, folder) is some(changes) {
-    // A pass that can't save the review list mustn't set off another with its temporary file.
+    // A pass that can't save a table or the review list mustn't set off another by trying.
     if not changes.all(change => is_temporary(change)) { return }
   }
 }
@@ -68,5 +68,6 @@ fn next_changes(edit tree: TreeWatch, folder: io.Folder) -> List<unix.Change>? {
 }
 
 fn is_temporary(change: unix.Change) -> Bool {
-  file_trees.is_unfinished(system.decode_file_name(change.name))
+  path = system.decode_file_name(change.name)
+  store.is_draft(path) or file_trees.is_unfinished(path)
 }

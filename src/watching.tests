@@ -1,4 +1,5 @@
 // The watcher, on a simulated machine.
+import file_details
 import io
 import unix { SignalKind }
 import server/scenarios {
@@ -74,6 +75,18 @@ test "an update that met a full disk is tried again" {
   })
 }
 
+test "the draft of an update that keeps failing doesn't set off pass after pass" {
+  with_watcher(_ => {
+    file_details.chmod("cal/.calflow", 0o555) catch e { panic("{e}") }
+    save(:base, "4,5,6")
+    wait(5s)
+    expect values_are_held()
+    tried = stat_of("cal/cars")
+    wait(20s)
+    expect stat_of("cal/cars") == tried
+  })
+}
+
 test "a decision can be made beside the watcher" {
   with_watcher(_ => {
     save(:sport, "1,9,3")
@@ -100,14 +113,14 @@ test "a table that's saved in two parts is read once the folder is quiet" {
 
 test "a review list that hasn't changed isn't written again" {
   with_watcher(_ => {
-    written = review_stat()
+    written = stat_of("cal/calflow-review.csv")
     wait(1m)
-    expect review_stat() == written
+    expect stat_of("cal/calflow-review.csv") == written
   })
 }
 
-fn review_stat() -> io.Stat? {
-  io.stat("cal/calflow-review.csv") catch e { panic("{e}") }
+fn stat_of(path: Path) -> io.Stat? {
+  io.stat(path) catch e { panic("{e}") }
 }
 
 test "a signal lets a pass finish, even on a slow disk" {

@@ -48,7 +48,7 @@ def kills(size=32, variants=100):
     assert start_sync(folder).wait() == 0
     for n in range(2, variants + 2):
         assert (folder / f"{n}.csv").read_text() == table(size, 99, tuned=-1), n
-    assert not (folder / ".calflow-draft").exists()
+    assert not list(folder.glob(".calflow-draft*"))
 
 
 def races():
