@@ -143,3 +143,19 @@ test "the watcher refuses the wrong folder, and stops if its folder goes" {
     expect watcher.wait_for_exit(5s) == 1
   })
 }
+
+test "the watcher stops if its folder is moved with the one above, and another takes its place" {
+  with_family(() => {
+    {
+      io.make_folders("project")
+      io.rename("cal", "project/cal")
+      watcher = start_command("watch project/cal")
+      wait(1s)
+      io.rename("project", "project.old")
+      io.make_folders("project/cal")
+      expect watcher.wait_for_exit(35s) == 1
+    } catch e {
+      panic("{e}")
+    }
+  })
+}
