@@ -144,6 +144,41 @@ test "the watcher refuses the wrong folder, and stops if its folder goes" {
   })
 }
 
+// The watcher is started on current/cal, where current is a link to project.
+table Departure | moved: Str {
+  folder        | "project/cal"
+  folder_above  | "project"
+  link          | "current"
+}
+
+fn build_project() {
+  io.make_folders("project")
+  io.rename("cal", "project/cal")
+  file_details.make_symlink("project", "current")
+}
+
+test "however its path stops leading to its folder, the watcher stops" {
+  with_family(() => {
+    build_project() catch e { panic("{e}") }
+    watcher = start_command("watch current/cal")
+    expect watcher.wait_for_exit(1m) is none
+
+    {
+      here = io.Folder.open_to_edit(".")
+      departure = each(Departure.all)
+      here.rename(departure.moved, "old")
+      is_replaced = each(true, false)
+      if is_replaced {
+        here.make_folders(if departure is :link { "current/cal" } else { "project/cal" })
+      }
+    } catch e {
+      panic("{e}")
+    }
+
+    expect watcher.wait_for_exit(35s) == 1
+  })
+}
+
 test "the watcher stops if its folder is moved with the one above, and another takes its place" {
   with_family(() => {
     {
