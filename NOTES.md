@@ -54,4 +54,5 @@
 - While calflow.csv is invalid, nothing is updated, and the review list says only that.
 - A variant whose record in .calflow/ is damaged is held. Deleting that record makes it a new variant.
 - The watcher waits for 200 ms of quiet, or 2 s at most, and also looks every 30 s. At SIGINT, SIGTERM or SIGHUP
-  it gives a pass 10 s to finish. It exits with 1 if its folder is moved or removed.
+  it gives a pass 10 s to finish. It exits with 1 if its folder is moved or removed, or at its next look if the
+  path that it was given no longer leads there.

@@ -30,6 +30,7 @@ pub fn run(path: Path) {
 
   var last_status = ""
   while not tasks.is_canceled() {
+    if has_left(folder, path) { fail folder.error("", :missing) }
     status = run_pass(folder) catch e { "{e}" }
     if status != last_status and not tasks.is_canceled() {
       Log.line("{system.unquoted_line(status)}")
@@ -39,6 +40,18 @@ pub fn run(path: Path) {
 
     tasks.limit_waits(recheck_time, () => wait_for_change(edit tree, folder))
     tasks.limit_waits(longest_delay, () => wait_for_quiet(edit tree, folder))
+  }
+}
+
+// Linux doesn't report that a folder above this one has moved, or that a link on the way has
+// changed.
+fn has_left(folder: io.Folder, path: Path) -> Bool {
+  {
+    not (io.stat(path) is some(named) and folder.stat() is some(held) and named.is_same_file(held))
+  } catch e {
+    // The program's limits deny a link that now leads elsewhere. A failing disk is left to the
+    // pass.
+    e.reason is :denied
   }
 }
 

@@ -63,6 +63,16 @@ test "the watcher outlasts a broken manifest, and complains once" {
 
 fn values_are_held() -> Bool { all_values() == "4,5,6 | 1,2,3 | 1,2,3" }
 
+test "the watcher outlasts an error as it looks for its folder" {
+  with_watcher(watcher => {
+    wait(5s)
+    main_host().edit_disk(disk => disk.failing_calls = [each(0..10)])
+    expect watcher.wait_for_exit(40s) is none
+    save(:base, "4,5,6")
+    expect soon("4,5,6 | 4,5,6 | 4,5,6")
+  })
+}
+
 test "an update that met a full disk is tried again" {
   with_watcher(_ => {
     save(:base, "4,5,6")
