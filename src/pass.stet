@@ -27,6 +27,12 @@ pub fn run(files: Store) -> List<Item> {
     after Store.update failed { Store.settle returned _ }
   }
 
+  // A table or a folder that can't be read doesn't keep the review list from being saved.
+  claim Store.save_review called
+    or read_manifest failed
+    or Visit.adopt failed
+    or Store.settle failed
+
   tables = read_manifest(files).tables
   var visits = tables.map(entry => Visit.start(files, entry.name))
 
