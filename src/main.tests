@@ -91,11 +91,17 @@ test "a table that's missing or broken holds its variants, and keeps its overrid
 
 test "a table in a folder that can't be listed doesn't stop the review list" {
   with_family(() => {
-    write_file("cal/calflow.csv", "{listing}{"x".repeat(300)}/rally.csv,base.csv,\n")
+    place = "x".repeat(300)
+    write_file("cal/calflow.csv", "{listing}{place}/rally.csv,base.csv,\n")
     save(:track, "1,2,4")
     save(:base, "1,2,5")
     sync(exit_code: 3)
-    expect review_rows()[0] == "track.csv,base moved,3000,20,kept 4 while the base went from 3 to 5"
+    reason = "the path or the operation is invalid"
+    expect review_rows() == [
+      "track.csv,base moved,3000,20,kept 4 while the base went from 3 to 5",
+      "{place}/rally.csv,held,,,it can't be read: {reason}",
+      "./{place}/,held,,,it can't be searched for rescued saves: {reason}",
+    ]
   })
 }
 

@@ -56,12 +56,21 @@ pub fn run(files: Store) -> List<Item> {
     items.append(visits[index].items(entry.max_step))
   }
 
-  for (name, file) in files.rescued(tables.map(entry => entry.name)) {
-    items.push(Item { name, finding: :rescued(file) })
+  for place in Set.of(tables.map(entry => Text(store.folder_of(entry.name)))) {
+    items.append(rescued_items(files, place))
   }
 
   files.save_review(review.to_csv(items))
   items
+}
+
+fn rescued_items(files: Store, place: Str) -> List<Item> {
+  saves = files.rescued(place) catch e {
+    reason = "it can't be searched for rescued saves: {e.reason}"
+    return [Item { name: "./{place}", finding: :held(reason) }]
+  }
+
+  saves.map(((name, file)) => Item { name, finding: :rescued(file) })
 }
 
 pub spec fn is_parent(parent: Str, variant: Str) -> Bool {

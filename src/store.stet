@@ -237,22 +237,20 @@ fn Store.rescue(self, name: Str, draft: Str) {
   @folder.rename_new(draft, "{name}{rescued_mark}{number}")
 }
 
-// Returns the saves that were set aside in these tables' folders, as (table, file).
-pub fn Store.rescued(self, names: [Text]) -> List<(Text, Text)> {
-  var found = List<(Text, Text)>()
-  for place in Set.of(names.map(name => Text(folder_of(name)))) {
-    // The tables in a folder that can't be listed are reported when they're read.
-    files = @folder.list_names(place.trim_suffix("/")) catch io.Error {
-      reason: :missing | :not_folder | :link | :denied,
-      ..,
-    } {
-      continue
-    }
+// Returns the saves that were set aside in a `folder_of` some table, as (table, file).
+pub fn Store.rescued(self, place: Str) -> List<(Text, Text)> {
+  // These errors are reported when the folder's tables are read.
+  files = @folder.list_names(place.trim_suffix("/")) catch io.Error {
+    reason: :missing | :not_folder | :link | :denied,
+    ..,
+  } {
+    return []
+  }
 
-    for file in files {
-      if file.cut_text(rescued_mark) is (original, some(_)) {
-        found.push((place + original, place + file))
-      }
+  var found = List<(Text, Text)>()
+  for file in files {
+    if file.cut_text(rescued_mark) is (original, some(_)) {
+      found.push((place + original, place + file))
     }
   }
 
@@ -306,4 +304,4 @@ pub fn draft_file(name: Str) -> Text { "{folder_of(name)}{draft_prefix}-{key_of(
 pub fn is_draft(path: Str) -> Bool { path.trim_prefix(folder_of(path)).starts_with(draft_prefix) }
 
 // Returns "a/b/" for a/b/c, and "" for c.
-fn folder_of(name: Str) -> Str { name.first_bytes((name.find_last('/') else -1) + 1) }
+pub fn folder_of(name: Str) -> Str { name.first_bytes((name.find_last('/') else -1) + 1) }

@@ -102,7 +102,7 @@ test "a displaced save is put back, even if the power fails meanwhile" {
   Disk.restart(each(0..10))
   with_store(store => {
     expect store.read("spark/t").text == "tuned" and store.record("spark/t") == record_of(before)
-    expect store.rescued(["spark/t"]).is_empty()
+    expect store.rescued("spark/").is_empty()
   })
 }
 
@@ -133,7 +133,7 @@ test "a displaced save is set aside if the table has been saved again" {
   io.save("cal/spark/t.rescued-1", "older")
   with_store(store => {
     expect store.read("spark/t").text == "second" and store.record("spark/t") == record_of(after)
-    expect store.rescued(["spark/t"]).map(((name, file)) => "{name} {store.read(file).text}")
+    expect store.rescued("spark/").map(((name, file)) => "{name} {store.read(file).text}")
       == ["spark/t older", "spark/t first"]
   })
 }
@@ -167,7 +167,8 @@ test "a displaced save is set aside if the table has been deleted" {
   crash_after_displacing("tuned")
   io.remove("cal/spark/t")
   with_store(store => {
-    expect store.rescued(["spark/t", "gone/t"]) == [("spark/t", "spark/t.rescued-1")]
+    expect store.rescued("spark/") == [("spark/t", "spark/t.rescued-1")]
+    expect store.rescued("gone/").is_empty()
     expect store.read("spark/t.rescued-1").text == "tuned"
   })
 }
