@@ -222,6 +222,15 @@ test "a rescued save is listed until it's deleted" {
   })
 }
 
+test "a variant that's named like a rescued save isn't listed for deletion" {
+  with_family(() => {
+    write_file("cal/mule.rescued-2019.csv", table_text("1,2,7"))
+    write_file("cal/calflow.csv", "{listing}mule.rescued-2019.csv,base.csv,\n")
+    sync()
+    expect review_rows().is_empty()
+  })
+}
+
 test "keep takes an override off the list until its base moves again" {
   with_family(() => {
     save(:sport, "1,9,3")
