@@ -42,7 +42,8 @@
 - Tables may be in subfolders, but not outside the folder or behind a symbolic link.
 - A file that's open for writing isn't read until it ends in a line break.
 - If a save lands in the instant of an update, it's put back. If the table has been saved yet again by then, one
-  of the two, nearly always the earlier, is kept as NAME.rescued-N, and listed until it's deleted.
+  of the two, nearly always the earlier, is kept as NAME.rescued-N, and listed until it's deleted. Any file with such a
+  name beside a table is listed, unless calflow.csv has it as a table.
 - Each table has its own hidden draft beside it, .calflow-draft-KEY. One that a crash leaves goes at that table's
   next update.
 - One calflow folder may be inside another, and both may run at once.

@@ -57,19 +57,21 @@ pub fn run(files: Store) -> List<Item> {
   }
 
   for place in Set.of(tables.map(entry => Text(store.folder_of(entry.name)))) {
-    items.append(rescued_items(files, place))
+    items.append(rescued_items(files, place, tables))
   }
 
   files.save_review(review.to_csv(items))
   items
 }
 
-fn rescued_items(files: Store, place: Str) -> List<Item> {
-  saves = files.rescued(place) catch e {
+fn rescued_items(files: Store, place: Str, tables: [manifest.Table]) -> List<Item> {
+  var saves = files.rescued(place) catch e {
     reason = "it can't be searched for rescued saves: {e.reason}"
     return [Item { name: "./{place}", finding: :held(reason) }]
   }
 
+  // The list says to delete the file, so it mustn't be one of the tables.
+  saves.retain(((_, file)) => not tables.any(entry => entry.name == file))
   saves.map(((name, file)) => Item { name, finding: :rescued(file) })
 }
 

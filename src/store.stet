@@ -249,7 +249,9 @@ pub fn Store.rescued(self, place: Str) -> List<(Text, Text)> {
 
   var found = List<(Text, Text)>()
   for file in files {
-    if file.cut_text(rescued_mark) is (original, some(_)) {
+    (original, some(digits)) = file.cut_last_text(rescued_mark) else continue
+    number = digits.to_int() else continue
+    if number >= 1 and digits == "{number}" and not original.is_empty() {
       found.push((place + original, place + file))
     }
   }
