@@ -157,6 +157,18 @@ test "a read-only variant is held" {
   })
 }
 
+test "a variant that anyone may write to isn't read-only, and keeps its mode" {
+  with_family(() => {
+    mode = each(0o644, 0o464, 0o446)
+    file_details.chmod("cal/track.csv", mode) catch e { panic("{e}") }
+    save(:base, "4,2,3")
+    sync()
+    expect values_in(:track) == "4,2,3"
+    details = file_details.metadata("cal/track.csv", follow: false) catch e { panic("{e}") }
+    expect details is some(file) and (file.mode & 0o777) == mode
+  })
+}
+
 test "a copy that's listed while its parent is due an update inherits that update" {
   with_family(() => {
     write_file("cal/rally.csv", table_text("1,2,7"))

@@ -76,6 +76,16 @@ test "a table that was saved after it was read isn't replaced, even on a disk th
   })
 }
 
+test "with no draft, a table that was replaced within one tick of the disk's clock counts as updated" {
+  set_up()
+  io.save("cal/spark/t", after)
+  modified = io.stat("cal/spark/t")?.modified
+  draft = draft_file("spark/t")
+  intent = Intent { name: "spark/t", before, after, record: record_of(after), modified, draft }
+  io.save("cal/.calflow/intent", bytes.encode(intent))
+  with_store(store => { expect store.record("spark/t") == record_of(after) })
+}
+
 test "a damaged record isn't taken for a missing one" {
   set_up()
   Fs.files["cal/{record_file("spark/t")}"].truncate(9)
