@@ -95,6 +95,19 @@ test "after a crash, a table that can't be opened holds up no other" {
   })
 }
 
+test "after a crash, a table that can't be read and has no draft holds up no other" {
+  with_update_due(() => {
+    crash_before_the_swap()
+    remove_draft(:sport)
+    set_mode(:sport, 0)
+    sync(exit_code: 3)
+    expect values_in(:eco) == "4,5,6/7,8,0"
+
+    set_mode(:sport, 0o644)
+    expect_no_new_override()
+  })
+}
+
 test "after a crash, the draft can be tidied away" {
   after_a_crash(() => for member in Member.all { remove_draft(member) })
 }
