@@ -108,6 +108,33 @@ test "after a crash, a table that can't be read and has no draft holds up no oth
   })
 }
 
+// Does nothing if the file isn't there, as a draft often isn't.
+fn chmod(name: Str, mode: Int) {
+  folder: Path = "cal"
+  path = folder.inside(name) else panic("it's in the folder")
+  file_details.chmod(path, mode) catch e { expect e.reason is :missing }
+}
+
+test "after a crash, whatever access is denied around a table, the others carry on" {
+  set_time_limit(120s)
+  with_update_due(() => {
+    supports_swaps = each(true, false)
+    main_host().edit_disk(disk => disk.supports_swaps = supports_swaps)
+    crash_during("sync cal")
+    (name, mode) = each(("cars/sport.csv", 0), (draft_file("cars/sport.csv"), 0), ("cars", 0o555))
+    chmod(name, mode)
+
+    write_file("cal/calflow.csv", listing.replace("track.csv,cars/sport.csv", "track.csv,base.csv"))
+    exit_code = run_command("sync cal").exit_code
+    expect values_in(:track) == "4,5,6/7,8,0"
+    expect exit_code == if review_rows().any(row => row.contains(",held,")) { 3 } else { 0 }
+
+    write_file("cal/calflow.csv", listing)
+    chmod(name, 0o755)
+    expect_no_new_override()
+  })
+}
+
 test "after a crash, the draft can be tidied away" {
   after_a_crash(() => for member in Member.all { remove_draft(member) })
 }
