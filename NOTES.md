@@ -48,7 +48,7 @@
   next update.
 - One calflow folder may be inside another, and both may run at once.
 - If a table and its draft are both gone after a crash, as when their subfolder is away, its update is settled when
-  the table is back. The other tables carry on meanwhile.
+  the table is back. It also waits while access to either is denied. The other tables carry on meanwhile.
 - While .calflow/intent is damaged, every run fails and says so, and changes nothing.
 - `keep` and `inherit` are refused while the table or its parent can't be read, their axes differ, or the table has an
   edit that isn't recorded yet. Being open or read-only only delays the update that `inherit` asks for.

@@ -11,7 +11,8 @@
 // After a crash, only step 4 is run. It tells by the draft and not by the table, which someone may
 // have edited since. An update that didn't reach step 3 is dropped, and the pass works it out
 // again. If both the draft and the table are gone, as with a subfolder that isn't mounted yet,
-// there's no telling, so the intent waits under another name until the table is back.
+// there's no telling, so the intent waits under another name until the table is back. It also waits
+// while access to either is denied.
 //
 // Editors take no lock, so a save can land just before step 3. A rename would destroy it. The swap
 // leaves it under the draft's name, where `settle` finds it and puts it back.
@@ -115,7 +116,7 @@ pub fn Store.recorded_axes(self, name: Str) -> Axes? {
   (try @load<Outline>(record_file(name))).record.axes
 }
 
-// Fails with `changed` if the table came back during this run, and its update isn't settled yet.
+// Fails with `changed` while the table's update is waiting to be settled.
 pub fn Store.record(self, name: Str) -> Record? {
   if @folder.exists(waiting_file(name)) { fail @folder.error(name, :changed) }
   (try @load<Saved>(record_file(name))).record
@@ -167,10 +168,11 @@ spec fn is_prepared(name: Str, old_text: Str, new_text: Str) -> Bool {
 pub fn Store.settle(self) {
   intent = @load<Intent>(intent_file) else return
   if @can_find(intent.name) or @can_find(intent.draft_file()) {
-    _ = @settle_intent(intent)
-  } else {
-    @folder.rename(intent_file, waiting_file(intent.name))
+    _ = @settle_intent(intent) catch io.Error { reason: :denied, .. } { false }
   }
+
+  // One that couldn't be settled waits, and holds up only its own table.
+  if @folder.exists(intent_file) { @folder.rename(intent_file, waiting_file(intent.name)) }
 }
 
 fn Store.settle_waiting(self) {
