@@ -1,6 +1,19 @@
 # Notes
 
 ## Open questions
+- **Should a table that belongs to another user be held?** Unless calflow runs as root, Linux won't say whether
+  an editor has it open. It's updated anyway, so a later save through that open file is lost, against rule 6.
+  Holding it would be safe, but would stop updates in a folder that several people own files in.
+- **Should cells keep their history when a breakpoint is respaced, as from 2000 to 2100, or a table is renamed?**
+  They count as new. So their moved bases leave the review list unreviewed, and a cell whose base was edited in
+  the same pass becomes an override with nothing listed. The alternative is to list every new cell that differs.
+- **Should a new table under a deleted one's name start afresh?** It can't be told from the old one coming back,
+  so it has the old overrides, and each cell that differs from the old table's becomes one.
+- **Should a variant that an inner and an outer calflow.csv both list be refused?** Each folder takes the other's
+  updates for edits, and lists them as moved bases. So list a variant in only one.
+- **Is a table read-only if just its owner can't write to it, as with mode 464?** It's updated unless nobody can.
+- **Should a table have to end in a line break?** Only an open one has to. So a closed file that was cut short
+  in its last number is taken at its word: a base passes that on, and a variant gains an override.
 - **Is an edit that matches the parent's value an override?** The spec says that direct edits become
   overrides, so it is. Only `inherit` makes the cell follow again. This includes variants that arrive already
   updated, as by a pull from another clone, so give each set of tables one shared folder.
@@ -25,12 +38,13 @@
 - An edit is a difference from what calflow last saw, so one that's undone between two passes, or while the
   table is held, leaves no override. Writing 12.50 for 12.5 isn't an edit.
 - In a newly listed variant, and at a new breakpoint, a cell that differs from the parent's is an override.
-  So list a copy before you edit its parent, and give a new row or column the parent's values. A renamed
-  table counts as new. The comparison is with the parent's file as it was before that pass updated it.
+  So let calflow see a listed copy before you edit its parent, and give a new row or column the parent's
+  values. The comparison is with the parent's file as it was before that pass updated it.
 - A table that's open for writing passes its values on, but its edits and new breakpoints only count once it's
   closed. A newly listed variant is compared with its parent at once, even if it's open.
 - A variant keeps its overrides while it's missing, held or unlisted, and when it gets another parent.
-- An edit that puts back one of the last 16 values that calflow replaced in that cell is listed as a moved base.
+- An edit that puts back one of the last 16 values that calflow replaced in an inherited cell is listed as a
+  moved base.
 - Tuning an override again doesn't take it off the review list. `keep` and `inherit` do, and so does the base
   moving back.
 - While a table's axes differ, or it or its parent can't be read, it's listed as held in place of its moved bases.
@@ -52,6 +66,9 @@
 - While .calflow/intent is damaged, every run fails and says so, and changes nothing.
 - `keep` and `inherit` are refused while the table or its parent can't be read, their axes differ, or the table has an
   edit that isn't recorded yet. Being open or read-only only delays the update that `inherit` asks for.
+  An edit of that cell meanwhile is a new override, whose base is the value that was given up.
+- If a new variant's cells can't be recorded, or the review list can't be saved, the run fails and the list stays
+  as it was. A subfolder that can't be searched for rescued saves is listed as held.
 - While calflow.csv is invalid, nothing is updated, and the review list says only that.
 - A variant whose record in .calflow/ is damaged is held. Deleting that record makes it a new variant.
 - The watcher waits for 200 ms of quiet, or 2 s at most, and also looks every 30 s. At SIGINT, SIGTERM or SIGHUP

@@ -47,7 +47,8 @@ Of the cells, given the numbers in the tables and what was remembered:
 - No values are chosen for a table whose axes differ from its parent's, and they are for every other.
 - Deciding a cell again changes nothing, so calflow's own write isn't taken for an edit.
 - A new override's base is the value that it replaced, or its own if that's one of the last 16 that calflow
-  replaced there. In a new cell it's the parent's. No pass changes an override's base.
+  replaced there. In a new cell it's the parent's. No pass changes an override's base while its speed and load
+  stay on the axes. That the right cells are remembered for a new variant or breakpoint is only tested.
 - The moved bases and abrupt steps that are found in a table are exactly the overrides whose parent differs
   from their base, and the neighbors that differ by more than the limit, each with the right place and values.
   Putting them on the review list is only tested.
@@ -65,11 +66,12 @@ Of what's written:
   It's checked on every write that the new CSV reads back as the values that were decided.
 - Before a table is replaced, the new copy and a note of the update have been saved, and the table has been
   seen to be unchanged. Recovery runs when the folder is opened, and between an update that fails and the next.
-  These are about the order of the steps. That recovery comes out right, and that an update which is due does
-  happen, are only tested.
+  These are about the order of the steps. That the right copy is put in place and remembered, that recovery
+  comes out right, and that an update which is due does happen, are only tested.
+- A pass goes on to write the review list, unless it fails at calflow.csv, at recording new cells or at recovery.
 
 The rest is only tested too: reading files and records, watching, and saves at the same time. The tests
 compare the whole program with plain models, through edits, decisions, holds, new axes and changes to
 calflow.csv. They try a kill, a power cut, a failing disk and an editor's save at each file operation of an
-update, and move, delete, open or unlist files between a crash and the next run. The scripts in test/ use
-real files, signals and kills.
+update, and move, delete, open or unlist files between a crash and the next run. They also run one folder
+inside another. The scripts in test/ use real files, signals and kills.
