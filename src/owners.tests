@@ -1,11 +1,14 @@
 // A folder that several people save in. Linux only tells a file's owner, or root, that it's open.
 import file_details
+import io
+import sim
 import unix { FakeProcess }
-import server/scenarios { main_host }
+import server/scenarios { main_host, read_file, run_command }
 import ./family { review_rows, sync }
 import ./fleet {
   Member, all_values, in_folder, open_editor, save, set_mode, table_text, values_in, with_fleet,
 }
+import ./store { draft_file }
 
 with scenarios, Process = FakeProcess {}
 
@@ -60,5 +63,67 @@ test "another user's table waits, so a save through its open file is kept" {
     run_as(user)
     sync(exit_code: if user == :root { 0 } else { 3 })  // track is due an update, and is Ann's.
     expect values_in(:sport) == "7,2,3/4,5,15" and owner_of(:sport) == User.bob.id
+  })
+}
+
+// The editor saves a 15 in the file that it opened. That has to reach the table, or be listed.
+fn expect_save_kept(editor: io.File) {
+  editor.write_at(0, table_text("1,2,3/4,5,15")) catch e { panic("{e}") }
+  rescued = read_file("cal/cars/sport.csv.rescued-1") else ""
+  is_listed = review_rows().any(row => row.contains(",rescued,"))
+  expect values_in(:sport).ends_with(",15") or (rescued.ends_with(",15\n") and is_listed)
+}
+
+const last_operation = 400
+
+test "whoever owns a table, an editor that opens it at any moment of an update keeps its save" {
+  set_time_limit(120s)
+  (runner, owner) = each((User.ann, User.ann), (:ann, :bob), (:ann, :root), (:root, :bob))
+  with_owners(runner, owner, () => {
+    save(:base, "7,2,3/4,5,6")
+    is_taken_over = runner == owner and each(false, true)
+    operation = each(1..=last_operation)
+    (_, editor) = sim.pause_at_file_operation(
+      operation,
+      1m,
+      () => run_command("sync cal"),
+      _ => {
+        // This is what a save by rename does, even one that changes no cell.
+        if is_taken_over {
+          run_as(:bob)
+          in_folder(folder => folder.save(Member.sport.file, table_text(values_in(:sport))))
+          run_as(runner)
+        }
+
+        open_editor(:sport)
+      },
+    )
+
+    if operation == last_operation { expect editor is none }  // So no operation was left out.
+    expect_save_kept(editor else return)
+    expect owner_of(:sport) == if is_taken_over { User.bob.id } else { owner.id }
+  })
+}
+
+test "whoever settles an update after a crash, an editor that has the table open keeps its save" {
+  set_time_limit(120s)
+  with_owners(:ann, :bob, () => {
+    save(:base, "7,2,3/4,5,6")
+    run_as(:root)
+    editor = if each(true, false) {
+      _ = simulate(only: [:crash], () => run_command("sync cal"))
+      open_editor(:sport)
+    } else {
+      // The editor opened the table in the instant before the swap, so its file is now the draft.
+      _ = simulate(replay: "crash(FileControl.swap_in, 1)", () => run_command("sync cal"))
+      draft = draft_file(Member.sport.file)
+      expect in_folder(folder => folder.swap(draft, Member.sport.file))
+      in_folder(folder => folder.open_to_write(draft))
+    }
+
+    run_as(each(User.all))
+    _ = run_command("sync cal")
+    expect_save_kept(editor)
+    expect owner_of(:sport) == User.bob.id
   })
 }
