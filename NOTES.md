@@ -1,9 +1,12 @@
 # Notes
 
 ## Open questions
-- **Should a table that belongs to another user be held?** Unless calflow runs as root, Linux won't say whether
-  an editor has it open. It's updated anyway, so a later save through that open file is lost, against rule 6.
-  Holding it would be safe, but would stop updates in a folder that several people own files in.
+- **Should another user's table be held even for root, where Linux won't tell root either?** That's so on NFS, and in
+  a container without CAP_LEASE. It's held, since rule 6 comes first, and there only its owner can bring it up to date.
+  Ownership is as the disk reports it, so on one that maps users, as with root_squash, a table that calflow has
+  replaced is another user's from then on.
+- **Should a table of calflow's own user be held on NFS?** It's updated on any disk, as asked. But there Linux won't say
+  that it's open, so a later save through that open file is lost, against rule 6.
 - **Should cells keep their history when a breakpoint is respaced, as from 2000 to 2100, or a table is renamed?**
   They count as new. So their moved bases leave the review list unreviewed, and a cell whose base was edited in
   the same pass becomes an override with nothing listed. The alternative is to list every new cell that differs.
@@ -31,17 +34,20 @@
 3. A value that the watcher wrote never counts as my override.
 4. A table whose axes differ from its parent's isn't changed, and is listed for review.
 5. After a crash, the update finishes, and nothing is applied twice.
-6. A save of mine is never lost, even if it comes in the middle of an update.
+6. A save of mine is never lost, whoever owns the table, and even if it comes in the middle of an update.
 7. The review list has every override whose base value moved, and every abrupt step.
 
 ## Other rules
 - An edit is a difference from what calflow last saw, so one that's undone between two passes, or while the
-  table is held, leaves no override. Writing 12.50 for 12.5 isn't an edit.
+  table is held (other than as another user's), leaves no override. Writing 12.50 for 12.5 isn't an edit.
 - In a newly listed variant, and at a new breakpoint, a cell that differs from the parent's is an override.
   So let calflow see a listed copy before you edit its parent, and give a new row or column the parent's
   values. The comparison is with the parent's file as it was before that pass updated it.
 - A table that's open for writing passes its values on, but its edits and new breakpoints only count once it's
   closed. A newly listed variant is compared with its parent at once, even if it's open.
+- Where Linux won't say whether another user's table is open, it's read as a closed one, and never replaced. While an
+  update is due it's held as another user's, even if it's read-only too. Its edits are recorded meanwhile, so `keep` and
+  `inherit` work on it.
 - A variant keeps its overrides while it's missing, held or unlisted, and when it gets another parent.
 - An edit that puts back one of the last 16 values that calflow replaced in an inherited cell is listed as a
   moved base.
@@ -58,6 +64,8 @@
 - If a save lands in the instant of an update, it's put back. If the table has been saved yet again by then, one
   of the two, nearly always the earlier, is kept as NAME.rescued-N, and listed until it's deleted. Any file with such a
   name beside a table is listed, unless calflow.csv has it as a table.
+- If an update of another user's table is interrupted after the swap, and settled by a run that can't tell what's open,
+  the old table is kept as NAME.rescued-N too, since an editor may still save to it.
 - Each table has its own hidden draft beside it, .calflow-draft-KEY. One that a crash leaves goes at that table's
   next update.
 - One calflow folder may be inside another, and both may run at once.
@@ -65,7 +73,7 @@
   the table is back. It also waits while access to either is denied. The other tables carry on meanwhile.
 - While .calflow/intent is damaged, every run fails and says so, and changes nothing.
 - `keep` and `inherit` are refused while the table or its parent can't be read, their axes differ, or the table has an
-  edit that isn't recorded yet. Being open or read-only only delays the update that `inherit` asks for.
+  edit that isn't recorded yet. Being open, read-only or another user's only delays the update that `inherit` asks for.
   An edit of that cell meanwhile is a new override, whose base is the value that was given up.
 - If a new variant's cells can't be recorded, or the review list can't be saved, the run fails and the list stays
   as it was. A subfolder that can't be searched for rescued saves is listed as held.

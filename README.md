@@ -34,11 +34,26 @@ sport.csv has taken the 7 and kept its 13, so the review list says:
 
 They can run at the same time. The exit code is 1 for a failure, 2 for a wrong command line, and 3 if a
 table is *held*. That's one whose axes differ from its parent's, that can't be read, or whose update has
-to wait because it's read-only or open for writing. It's on the review list, and catches up by itself.
+to wait because it's read-only, open for writing or another user's. It's on the review list, and catches
+up by itself.
 
-Overrides are remembered in the folder's .calflow/, so back that up with the tables. Run calflow as the
-tables' owner, on a local disk. Otherwise Linux won't tell it that an editor still has a file open, and on
-NFS a save in the instant before an update can be lost.
+Overrides are remembered in the folder's .calflow/, so back that up with the tables.
+
+## A folder that several people save in
+Run calflow as root, on the machine whose disk has the folder, as in `sudo calflow watch spark`. Linux only
+tells root, or a file's owner, that an editor has the file open. Each table keeps its owner and mode.
+`keep` and `inherit` then need root too, unless others can write in .calflow/.
+
+Run as an ordinary user, calflow updates only that user's variants. Anyone else's is held while an update
+is due, and a save by rename makes a table the saver's. Its edits still count, its overrides are still
+listed, and it passes its own values on. It catches up when its owner or root runs `calflow sync`. For
+people to take turns like that, each has to be able to write in the folder, its subfolders and .calflow/,
+and to read what the others put there, as with a shared group, the setgid bit and a umask of 002. calflow
+can't see that another user's save is only half written, so theirs is read as it stands.
+
+On NFS, Linux tells nobody what's open, not even root. Other users' variants are held there, and those of
+calflow's own user are updated, which can lose a save that's made through an open file or in the instant
+before. So use a local disk.
 
 ## What's proved
 Of the cells, given the numbers in the tables and what was remembered:
@@ -64,6 +79,9 @@ Of what's written:
 
 - A table is only updated by those rules, from its listed parent, and not if it was found open or read-only.
   It's checked on every write that the new CSV reads back as the values that were decided.
+  While another user's table waits, only its own edits are recorded.
+- No table is replaced, by an update or by recovery, unless the last check found that it's calflow's own user's,
+  or that Linux will say whether it's open. That check itself is only tested, as is keeping an old copy that may be open.
 - Before a table is replaced, the new copy and a note of the update have been saved, and the table has been
   seen to be unchanged. Recovery runs when the folder is opened, and between an update that fails and the next.
   These are about the order of the steps. That the right copy is put in place and remembered, that recovery
@@ -74,4 +92,4 @@ The rest is only tested too: reading files and records, watching, and saves at t
 compare the whole program with plain models, through edits, decisions, holds, new axes and changes to
 calflow.csv. They try a kill, a power cut, a failing disk and an editor's save at each file operation of an
 update, and move, delete, open or unlist files between a crash and the next run. They also run one folder
-inside another. The scripts in test/ use real files, signals and kills.
+inside another, and as root and as ordinary users on each other's tables. The scripts in test/ use real files, signals and kills.

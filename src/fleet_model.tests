@@ -3,11 +3,13 @@
 // changes to calflow.csv.
 import io
 import random { Rng }
+import unix { FakeProcess }
 import server/scenarios { read_file, run_command, write_file }
 import ./family { review_rows }
-import ./fleet { Member, in_folder, open_editor, set_mode, with_fleet }
+import ./fleet { Member, in_folder, open_editor, set_mode }
+import ./owners { set_owner, with_owners }
 
-with scenarios
+with scenarios, Process = FakeProcess {}
 
 data Place { speed: Int, load: Int }
 data Shape { speeds: List<Int>, loads: List<Int> }
@@ -40,7 +42,7 @@ const listings: List<List<Listed>> = [
   [base(:eco, 50), variant(:base, :eco), variant(:sport, :base)],
 ]
 
-type Condition = usual | open | read_only | missing
+type Condition = usual | open | read_only | foreign | missing
 
 // `base` is none unless the cell is an override. `replaced` has what the watcher overwrote.
 data SeenCell { number: Int, base: Int? = none, replaced: List<Int> = [] }
@@ -146,7 +148,12 @@ fn ModelTable.follow(edit self, above: ModelTable, parent: Str) -> List<Text> {
     }
   }
 
-  if numbers != @numbers and @condition != :usual {
+  if numbers != @numbers and @condition == :foreign {
+    rows.push("held,,,its update waits because it belongs to another user")
+    for place, cell in cells {
+      if cell.base is not none { @seen[place] = cell }  // Its edits still count.
+    }
+  } else if numbers != @numbers and @condition != :usual {
     until = if @condition == :open { "another program closes it" } else { "it's writable" }
     rows.push("held,,,its update waits until {until}")
   } else if @condition != :open {
@@ -208,6 +215,7 @@ fn Model.expect_same_after(self, command: Str, exit_code: Int) {
       :usual => {}
       :open => editors.push(open_editor(member))
       :read_only => set_mode(member, 0o444)
+      :foreign => set_owner(member, :bob)
       :missing => in_folder(folder => folder.rename(member.file, member.name))
     }
   }
@@ -222,6 +230,7 @@ fn Model.expect_same_after(self, command: Str, exit_code: Int) {
     }
 
     if own.condition == :read_only { set_mode(member, 0o644) }
+    if own.condition == :foreign { set_owner(member, :ann) }
     expect read_file(member.path()) == own.text()
   }
 }
@@ -275,7 +284,7 @@ fn Model.change_something(edit self, edit rng: Rng) {
 
 test "a long history of edits, holds, axes and manifests matches a plain model" (seed: u32) {
   set_time_limit(120s)
-  with_fleet(() => {
+  with_owners(:ann, :ann, () => {
     var model = Model.new(), rng = random.new(seed)
     for _ in 0..50 {
       for _ in 0..rng.below(5) { model.change_something(edit rng) }

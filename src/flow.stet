@@ -170,6 +170,13 @@ pub proof fn second_pass_changes_nothing(was: Cell?, own: Value, parent: Value) 
     == next_cell(was, own, parent)
 }
 
+// A table whose update waits can follow itself, to record its edits. The record then matches the
+// file, and the update comes out as it would have.
+pub proof fn edits_can_be_recorded_first(was: Cell, own: Value, parent: Value) {
+  claim next_cell(was, own, own).value == own
+  claim next_cell(next_cell(was, own, own), own, parent) == next_cell(was, own, parent)
+}
+
 // A person's edit outlasts whatever the parent does, at the time and afterward.
 pub proof fn an_edit_lasts(was: Cell, edited: Value, parent: Value, later_parent: Value) {
   require edited != was.value

@@ -12,10 +12,10 @@ import ./store { draft_file }
 
 with scenarios, Process = FakeProcess {}
 
-table User | id: Int {
-  root     | 0
-  ann      | 1000
-  bob      | 1001
+pub table User | id: Int {
+  root         | 0
+  ann          | 1000
+  bob          | 1001
 }
 
 fn run_as(user: User) {
@@ -27,14 +27,20 @@ fn owner_of(member: Member) -> Int? {
   in_folder(folder => file_details.metadata_in(folder, member.file))?.user
 }
 
+// Only root can give a file away.
+pub fn set_owner(member: Member, owner: User) {
+  runner = main_host().edit_disk(disk => replace(edit disk.user, User.root.id))
+  in_folder(folder => file_details.set_metadata(folder, member.file, user: owner.id))
+  main_host().edit_disk(disk => disk.user = runner)
+}
+
 // Anyone may write to the tables. sport is `owner`'s, and the others are `runner`'s, who runs
 // calflow.
-fn with_owners(runner: User, owner: User, scene: fn()) {
+pub fn with_owners(runner: User, owner: User, scene: fn()) {
   with_fleet(() => {
     for member in Member.all {
       set_mode(member, 0o666)
-      user = if member == :sport { owner } else { runner }
-      in_folder(folder => file_details.set_metadata(folder, member.file, user: user.id))
+      set_owner(member, if member == :sport { owner } else { runner })
     }
 
     run_as(runner)
@@ -63,6 +69,61 @@ test "another user's table waits, so a save through its open file is kept" {
     run_as(user)
     sync(exit_code: if user == :root { 0 } else { 3 })  // track is due an update, and is Ann's.
     expect values_in(:sport) == "7,2,3/4,5,15" and owner_of(:sport) == User.bob.id
+  })
+}
+
+test "another user's table is held only while an update is due, even if it's read-only" {
+  with_owners(:ann, :bob, () => {
+    save(:sport, "1,9,3/4,5,6")
+    run_as(:bob)
+    set_mode(:sport, each(0o666, 0o444))
+    run_as(:ann)
+    save(:base, "1,8,3/4,5,6")
+    sync()
+    moved = "cars/sport.csv,base moved,2000,20,kept 9 while the base went from 2 to 8"
+    expect review_rows() == [moved] and values_in(:track) == "1,9,3/4,5,6"
+
+    save(:base, "7,8,3/4,5,6")
+    file = in_folder(folder => folder.stat(Member.sport.file))
+    sync(exit_code: 3)
+    expect review_rows() == [moved, held_row]
+    expect in_folder(folder => folder.stat(Member.sport.file)) == file
+
+    save(:base, "1,8,3/4,5,6")
+    sync()
+  })
+}
+
+test "while another user's table waits, its edits count and can be decided about" {
+  with_owners(:ann, :bob, () => {
+    save(:base, "7,8,3/4,5,0")
+    save(:sport, "1,9,30/4,5,15")
+    sync(exit_code: 3)
+    save(:sport, "1,9,3/4,5,15")
+    expect run_command("keep cal cars/sport.csv 2000 20").exit_code == 3
+    expect run_command("inherit cal cars/sport.csv 3000 80").exit_code == 3
+    expect review_rows() == [held_row] and values_in(:sport) == "1,9,3/4,5,15"
+
+    run_as(:root)
+    save(:base, "7,8,4/4,5,0")
+    sync()
+    expect values_in(:sport) == "7,9,3/4,5,0"
+  })
+}
+
+test "on a disk where Linux can't tell what's open, only calflow's own tables are updated" {
+  runner = each(User.ann, :root)
+  with_owners(runner, :bob, () => {
+    main_host().edit_disk(disk => {
+      disk.mapped_user = 65534
+      disk.supports_swaps = false
+    })
+
+    expect in_folder(folder => folder.is_open_for_writing(Member.eco.file)) is none
+    save(:base, "7,2,3/4,5,6")
+    sync(exit_code: 3)
+    expect all_values() == "7,2,3/4,5,6 | 1,2,3/4,5,6 | 7,2,3/4,5,6 | 1,2,3/4,5,6"
+    expect review_rows() == [held_row]
   })
 }
 

@@ -142,7 +142,11 @@ fn Visit.follow(edit self, files: Store, parent: Visit) {
       and written.grid == flow.values_of(next)
   }
 
-  claim before Store.save_record(_, name, next) { is_next_record(old self, parent, name, next) }
+  claim before Store.save_record(_, name, next) {
+    is_next_record(old self, parent, name, next)
+      or (last Store.is_foreign(_, name) returned true
+        and is_next_record(old self, old self, name, next))
+  }
 
   own = @sheet else return
   source = parent.sheet else fail Held { reason: "its parent {parent.name} can't be read" }
@@ -155,6 +159,17 @@ fn Visit.follow(edit self, files: Store, parent: Visit) {
   if wanted != own.grid {
     if @is_open {
       fail Held { reason: "its update waits until another program closes it" }
+    }
+
+    if files.is_foreign(@name) {
+      // People go on tuning it while it waits. Following itself takes in their edits, and no more.
+      if record?.axes == own.grid.axes
+          and flow.follow(record, own.grid, own.grid) is some(edited)
+          and record != edited {
+        files.save_record(@name, edited)
+      }
+
+      fail Held { reason: "its update waits because it belongs to another user" }
     }
 
     if files.is_read_only(@name) { fail Held { reason: "its update waits until it's writable" } }

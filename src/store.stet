@@ -22,6 +22,7 @@ import file_details
 import io
 import sha256
 import system { FileTime }
+import unix
 import ./flow { Record }
 import ./grids { Axes }
 import ./manifest { review_file_name, state_folder }
@@ -104,6 +105,13 @@ pub fn Store.is_read_only(self, name: Str) -> Bool {
   file_details.metadata_in(@folder, name) is some(file) and (file.mode & 0o222) == 0
 }
 
+// Whether the file belongs to another user, and Linux won't say if it's open. Replacing or removing
+// it could then lose an editor's next save.
+pub fn Store.is_foreign(self, path: Str) -> Bool {
+  file = file_details.metadata_in(@folder, path) else return false
+  file.user != Process.user() and @folder.is_open_for_writing(path) is none
+}
+
 // An unchanged list isn't written again, so its time says when there was last any news.
 pub fn Store.save_review(self, text: Str) {
   saved = @folder.read(review_file_name) catch io.Error { reason: :missing, .. } { [] }
@@ -130,8 +138,8 @@ pub fn Store.save_record(self, name: Str, record: Record) {
   @folder.save(record_file(name), bytes.encode(Saved { record }))
 }
 
-// Replaces a table and its record. Fails with `changed` unless the table still holds `before`.
-// After any failure, call `settle` before anything else.
+// Replaces a table and its record. Fails with `changed` unless the table still holds `before`, and
+// isn't foreign. After any failure, call `settle` before anything else.
 pub fn Store.update(self, name: Str, before: Str, after: Str, record: Record) {
   // A second swap only puts a displaced save back.
   claim before io.Folder.swap {
@@ -150,18 +158,19 @@ pub fn Store.update(self, name: Str, before: Str, after: Str, record: Record) {
   intent = Intent { name, before, after, record, modified: @modified(name), draft }
   @folder.save(intent_file, bytes.encode(intent))
 
-  if not @holds(name, before) { fail @folder.error(name, :changed) }
+  if @is_foreign(name) or not @holds(name, before) { fail @folder.error(name, :changed) }
   if not @folder.swap(draft, name) { @folder.rename(draft, name) }  // NFS can't swap.
   if not @settle_intent(intent) { fail @folder.error(name, :changed) }
 }
 
 // The draft, the old table and the intent are on the disk, and the table was unchanged at last
-// look.
+// look, and not foreign.
 spec fn is_prepared(name: Str, old_text: Str, new_text: Str) -> Bool {
   io.Folder.stage(_, name, new_text) returned _
     and Store.sync_table(_, name) returned _
     and io.Folder.save(_, intent_file) returned _
     and last Store.holds(_, name, old_text) returned true
+    and last Store.is_foreign(_, name) returned false
 }
 
 // Finishes or drops the update that's under way, if there is one. It's safe to interrupt.
@@ -197,12 +206,17 @@ fn Store.settle_intent(self, intent: Intent) -> Bool {
       and (path == intent_file or io.Folder.remove(_, intent_file) returned _)
   }
 
+  claim before io.Folder.swap(_, _, name) { last Store.is_foreign(_, name) returned false }
+
   draft = intent.draft_file()
-  if @has_displaced_save(intent) and @holds(intent.name, intent.after) {
+  if @has_displaced_save(intent)
+      and @holds(intent.name, intent.after)
+      and not @is_foreign(intent.name) {
     _ = @folder.swap(draft, intent.name) catch io.Error { reason: :busy, .. } { false }
   }
 
-  // If one is still displaced, the table was saved again meanwhile, and a person has to merge them.
+  // If one is still displaced, the table was saved again meanwhile or may yet be, and a person has
+  // to merge them.
   if @has_displaced_save(intent) { @rescue(intent.name, draft) }
 
   is_applied = @is_applied(intent)
@@ -230,7 +244,10 @@ fn Store.has_displaced_save(self, intent: Intent) -> Bool {
   if not @folder.exists(draft) { return false }
 
   // This is asked first, since a writer that closes in between has finished by the time we read.
-  @is_open(draft) or not (@holds(draft, intent.before) or @holds(draft, intent.after))
+  if @is_open(draft) { return true }
+
+  // The old table may be open even so, if it's foreign.
+  if @holds(draft, intent.before) { @is_foreign(draft) } else { not @holds(draft, intent.after) }
 }
 
 fn Store.rescue(self, name: Str, draft: Str) {
@@ -272,7 +289,8 @@ fn Store.holds(self, path: Str, text: Str) -> Bool {
   contents == text.bytes
 }
 
-// Linux answers this through a lease, which it only grants to the file's owner or to root.
+// Linux answers this through a lease, which it only grants to the file's owner or to root. So
+// ask `is_foreign` too, before a file is replaced or removed.
 fn Store.is_open(self, path: Str) -> Bool { @folder.is_open_for_writing(path) == true }
 
 fn Store.sync_table(self, name: Str) {

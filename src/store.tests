@@ -1,7 +1,8 @@
 import system { FakeDisk }
+import unix { FakeProcess }
 import ./sheets { Sheet }
 
-with Fs, Disk, FileInfo, FileControl = FakeDisk.new()
+with Fs, Disk, FileInfo, FileControl = FakeDisk.new(), Process = FakeProcess {}
 
 const before = ",1\n9,5\n"
 const after = ",1\n9,6\n"
