@@ -1,0 +1,84 @@
+// Variants that gain a speed or a load.
+import server/scenarios { read_file, run_command, write_file }
+import ./family { review_rows }
+import ./main
+
+with scenarios
+
+const listing = "table,parent,max_step\nbase.csv,,50\nsport.csv,base.csv,\ntrack.csv,sport.csv,\n"
+
+// `text` is the speeds and then each load's row, with slashes between them.
+fn table_text(text: Str) -> Text { "load/rpm,{text.replace("/", "\n")}\n" }
+
+fn save(name: Str, text: Str) { write_file("cal/{name}.csv", table_text(text)) }
+
+fn output_of(command: Str) -> Text {
+  result = run_command(command)
+  expect result.exit_code == 0
+  result.stdout
+}
+
+const two_items = "2 items to review in calflow-review.csv\n"
+
+// sport's 13 was listed at speed 2000. That has become 2100, in the save that took the base's 9
+// to 7.
+fn after_respacing(scene: fn()) {
+  scenarios.run(main.main, autostart: false, () => {
+    write_file("cal/calflow.csv", listing)
+    save("base", "1000,2000/20,10,12/80,8,9")
+    for name in ["sport", "track"] { save(name, "1000,2000/20,10,13/80,8,9") }
+    expect output_of("sync cal") == "nothing to review\n"
+    save("base", "1000,2000/20,10,11/80,8,9")
+    expect output_of("sync cal") == "1 item to review in calflow-review.csv\n"
+
+    save("base", "1000,2100/20,10,11/80,8,7")
+    for name in ["sport", "track"] { save(name, "1000,2100/20,10,13/80,8,9") }
+    scene()
+  })
+}
+
+fn new_override(name: Str, load: Int, tuned: Int, base: Int) -> Text {
+  detail = "kept {tuned} at a new breakpoint where the base has {base}"
+  "{name}.csv,new override,2100,{load},{detail}"
+}
+
+test "an override at a new breakpoint is listed until it's decided about" {
+  after_respacing(() => {
+    expect output_of("sync cal") == two_items
+    expect review_rows() == [
+      "sport.csv,new override,2100,20,kept 13 at a new breakpoint where the base has 11",
+      "sport.csv,new override,2100,80,kept 9 at a new breakpoint where the base has 7",
+    ]
+
+    save("base", "1000,2100/20,10,13/80,8,7")
+    save("sport", "1000,2100/20,10,13/80,8,6")
+    expect output_of("sync cal") == two_items
+    expect review_rows() == [new_override("sport", 20, 13, 13), new_override("sport", 80, 6, 7)]
+
+    expect output_of("keep cal sport.csv 2100 20").lines() == [
+      "sport.csv keeps 13 at speed 2100 and load 20, where base.csv has 13",
+      "1 item to review in calflow-review.csv",
+    ]
+    expect output_of("inherit cal sport.csv 2100 80").lines() == [
+      "sport.csv gives up 6 at speed 2100 and load 80, and inherits 7 from base.csv",
+      "nothing to review",
+    ]
+    expect read_file("cal/track.csv") == table_text("1000,2100/20,10,13/80,8,7")
+
+    save("base", "1000,2100/20,10,14/50,9,10/80,8,7")
+    save("sport", "1000,2100/20,10,13/50,9,10/80,8,7")
+    save("track", "1000,2100/20,10,13/50,9,12/80,8,7")
+    expect output_of("sync cal") == two_items
+    rows = [
+      "sport.csv,base moved,2100,20,kept 13 while the base went from 13 to 14",
+      new_override("track", 50, 12, 10),
+    ]
+    expect review_rows() == rows
+
+    // A newly listed variant's overrides aren't listed.
+    write_file("cal/calflow.csv", "{listing}eco.csv,base.csv,\n")
+    save("eco", "1000,2100/20,9,14/50,9,8/80,8,7")
+    expect output_of("sync cal") == two_items
+    expect review_rows() == rows
+  })
+}
