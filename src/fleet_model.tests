@@ -45,7 +45,13 @@ const listings: List<List<Listed>> = [
 type Condition = usual | open | read_only | foreign | missing
 
 // `base` is none unless the cell is an override. `replaced` has what the watcher overwrote.
-data SeenCell { number: Int, base: Int? = none, replaced: List<Int> = [] }
+// `is_undecided` marks an override at a new breakpoint, until `keep` or `inherit`.
+data SeenCell {
+  number: Int,
+  base: Int? = none,
+  replaced: List<Int> = [],
+  is_undecided: Bool = false,
+}
 
 // `numbers` is what the file holds, and `seen` is what calflow should remember.
 data ModelTable {
@@ -89,7 +95,12 @@ fn ModelTable.lines_up_with(self, above: ModelTable) -> Bool {
 fn ModelTable.cells(self, above: ModelTable) -> Map<Place, SeenCell> {
   Map.of(@shape.places(), place => {
     (number, inherited) = (@number(place), above.number(place))
-    fresh = SeenCell { number, base: if number == inherited { none } else { inherited } }
+    fresh = if number == inherited {
+      SeenCell { number }
+    } else {
+      SeenCell { number, base: inherited, is_undecided: @seen_shape is not none }
+    }
+
     (place, @seen.get(place) else fresh)
   })
 }
@@ -126,7 +137,7 @@ fn Model.pass(edit self) {
   }
 }
 
-// Returns the table's moved bases, and why it's held.
+// Returns the table's new overrides and moved bases, and why it's held.
 fn ModelTable.follow(edit self, above: ModelTable, parent: Str) -> List<Text> {
   if above.condition == :missing { return ["held,,,its parent {parent} can't be read"] }
   if above.shape != @shape { return ["held,,,its axes differ from those of {parent}"] }
@@ -142,7 +153,10 @@ fn ModelTable.follow(edit self, above: ModelTable, parent: Str) -> List<Text> {
     cell.number = if cell.base is none { now } else { number }
     if cell.number != number { cell.replaced.push(number) }
     numbers[place] = cell.number
-    if cell.base is some(was) and was != now {
+    if cell.is_undecided {
+      detail = "kept {number} at a new breakpoint where the base has {now}"
+      rows.push("new override,{place.speed},{place.load},{detail}")
+    } else if cell.base is some(was) and was != now {
       detail = "kept {number} while the base went from {was} to {now}"
       rows.push("base moved,{place.speed},{place.load},{detail}")
     }

@@ -44,6 +44,23 @@ pub spec fn move_at(record: Record, parent: Grid<Value>, at: Position) -> Findin
   :base_moved(at: record.axes.point(at.row, at.column), tuned: cell.value, was: was, now: now)
 }
 
+// A known variant's cell never stops following its parent unannounced at a new breakpoint,
+// whichever step comes to it first, and whatever the parent has by the time that the list is made.
+pub proof fn a_new_override_is_listed(
+  was: Record,
+  own: Grid<Value>,
+  parent: Grid<Value>,
+  later: Grid<Value>,
+  at: Position,
+) {
+  require own.axes == parent.axes, own.axes == later.axes, own.axes.has(at)
+  require was.get(own.axes.point(at.row, at.column)) is none
+  require own.rows[at.row][at.column] != parent.rows[at.row][at.column]
+
+  claim flow.adopt(was, own, parent) is some(next) and move_at(next, later, at) is not none
+  claim flow.follow(was, own, parent) is some(next) and move_at(next, later, at) is not none
+}
+
 fn moved_positions(record: Record, parent: Grid<Value>) -> List<Position> {
   require record.axes == parent.axes
   claim every at: Position {
