@@ -7,9 +7,6 @@
   replaced is another user's from then on.
 - **Should a table of calflow's own user be held on NFS?** It's updated on any disk, as asked. But there Linux won't say
   that it's open, so a later save through that open file is lost, against rule 6.
-- **Should cells keep their history when a breakpoint is respaced, as from 2000 to 2100, or a table is renamed?**
-  They count as new. So their moved bases leave the review list unreviewed, and a cell whose base was edited in
-  the same pass becomes an override with nothing listed. The alternative is to list every new cell that differs.
 - **Should a new table under a deleted one's name start afresh?** It can't be told from the old one coming back,
   so it has the old overrides, and each cell that differs from the old table's becomes one.
 - **Should a variant that an inner and an outer calflow.csv both list be refused?** Each folder takes the other's
@@ -36,6 +33,8 @@
 5. After a crash, the update finishes, and nothing is applied twice.
 6. A save of mine is never lost, whoever owns the table, and even if it comes in the middle of an update.
 7. The review list has every override whose base value moved, and every abrupt step.
+8. A cell that becomes an override at a new breakpoint is on the review list until I decide about it.
+9. A folder that an earlier build has run in keeps all its overrides and review items.
 
 ## Other rules
 - An edit is a difference from what calflow last saw, so one that's undone between two passes, or while the
@@ -43,17 +42,21 @@
 - In a newly listed variant, and at a new breakpoint, a cell that differs from the parent's is an override.
   So let calflow see a listed copy before you edit its parent, and give a new row or column the parent's
   values. The comparison is with the parent's file as it was before that pass updated it.
+- In a variant that calflow has a record of, an override at a new breakpoint is listed as a `new override`, with
+  today's values, where its moved base would be and never with one. Only `keep`, `inherit` or its breakpoint going
+  clears that. After `keep`, its base is the parent's value at that time. A respaced breakpoint is a new one.
 - A table that's open for writing passes its values on, but its edits and new breakpoints only count once it's
-  closed. A newly listed variant is compared with its parent at once, even if it's open.
+  closed, though they're listed meanwhile. A newly listed variant is compared with its parent at once, even if it's open.
 - Where Linux won't say whether another user's table is open, it's read as a closed one, and never replaced. While an
   update is due it's held as another user's, even if it's read-only too. Its edits are recorded meanwhile, so `keep` and
   `inherit` work on it.
 - A variant keeps its overrides while it's missing, held or unlisted, and when it gets another parent.
 - An edit that puts back one of the last 16 values that calflow replaced in an inherited cell is listed as a
   moved base.
-- Tuning an override again doesn't take it off the review list. `keep` and `inherit` do, and so does the base
-  moving back.
-- While a table's axes differ, or it or its parent can't be read, it's listed as held in place of its moved bases.
+- Tuning an override again doesn't take it off the review list. `keep` and `inherit` do, and for a moved base, so does
+  the base moving back.
+- While a table's axes differ, or it or its parent can't be read, it's listed as held in place of its moved bases
+  and new overrides, which come back after the hold.
 - A held table that can be read still passes its own values on to its variants.
 - A step is listed for every table that has it, base or variant. Diagonal cells aren't neighbors.
 - An update changes only the cells that get new values, spells them as the parent does, and keeps the file's mode.

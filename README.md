@@ -25,6 +25,9 @@ sport.csv has taken the 7 and kept its 13, so the review list says:
     sport.csv,base moved,2000,20,kept 13 while the base went from 12 to 11
     sport.csv,abrupt step,1000,20,from 7 to 13 at speed 2000 and load 20 is more than 5
 
+If a variant gains a speed or a load, or one is respaced, each new cell that differs from the parent's is an
+override too. It's listed as a `new override` until you `keep` it or `inherit`.
+
 | Command | What it does |
 |-|-|
 | `calflow watch spark` | Updates the variants and the review list whenever a table is saved, until it's stopped |
@@ -62,12 +65,15 @@ Of the cells, given the numbers in the tables and what was remembered:
 - No values are chosen for a table whose axes differ from its parent's, and they are for every other.
 - Deciding a cell again changes nothing, so calflow's own write isn't taken for an edit.
 - A new override's base is the value that it replaced, or its own if that's one of the last 16 that calflow
-  replaced there. In a new cell it's the parent's. No pass changes an override's base while its speed and load
-  stay on the axes. That the right cells are remembered for a new variant or breakpoint is only tested.
-- The moved bases and abrupt steps that are found in a table are exactly the overrides whose parent differs
-  from their base, and the neighbors that differ by more than the limit, each with the right place and values.
-  Putting them on the review list is only tested.
-- What `keep` or `inherit` records is no longer a moved base, and changes no other cell. Neither records
+  replaced there. In a newly listed variant it's the parent's, and at a new breakpoint there's none. No pass
+  changes an override's base, or gives it one, while its speed and load stay on the axes. That the right cells
+  are remembered for a new variant or breakpoint is only tested.
+- The moved bases, new overrides and abrupt steps that are found in a table are exactly the overrides whose
+  parent differs from their base, those with no base, and the neighbors that differ by more than the limit, each
+  with the right place and values. So a known variant's cell that differs at a new breakpoint is found, whatever
+  the parent has later. Putting them on the review list is only tested.
+- What `keep` or `inherit` records is no longer a moved base or a new override, and changes no other cell.
+  Neither records
   anything if the table, as it was read, has an edit that calflow hasn't recorded.
 
 Of calflow.csv, once its rows are parsed and accepted:

@@ -1,6 +1,9 @@
 // Variants that gain a speed or a load.
-import server/scenarios { read_file, run_command, write_file }
-import ./family { review_rows }
+import codec
+import sha256
+import server/scenarios { read_file, remove_file, run_command, write_file }
+import ./family { review_rows, sync }
+import ./fleet { in_folder }
 import ./main
 
 with scenarios
@@ -80,5 +83,51 @@ test "an override at a new breakpoint is listed until it's decided about" {
     save("eco", "1000,2100/20,9,14/50,9,8/80,8,7")
     expect output_of("sync cal") == two_items
     expect review_rows() == rows
+  })
+}
+
+test "a new override outlasts a hold, and goes with its breakpoint" {
+  after_respacing(() => {
+    sync()
+    if each(true, false) { remove_file("cal/base.csv") } else { save("base", "1000/20,10/80,8") }
+    sync(exit_code: 3)
+
+    save("base", "1000,2100/20,10,13/80,8,9")
+    sync()
+    expect review_rows() == [new_override("sport", 20, 13, 13), new_override("sport", 80, 9, 9)]
+
+    for name in ["base", "sport", "track"] { save(name, "1000,2100/80,8,9") }
+    sync()
+    expect review_rows() == [new_override("sport", 80, 9, 9)]
+  })
+}
+
+test "whatever fails, a new override is listed, even beside a cell that's updated" {
+  after_respacing(() => {
+    save("base", "1000,2100/20,12,11/80,8,7")
+    in_folder(folder => folder.sync_tree())
+    _ = simulate(() => run_command("sync cal"))
+
+    sync()
+    expect review_rows() == [new_override("sport", 20, 13, 11), new_override("sport", 80, 9, 7)]
+    expect read_file("cal/track.csv") == table_text("1000,2100/20,12,13/80,8,9")
+  })
+}
+
+// A build in which every override had a base saved this for 4,9,8. The 4 had replaced a 1, and the
+// others were tuned against 2 and 3.
+const older_record = "81fc01828e4baf9982339dfcba634431303030443230303044333030306142323061"
+  + "a30230439491c1d4c96141314134c1234341324139c1234341334138"
+
+test "an older build's record keeps its overrides and review items, and gains none" {
+  scenarios.run(main.main, autostart: false, () => {
+    write_file("cal/calflow.csv", listing)
+    record = codec.from_hex(older_record) else panic("that's hex")
+    write_file("cal/.calflow/{codec.hex(sha256.sha256("sport.csv"))}", record)
+    save("base", "1000,2000,3000/20,6,5,3")
+    for name in ["sport", "track"] { save(name, "1000,2000,3000/20,4,9,8") }
+    sync()
+    expect read_file("cal/sport.csv") == table_text("1000,2000,3000/20,6,9,8")
+    expect review_rows() == ["sport.csv,base moved,2000,20,kept 9 while the base went from 2 to 5"]
   })
 }

@@ -8,7 +8,9 @@ import ./values { Value }
 
 pub type Origin =
   | inherited(earlier: List<Value>)  // the latest values that the watcher replaced here
-  | overridden(base: Value)          // the parent's value that this was tuned against
+  // The parent's value that this was tuned against. An override at a new breakpoint has none until
+  // it's reviewed, so no value of the parent's takes it off the review list.
+  | overridden(base: Value?)
 
 pub data Cell { value: Value, origin: Origin }
 pub type Record = Grid<Cell>
@@ -23,12 +25,12 @@ pub fn follow(record: Record?, own: Grid<Value>, parent: Grid<Value>) -> Record?
   claim if result is some(next) {
     next.axes == own.axes and every row in 0..own.axes.loads.size {
       every column in 0..own.axes.speeds.size {
-        obeys_rules(
-          recorded(record, own.axes.point(row, column)),
-          own.rows[row][column],
-          parent.rows[row][column],
-          next.rows[row][column],
-        )
+        (value, above) = (own.rows[row][column], parent.rows[row][column])
+        if recorded(record, own.axes.point(row, column)) is some(was) {
+          obeys_rules(was, value, above, next.rows[row][column])
+        } else {
+          starts_right(record, value, above, next.rows[row][column])
+        }
       }
     }
   }
@@ -36,8 +38,9 @@ pub fn follow(record: Record?, own: Grid<Value>, parent: Grid<Value>) -> Record?
   if own.axes != parent.axes { return none }
   rows = List.filled_by(own.axes.loads.size, row => {
     List.filled_by(own.axes.speeds.size, column => {
-      was = recorded(record, own.axes.point(row, column))
-      next_cell(was, own.rows[row][column], parent.rows[row][column])
+      (value, above) = (own.rows[row][column], parent.rows[row][column])
+      was = recorded(record, own.axes.point(row, column)) else return new_cell(record, value, above)
+      next_cell(was, value, above)
     })
   })
 
@@ -55,7 +58,7 @@ pub fn adopt(record: Record?, own: Grid<Value>, parent: Grid<Value>) -> Record? 
         if recorded(record, own.axes.point(row, column)) is some(was) {
           cell == was
         } else {
-          obeys_rules(none, own.rows[row][column], parent.rows[row][column], cell)
+          starts_right(record, own.rows[row][column], parent.rows[row][column], cell)
         }
       }
     }
@@ -65,7 +68,7 @@ pub fn adopt(record: Record?, own: Grid<Value>, parent: Grid<Value>) -> Record? 
   rows = List.filled_by(own.axes.loads.size, row => {
     List.filled_by(own.axes.speeds.size, column => {
       was = recorded(record, own.axes.point(row, column))
-      was else next_cell(none, own.rows[row][column], parent.rows[row][column])
+      was else new_cell(record, own.rows[row][column], parent.rows[row][column])
     })
   })
 
@@ -74,18 +77,26 @@ pub fn adopt(record: Record?, own: Grid<Value>, parent: Grid<Value>) -> Record? 
 
 fn recorded(record: Record?, point: grids.Point) -> read Cell? { (try record).get(point) }
 
-// A cell that the record doesn't have counts as tuned if it differs from the parent's.
-spec fn obeys_rules(was: Cell?, own: Value, parent: Value, next: Cell) -> Bool {
-  is_tuned = if was is some(cell) {
-    cell.origin is :overridden(_) or cell.value != own
-  } else {
-    own != parent
+// A cell that the record doesn't have counts as tuned if it differs from the parent's. It has a
+// base only in a newly listed variant.
+spec fn starts_right(record: Record?, own: Value, parent: Value, cell: Cell) -> Bool {
+  cell.value == own and match cell.origin {
+    :inherited(earlier) => own == parent and earlier.is_empty()
+    :overridden(some(base)) => own != parent and record is none and base == parent
+    :overridden(none) => own != parent and record is not none
   }
+}
 
-  if is_tuned {
-    next.value == own
-      and next.origin is :overridden(base)
-      and base == tuned_against(was, own, parent)
+fn new_cell(record: Record?, own: Value, parent: Value) -> Cell {
+  claim starts_right(record, own, parent, result)
+
+  if own == parent { return Cell { value: own, origin: :inherited([]) } }
+  Cell { value: own, origin: :overridden(if record is none { parent } else { none }) }
+}
+
+spec fn obeys_rules(was: Cell, own: Value, parent: Value, next: Cell) -> Bool {
+  if was.origin is :overridden(_) or was.value != own {
+    next.value == own and next.origin is :overridden(base) and base == tuned_against(was, own)
   } else {
     next.value == parent and next.origin is :inherited(earlier) and earlier == replaced(was, parent)
   }
@@ -93,8 +104,7 @@ spec fn obeys_rules(was: Cell?, own: Value, parent: Value, next: Cell) -> Bool {
 
 // An override's base stays put until someone reviews it, so no move is forgotten. A new one's base
 // is the value that its engineer saw.
-spec fn tuned_against(was: Cell?, own: Value, parent: Value) -> Value {
-  cell = was else return parent
+spec fn tuned_against(cell: Cell, own: Value) -> Value? {
   match cell.origin {
     :overridden(base) => base
     :inherited(earlier) => if earlier.has(own) { own } else { cell.value }
@@ -103,21 +113,15 @@ spec fn tuned_against(was: Cell?, own: Value, parent: Value) -> Value {
 
 // What an inherited cell has to remember. The 16 is from NOTES.md, and is written out so that it
 // checks `remembered_values`.
-spec fn replaced(was: Cell?, parent: Value) -> [Value] {
-  cell = was else return []
+spec fn replaced(cell: Cell, parent: Value) -> [Value] {
   :inherited(earlier) = cell.origin else return []
   if cell.value == parent { return earlier }
   history = earlier + [cell.value]
   history[max(history.size - 16, 0)..]
 }
 
-fn next_cell(was: Cell?, own: Value, parent: Value) -> Cell {
-  claim obeys_rules(was, own, parent, result)
-
-  cell = was else return Cell {
-    value: own,
-    origin: if own == parent { :inherited([]) } else { :overridden(parent) },
-  }
+fn next_cell(cell: Cell, own: Value, parent: Value) -> Cell {
+  claim obeys_rules(cell, own, parent, result)
 
   match cell.origin {
     :overridden(base) => Cell { value: own, origin: :overridden(base) }
@@ -165,7 +169,8 @@ pub fn override_count(record: Record) -> Int {
 }
 
 // Running an update again changes nothing, and doesn't take its own write for an edit.
-pub proof fn second_pass_changes_nothing(was: Cell?, own: Value, parent: Value) {
+pub proof fn second_pass_changes_nothing(record: Record?, was: Cell, own: Value, parent: Value) {
+  claim next_cell(new_cell(record, own, parent), own, parent) == new_cell(record, own, parent)
   claim next_cell(next_cell(was, own, parent), next_cell(was, own, parent).value, parent)
     == next_cell(was, own, parent)
 }

@@ -3,7 +3,7 @@ import ./sheets { Sheet }
 fn grid(text: Str) -> Grid<Value> { Sheet.read(text).grid }
 
 // Follows each (variant, parent) in turn, and describes the last record. An override is shown with
-// its base, as in 7/5.
+// its base, as in 7/5, or as 7/new if it has none.
 fn after(passes: [(Str, Str)]) -> Text {
   var record: Record? = none
   for (own, parent) in passes { record = follow(record, grid(own), grid(parent)) else record }
@@ -12,7 +12,11 @@ fn after(passes: [(Str, Str)]) -> Text {
 }
 
 fn describe(cell: Cell) -> Text {
-  if cell.origin is :overridden(base) { "{cell.value}/{base}" } else { "{cell.value}" }
+  match cell.origin {
+    :overridden(some(base)) => "{cell.value}/{base}"
+    :overridden(none) => "{cell.value}/new"
+    :inherited(_) => "{cell.value}"
+  }
 }
 
 test "in a new variant, the cells that differ are overrides" {
@@ -49,5 +53,5 @@ test "a table with other speeds or loads is held" {
 
 test "cells keep their origins when a breakpoint is added to both tables" {
   passes = [(",1,4\n9,5,7", ",1,4\n9,5,6"), (",1,2,3,4\n9,5,2,0,7", ",1,2,3,4\n9,1,2,3,4")]
-  expect after(passes) == "1 2 0/3 7/6"
+  expect after(passes) == "1 2 0/new 7/6"
 }

@@ -7,13 +7,15 @@ import ./values { Value }
 
 pub type Finding =
   | base_moved(at: Point, tuned: Value, was: Value, now: Value)
+  | new_override(at: Point, tuned: Value, now: Value)
   | abrupt_step(at: Point, value: Value, neighbor: Point, neighbor_value: Value, limit: Value)
   | held(reason: Text)
   | rescued(file: Text)
 
 pub data Item { name: Text, finding: Finding }
 
-// Returns the overrides whose parent no longer has the value that they were tuned against.
+// Returns the overrides whose parent no longer has the value that they were tuned against, and
+// those at a new breakpoint, which have no such value yet.
 pub fn moved_bases(record: Record, parent: Grid<Value>) -> List<Finding> {
   require record.axes == parent.axes
   claim every at: Position {
@@ -26,22 +28,23 @@ pub fn moved_bases(record: Record, parent: Grid<Value>) -> List<Finding> {
 
   moved_positions(record, parent).map(at => {
     cell = record.rows[at.row][at.column]
-    :overridden(was) = cell.origin else panic("only an override has a base")
-    Finding.base_moved(
-      record.axes.point(at.row, at.column),
-      cell.value,
-      was,
-      parent.rows[at.row][at.column],
-    )
+    (point, now) = (record.axes.point(at.row, at.column), parent.rows[at.row][at.column])
+    :overridden(base) = cell.origin else panic("only an override has a base")
+    was = base else return Finding.new_override(point, cell.value, now)
+    Finding.base_moved(point, cell.value, was, now)
   })
 }
 
 pub spec fn move_at(record: Record, parent: Grid<Value>, at: Position) -> Finding? {
   if not (record.axes.has(at) and parent.axes.has(at)) { return none }
   (cell, now) = (record.rows[at.row][at.column], parent.rows[at.row][at.column])
-  :overridden(was) = cell.origin else return none
-  if was == now { return none }
-  :base_moved(at: record.axes.point(at.row, at.column), tuned: cell.value, was: was, now: now)
+  point = record.axes.point(at.row, at.column)
+  match cell.origin {
+    :overridden(none) => :new_override(at: point, tuned: cell.value, now: now)
+    :overridden(some(was)) if was != now =>
+      :base_moved(at: point, tuned: cell.value, was: was, now: now)
+    else => none
+  }
 }
 
 // A known variant's cell never stops following its parent unannounced at a new breakpoint,
@@ -169,6 +172,10 @@ fn columns(finding: Finding) -> List<Text> {
         "{at.load}",
         "kept {tuned} while the base went from {was} to {now}",
       ]
+    }
+    :new_override(at, tuned, now) => {
+      detail = "kept {tuned} at a new breakpoint where the base has {now}"
+      ["new override", "{at.speed}", "{at.load}", detail]
     }
     :abrupt_step(at, value, neighbor, neighbor_value, limit) => {
       step = "from {value} to {neighbor_value} at speed {neighbor.speed} and load {neighbor.load}"
