@@ -85,7 +85,8 @@ Of what's written:
 
 - A table is only updated by those rules, from its listed parent, and not if it was found open or read-only.
   It's checked on every write that the new CSV reads back as the values that were decided.
-  While another user's table waits, only its own edits are recorded.
+- Unless a table is being replaced, a pass records only the values that its file was read with, so an update that
+  waits isn't remembered as done.
 - No table is replaced, by an update or by recovery, unless the last check found that it's calflow's own user's,
   or that Linux will say whether it's open. That check itself is only tested, as is keeping an old copy that may be open.
 - Before a table is replaced, the new copy and a note of the update have been saved, and the table has been

@@ -145,7 +145,14 @@ fn Visit.follow(edit self, files: Store, parent: Visit) {
   claim before Store.save_record(_, name, next) {
     is_next_record(old self, parent, name, next)
       or (last Store.is_foreign(_, name) returned true
-        and is_next_record(old self, old self, name, next))
+        and is_next_record(old self, old self, name, next)
+        and last Store.record(_, name) returned some(was)
+        and was.axes == next.axes)
+  }
+
+  // A record that ran ahead of its file would make the cells that missed an update look tuned.
+  claim before Store.save_record(_, _, next) {
+    io.Folder.swap returned _ or ((old @sheet) is some(own) and flow.values_of(next) == own.grid)
   }
 
   own = @sheet else return
