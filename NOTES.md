@@ -7,23 +7,6 @@
   replaced is another user's from then on.
 - **Should a table of calflow's own user be held on NFS?** It's updated on any disk, as asked. But there Linux won't say
   that it's open, so a later save through that open file is lost, against rule 6.
-- **Should a new table under a deleted one's name start afresh?** It can't be told from the old one coming back,
-  so it has the old overrides, and each cell that differs from the old table's becomes one.
-- **Should a variant that an inner and an outer calflow.csv both list be refused?** Each folder takes the other's
-  updates for edits, and lists them as moved bases. So list a variant in only one.
-- **Is a table read-only if just its owner can't write to it, as with mode 464?** It's updated unless nobody can.
-- **Should a table have to end in a line break?** Only an open one has to. So a closed file that was cut short
-  in its last number is taken at its word: a base passes that on, and a variant gains an override.
-- **Is an edit that matches the parent's value an override?** The spec says that direct edits become
-  overrides, so it is. Only `inherit` makes the cell follow again. This includes variants that arrive already
-  updated, as by a pull from another clone, so give each set of tables one shared folder.
-- **What if an editor saves a stale copy of a variant over the watcher's update?** That can't be told
-  from putting the old values back on purpose. Those cells become overrides, and go on the review
-  list at once, unless the copy missed more than 16 updates of the cell.
-- **What if, after a crash, someone both deletes a table's hidden draft and saves the table?** Then there's
-  no telling whether the update reached the table. It counts as done, so no tuning is overwritten. Cells that
-  still have their old values become overrides, and go on the review list.
-- **How large is an abrupt step?** That depends on the table's unit, so each base table has to state it.
 
 ## Rules that must always hold
 1. A cell that I tuned is never changed automatically.
@@ -39,6 +22,10 @@
 ## Other rules
 - An edit is a difference from what calflow last saw, so one that's undone between two passes, or while the
   table is held (other than as another user's), leaves no override. Writing 12.50 for 12.5 isn't an edit.
+- An edit that matches the parent's value is an override too, and only `inherit` makes the cell follow again. That
+  includes variants that arrive already updated, as by a pull from another clone.
+- A stale copy that's saved over an update makes overrides. An edit that puts back one of the last 16 values that
+  calflow replaced in an inherited cell is listed at once, as a moved base.
 - In a newly listed variant, and at a new breakpoint, a cell that differs from the parent's is an override.
   So let calflow see a listed copy before you edit its parent, and give a new row or column the parent's
   values. The comparison is with the parent's file as it was before that pass updated it.
@@ -46,24 +33,26 @@
   today's values, where its moved base would be and never with one. Only `keep`, `inherit` or its breakpoint going
   clears that. After `keep`, its base is the parent's value at that time. A respaced breakpoint is a new one.
 - A table that's open for writing passes its values on, but its edits and new breakpoints only count once it's
-  closed, though they're listed meanwhile. A newly listed variant is compared with its parent at once, even if it's open.
+  closed, though they're listed meanwhile. A newly listed variant is compared with its parent at once, even if
+  it's open.
+- A table is read-only only if nobody can write to it, so one with mode 464 is updated.
 - Where Linux won't say whether another user's table is open, it's read as a closed one, and never replaced. While an
   update is due it's held as another user's, even if it's read-only too. Its edits are recorded meanwhile, so `keep` and
   `inherit` work on it.
 - A variant keeps its overrides while it's missing, held or unlisted, and when it gets another parent.
-- An edit that puts back one of the last 16 values that calflow replaced in an inherited cell is listed as a
-  moved base.
 - Tuning an override again doesn't take it off the review list. `keep` and `inherit` do, and for a moved base, so does
   the base moving back.
 - While a table's axes differ, or it or its parent can't be read, it's listed as held in place of its moved bases
   and new overrides, which come back after the hold.
 - A held table that can be read still passes its own values on to its variants.
+- Each base table has to state its step limit.
 - A step is listed for every table that has it, base or variant. Diagonal cells aren't neighbors.
 - An update changes only the cells that get new values, spells them as the parent does, and keeps the file's mode.
 - A table is UTF-8 with commas. Its speeds and loads each rise or fall, with no repeats. A number has at most 15
   digits before the point and 20 after it, and may have an exponent. Nothing is rounded.
 - Tables may be in subfolders, but not outside the folder or behind a symbolic link.
-- A file that's open for writing isn't read until it ends in a line break.
+- A file that's open for writing isn't read until it ends in a line break. A closed one needs none, so if it was cut
+  short in its last number, that's believed.
 - If a save lands in the instant of an update, it's put back. If the table has been saved yet again by then, one
   of the two, nearly always the earlier, is kept as NAME.rescued-N, and listed until it's deleted. Any file with such a
   name beside a table is listed, unless calflow.csv has it as a table.
@@ -74,10 +63,12 @@
 - One calflow folder may be inside another, and both may run at once.
 - If a table and its draft are both gone after a crash, as when their subfolder is away, its update is settled when
   the table is back. It also waits while access to either is denied. The other tables carry on meanwhile.
+- If, after a crash, a table's draft is deleted and the table is saved, its update counts as done. Cells that still
+  have their old values become overrides, and go on the review list.
 - While .calflow/intent is damaged, every run fails and says so, and changes nothing.
 - `keep` and `inherit` are refused while the table or its parent can't be read, their axes differ, or the table has an
   edit that isn't recorded yet. Being open, read-only or another user's only delays the update that `inherit` asks for.
-  An edit of that cell meanwhile is a new override, whose base is the value that was given up.
+  An edit of that cell meanwhile is an override again, whose base is the value that was given up.
 - If a new variant's cells can't be recorded, or the review list can't be saved, the run fails and the list stays
   as it was. A subfolder that can't be searched for rescued saves is listed as held.
 - While calflow.csv is invalid, nothing is updated, and the review list says only that.

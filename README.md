@@ -48,15 +48,23 @@ tells root, or a file's owner, that an editor has the file open. Each table keep
 `keep` and `inherit` then need root too, unless others can write in .calflow/.
 
 Run as an ordinary user, calflow updates only that user's variants. Anyone else's is held while an update
-is due, and a save by rename makes a table the saver's. Its edits still count, its overrides are still
-listed, and it passes its own values on. It catches up when its owner or root runs `calflow sync`. For
-people to take turns like that, each has to be able to write in the folder, its subfolders and .calflow/,
-and to read what the others put there, as with a shared group, the setgid bit and a umask of 002. calflow
-can't see that another user's save is only half written, so theirs is read as it stands.
+is due. Its edits still count, its overrides are still listed, and it passes its own values on. It catches
+up when its owner or root runs `calflow sync`. For people to take turns like that, each has to be able to
+write in the folder, its subfolders and .calflow/, and to read what the others put there, as with a shared
+group, the setgid bit and a umask of 002. An editor that saves by renaming makes the table its user's. And
+calflow can't see that another user's table is only half written, so that's read as it stands.
 
 On NFS, Linux tells nobody what's open, not even root. Other users' variants are held there, and those of
 calflow's own user are updated, which can lose a save that's made through an open file or in the instant
 before. So use a local disk.
+
+## Limits
+- A renamed table is a newly listed variant. Its review items go, and its overrides are just the cells that
+  differ from its parent's, so review its items before you rename it.
+- A new table under a deleted one's name is the old one coming back. It has the old overrides, and each cell
+  that differs from the old table's becomes one.
+- A variant belongs in only one calflow.csv. If an inner and an outer folder both list it, each takes the
+  other's updates for edits.
 
 ## What's proved
 Of the cells, given the numbers in the tables and what was remembered:
@@ -64,7 +72,7 @@ Of the cells, given the numbers in the tables and what was remembered:
 - An override, or a cell that has just been edited, keeps its value. Every other cell gets its parent's.
 - No values are chosen for a table whose axes differ from its parent's, and they are for every other.
 - Deciding a cell again changes nothing, so calflow's own write isn't taken for an edit.
-- A new override's base is the value that it replaced, or its own if that's one of the last 16 that calflow
+- An edited cell's base is the value that it replaced, or its own if that's one of the last 16 that calflow
   replaced there. In a newly listed variant it's the parent's, and at a new breakpoint there's none. No pass
   changes an override's base, or gives it one, while its speed and load stay on the axes. That the right cells
   are remembered for a new variant or breakpoint is only tested.
@@ -73,8 +81,7 @@ Of the cells, given the numbers in the tables and what was remembered:
   with the right place and values. So a known variant's cell that differs at a new breakpoint is found, whatever
   the parent has later. Putting them on the review list is only tested.
 - What `keep` or `inherit` records is no longer a moved base or a new override, and changes no other cell.
-  Neither records
-  anything if the table, as it was read, has an edit that calflow hasn't recorded.
+  Neither records anything if the table, as it was read, has an edit that calflow hasn't recorded.
 
 Of calflow.csv, once its rows are parsed and accepted:
 
@@ -88,7 +95,8 @@ Of what's written:
 - Unless a table is being replaced, a pass records only the values that its file was read with, so an update that
   waits isn't remembered as done.
 - No table is replaced, by an update or by recovery, unless the last check found that it's calflow's own user's,
-  or that Linux will say whether it's open. That check itself is only tested, as is keeping an old copy that may be open.
+  or that Linux will say whether it's open. That check itself is only tested, as is keeping an old copy that
+  may be open.
 - Before a table is replaced, the new copy and a note of the update have been saved, and the table has been
   seen to be unchanged. Recovery runs when the folder is opened, and between an update that fails and the next.
   These are about the order of the steps. That the right copy is put in place and remembered, that recovery
@@ -99,4 +107,5 @@ The rest is only tested too: reading files and records, watching, and saves at t
 compare the whole program with plain models, through edits, decisions, holds, new axes and changes to
 calflow.csv. They try a kill, a power cut, a failing disk and an editor's save at each file operation of an
 update, and move, delete, open or unlist files between a crash and the next run. They also run one folder
-inside another, and as root and as ordinary users on each other's tables. The scripts in test/ use real files, signals and kills.
+inside another, and as root and as ordinary users on each other's tables. The scripts in test/ use real
+files, signals and kills, but only one user.
