@@ -1,12 +1,14 @@
 # Notes
 
 ## Open questions
-- **Should another user's table be held even for root, where Linux won't tell root either?** That's so on NFS, and in
-  a container without CAP_LEASE. It's held, since rule 6 comes first, and there only its owner can bring it up to date.
-  Ownership is as the disk reports it, so on one that maps users, as with root_squash, a table that calflow has
-  replaced is another user's from then on.
-- **Should a table of calflow's own user be held on NFS?** It's updated on any disk, as asked. But there Linux won't say
-  that it's open, so a later save through that open file is lost, against rule 6.
+- **Does "no acceptance ends" while a table is open cover its variants?** It's taken to cover only that table's own. An
+  open table still passes its values on, and an update that changes a closed variant's step ends that variant's
+  acceptance of it, even if the editor then puts the value back.
+- **Does an acceptance flow from an open table in which the step has changed?** It doesn't, since the parent no longer
+  has the same step. A variant that still has the old values is listed until the parent has them again.
+- **Should `accept` and `reopen` work on a table that's held because its own acceptances are damaged?** They're refused
+  there, though they work on other held tables. Writing over the file would drop acceptances outside the block, against
+  rule 11.
 
 ## Rules that must always hold
 1. A cell that I tuned is never changed automatically.
@@ -15,9 +17,12 @@
 4. A table whose axes differ from its parent's isn't changed, and is listed for review.
 5. After a crash, the update finishes, and nothing is applied twice.
 6. A save of mine is never lost, whoever owns the table, and even if it comes in the middle of an update.
-7. The review list has every override whose base value moved, and every abrupt step.
+7. The review list has every override whose base value moved, and every abrupt step that isn't accepted.
 8. A cell that becomes an override at a new breakpoint is on the review list until I decide about it.
 9. A folder that an earlier build has run in keeps all its overrides and review items.
+10. An abrupt step is off the review list only if someone accepted those very values at those cells, in that table or
+    one that it flows from.
+11. A decision touches nothing that its block doesn't select, and is recorded whole or not at all, even through a crash.
 
 ## Other rules
 - An edit is a difference from what calflow last saw, so one that's undone between two passes, or while the
@@ -38,7 +43,8 @@
 - A table is read-only only if nobody can write to it, so one with mode 464 is updated.
 - Where Linux won't say whether another user's table is open, it's read as a closed one, and never replaced. While an
   update is due it's held as another user's, even if it's read-only too. Its edits are recorded meanwhile, so `keep` and
-  `inherit` work on it.
+  `inherit` work on it. That's so even for root. A table of calflow's own user is updated there, which is the one
+  exception to rule 6.
 - A variant keeps its overrides while it's missing, held or unlisted, and when it gets another parent.
 - Tuning an override again doesn't take it off the review list. `keep` and `inherit` do, and for a moved base, so does
   the base moving back.
@@ -69,6 +75,17 @@
 - `keep` and `inherit` are refused while the table or its parent can't be read, their axes differ, or the table has an
   edit that isn't recorded yet. Being open, read-only or another user's only delays the update that `inherit` asks for.
   An edit of that cell meanwhile is an override again, whose base is the value that was given up.
+- A range with three points in a row, such as `1...5`, is a wrong command line, so write `1..0.5` for one that ends at .5.
+- An acceptance doesn't depend on which way an axis runs, so it outlasts a reversal, and flows to a variant whose axis
+  runs the other way. A step is always printed in the order of its table's file.
+- An acceptance outlasts restarts, changes of limit or parent, new breakpoints elsewhere, and its table being missing,
+  unreadable or unlisted. An update ends one only when it replaces the table, and not while it waits.
+- While a table is open for writing, a changed step is listed, but none of its acceptances ends.
+- `accept` skips a step that's accepted from above, so that one is listed again when it's reopened there. `reopen` also
+  ends and prints an acceptance whose step is within today's limit, or is accepted from above as well.
+- `accept` and `reopen` are refused for a table that's unlisted, unreadable or open for writing, in `keep`'s words.
+- A table whose acceptances can't be read, or can't be ended when they should be, is held, and none of its own counts.
+  They're in .calflow/KEY.accepted, and deleting that reopens them all and changes no override.
 - If a new variant's cells can't be recorded, or the review list can't be saved, the run fails and the list stays
   as it was. A subfolder that can't be searched for rescued saves is listed as held.
 - While calflow.csv is invalid, nothing is updated, and the review list says only that.
