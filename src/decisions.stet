@@ -1,6 +1,7 @@
-// An engineer's decision about one override.
+// An engineer's decision about a block of one table.
+import ./blocks { Block }
 import ./flow { Decision, Record }
-import ./grids { Grid, Point, Position }
+import ./grids { Axes, Grid, Position }
 import ./pass
 import ./review
 import ./sheets { Sheet }
@@ -14,8 +15,8 @@ pub Refused is Shown {
 }
 
 // This only changes the record. Run a pass before it, to notice any edits, and another after it, to
-// carry it out. Returns a line that says what was decided.
-pub fn apply(files: Store, name: Str, point: Point, decision: Decision) -> Text {
+// carry it out. Returns a line for each override, which says what was decided.
+pub fn apply(files: Store, name: Str, block: Block, decision: Decision) -> List<Text> {
   claim if succeeds { Store.save_record(_, name) returned _ }
 
   // What's saved is the table's own record, up to date with its file, and decided against its
@@ -25,7 +26,7 @@ pub fn apply(files: Store, name: Str, point: Point, decision: Decision) -> Text 
       and last Store.record(_, name) returned some(was)
       and (any read_grid(_, own) returned grid { own == name and grid == flow.values_of(was) })
       and any read_grid(_, above) returned grid {
-        pass.is_parent(above, name) and is_decided(was, grid, point, decision, saved)
+        pass.is_parent(above, name) and is_decided(was, grid, block, decision, saved)
       }
   }
 
@@ -36,44 +37,79 @@ pub fn apply(files: Store, name: Str, point: Point, decision: Decision) -> Text 
   (own, parent) = (read_grid(files, name), read_grid(files, parent_name))
 
   // If the record is behind the file, or about other axes, the decision might hit the wrong value.
-  var record = files.record(name) else fail not_ready(name)
+  record = files.record(name) else fail not_ready(name)
   if flow.values_of(record) != own or own.axes != parent.axes { fail not_ready(name) }
 
-  place = "speed {point.speed} and load {point.load}"
-  at = own.axes.find(point) else fail Refused { reason: "{name} has no cell at {place}" }
-  (cell, base) = (record.rows[at.row][at.column], parent.rows[at.row][at.column])
-  if cell.origin is not :overridden(_) {
-    fail Refused { reason: "{name} has no override at {place}" }
-  }
+  overrides = overrides_in(record, block)
+  if overrides.is_empty() { fail nothing_in(name, own.axes, block, "override") }
 
-  record.rows[at.row][at.column] = flow.decided(cell, base, decision)
-  files.save_record(name, record)
-  match decision {
-    :keep => "{name} keeps {cell.value} at {place}, where {parent_name} has {base}"
-    :inherit => "{name} gives up {cell.value} at {place}, and inherits {base} from {parent_name}"
-  }
+  files.save_record(name, decided(record, parent, block, decision))
+  overrides.map(at => {
+    place = own.axes.point(at.row, at.column).in_words()
+    (tuned, base) = (own.rows[at.row][at.column], parent.rows[at.row][at.column])
+    match decision {
+      :keep => "{name} keeps {tuned} at {place}, where {parent_name} has {base}"
+      :inherit => "{name} gives up {tuned} at {place}, and inherits {base} from {parent_name}"
+    }
+  })
 }
 
-// The override at `point` keeps its value and is off the review list, and no other cell changes.
+fn overrides_in(record: Record, block: Block) -> List<Position> {
+  claim every at: Position { result.has(at) == is_selected(record, block, at) }
+
+  record.axes.positions().filter(at => {
+    record.rows[at.row][at.column].origin is :overridden(_)
+      and block.has(record.axes.point(at.row, at.column))
+  })
+}
+
+spec fn is_selected(record: Record, block: Block, at: Position) -> Bool {
+  record.axes.has(at)
+    and block.has(record.axes.point(at.row, at.column))
+    and record.rows[at.row][at.column].origin is :overridden(_)
+}
+
+fn decided(record: Record, parent: Grid<Value>, block: Block, decision: Decision) -> Record {
+  require record.axes == parent.axes
+  claim is_decided(record, parent, block, decision, result)
+
+  rows = List.filled_by(record.axes.loads.size, row => {
+    List.filled_by(record.axes.speeds.size, column => {
+      cell = record.rows[row][column]
+      if cell.origin is :overridden(_) and block.has(record.axes.point(row, column)) {
+        flow.decided(cell, parent.rows[row][column], decision)
+      } else {
+        cell
+      }
+    })
+  })
+
+  Record { axes: record.axes, rows }
+}
+
+// Each override in the block keeps its value and is off the review list, and no other cell changes.
 spec fn is_decided(
   was: Record,
   parent: Grid<Value>,
-  point: Point,
+  block: Block,
   decision: Decision,
   now: Record,
 ) -> Bool {
-  at = was.axes.find(point) else return false
-  if now.axes != was.axes or parent.axes != was.axes { return false }
-  (tuned, cell) = (was.rows[at.row][at.column], now.rows[at.row][at.column])
-  tuned.origin is :overridden(_)
-    and cell.value == tuned.value
-    and (cell.origin is :overridden(_)) == (decision is :keep)
-    and review.move_at(now, parent, at) is none
-    and every other: Position {
-      if was.axes.has(other) and other != at {
-        now.rows[other.row][other.column] == was.rows[other.row][other.column]
-      }
+  now.axes == was.axes and parent.axes == was.axes and every at: Position {
+    if is_selected(was, block, at) {
+      cell = now.rows[at.row][at.column]
+      cell.value == was.rows[at.row][at.column].value
+        and (cell.origin is :overridden(_)) == (decision is :keep)
+        and review.move_at(now, parent, at) is none
+    } else {
+      not was.axes.has(at) or now.rows[at.row][at.column] == was.rows[at.row][at.column]
     }
+  }
+}
+
+fn nothing_in(name: Str, axes: Axes, block: Block, wanted: Str) -> Refused {
+  has_cell = axes.positions().any(at => block.has(axes.point(at.row, at.column)))
+  Refused { reason: "{name} has no {if has_cell { wanted } else { "cell" }} at {block}" }
 }
 
 fn read_grid(files: Store, name: Str) -> Grid<Value> {

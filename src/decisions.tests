@@ -1,6 +1,6 @@
 import server/scenarios { CommandResult, remove_file, run_command, write_file }
 import ./family { review_rows, sync }
-import ./fleet { all_values, listing, open_editor, save, values_in, with_fleet }
+import ./fleet { all_values, in_folder, listing, open_editor, save, values_in, with_fleet }
 
 with scenarios
 
@@ -52,5 +52,72 @@ test "a decision needs a record of the table, and a parent that can be read" {
 
     remove_file("cal/base.csv")
     expect run_command("keep cal cars/eco.csv 2000 80") == refusal("base.csv")
+  })
+}
+
+test "keep decides each override in a block, listed or not, row by row" {
+  with_fleet(() => {
+    save(:sport, "7,2,9/4,8,6")
+    save(:base, "11,2,3/4,15,6")
+    expect run_command("keep cal cars/sport.csv 3500..1500 all").stdout.lines() == [
+      "cars/sport.csv keeps 9 at speed 3000 and load 20, where base.csv has 3",
+      "cars/sport.csv keeps 8 at speed 2000 and load 80, where base.csv has 15",
+      "1 item to review in calflow-review.csv",
+    ]
+    expect review_rows()
+      == ["cars/sport.csv,base moved,1000,20,kept 7 while the base went from 1 to 11"]
+
+    // The block's other cells still follow the base.
+    save(:base, "0,0,0/0,0,0")
+    sync()
+    expect values_in(:sport) == "7,0,9/0,8,0"
+  })
+}
+
+test "inherit gives up each override in a block, and no other" {
+  with_fleet(() => {
+    save(:sport, "7,2,9/4,8,6")
+    expect run_command("inherit cal cars/sport.csv all -20..37.5").stdout.lines() == [
+      "cars/sport.csv gives up 7 at speed 1000 and load 20, and inherits 1 from base.csv",
+      "cars/sport.csv gives up 9 at speed 3000 and load 20, and inherits 3 from base.csv",
+      "nothing to review",
+    ]
+    expect all_values() == "1,2,3/4,5,6 | 1,2,3/4,8,6 | 1,2,3/4,5,6 | 1,2,3/4,8,6"
+  })
+}
+
+test "a block has to be well formed, and have an override" {
+  with_fleet(() => {
+    save(:track, "1,2,3/4,8,6")
+    command = "{each("keep", "inherit")} cal track.csv"
+    for block in ["1.. all", "all 1...5", "all"] {
+      expect run_command("{command} {block}").exit_code == 2
+    }
+
+    sync()
+    (block, lack) = each(
+      ("all 0..79", "override at speed all and load 0..79"),
+      ("1..5 80", "cell at speed 1..5 and load 80"),
+    )
+    expect run_command("{command} {block}")
+      == CommandResult { exit_code: 1, stderr: "calflow: track.csv has no {lack}\n" }
+  })
+}
+
+test "whatever fails, a block's overrides are all decided or none is" {
+  with_fleet(() => {
+    save(:eco, "7,8,9/4,10,6")
+    save(:base, "0,0,0/0,0,0")
+    sync()
+    in_folder(folder => folder.sync_tree())
+    (command, outcome) = each(("keep", "7,8,9/0,10,0"), ("inherit", "7,0,0/0,0,0"))
+    result = simulate(() => run_command("{command} cal cars/eco.csv 2000..3000 all"))
+
+    sync()
+    if review_rows().size == 4 {
+      expect result.exit_code != 0 and values_in(:eco) == "7,8,9/0,10,0"
+    } else {
+      expect review_rows().size == 1 and values_in(:eco) == outcome
+    }
   })
 }

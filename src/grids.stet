@@ -9,6 +9,8 @@ pub data Grid<T> { axes: Axes, rows: List<List<T>> }
 // A cell's place on the axes. Unlike a row and a column, it survives a new breakpoint.
 pub data Point { speed: Value, load: Value }
 
+pub fn Point.in_words(self) -> Text { "speed {@speed} and load {@load}" }
+
 // A cell's place in one grid.
 pub data Position { row: Size, column: Size }
 

@@ -3,22 +3,22 @@ import cli
 import io
 import sockets
 import system
+import ./blocks { Block, Span }
 import ./decisions
 import ./flow { Decision }
-import ./grids { Point }
 import ./pass
 import ./review { Item }
 import ./store { Store }
-import ./values { Value }
 import ./watcher
 
 // Carries edits from base engine tables into their variants.
 type Command =
   | watch(folder: cli.File)  // keep the variants up to date as tables are saved
   | sync(folder: cli.File)   // bring the variants up to date, and exit
-  // mark an override as reviewed
-  | keep(folder: cli.File, variant: Text, speed: Value, load: Value)
-  | inherit(folder: cli.File, variant: Text, speed: Value, load: Value)  // give up an override
+  // mark the overrides in a block as reviewed
+  | keep(folder: cli.File, variant: Text, speed: Span, load: Span)
+  // give up the overrides in a block
+  | inherit(folder: cli.File, variant: Text, speed: Span, load: Span)
 
 Command is cli.Cli
 
@@ -45,10 +45,10 @@ fn run(command: Command) -> u8 {
   match command {
     :watch(folder) => watch(folder.path())
     :sync(folder) => sync_once(folder.path())
-    :keep(folder, variant, speed, load) =>
-      decide(folder.path(), variant, Point { speed, load }, :keep)
-    :inherit(folder, variant, speed, load) =>
-      decide(folder.path(), variant, Point { speed, load }, :inherit)
+    :keep(folder, variant, speeds, loads) =>
+      decide(folder.path(), variant, Block { speeds, loads }, :keep)
+    :inherit(folder, variant, speeds, loads) =>
+      decide(folder.path(), variant, Block { speeds, loads }, :inherit)
   }
 }
 
@@ -63,11 +63,11 @@ fn sync_once(path: Path) -> u8 {
   summarize(pass.run(Store.open(folder)))
 }
 
-fn decide(path: Path, variant: Str, point: Point, decision: Decision) -> u8 {
+fn decide(path: Path, variant: Str, block: Block, decision: Decision) -> u8 {
   folder = io.Folder.open_to_edit(path)
   files = Store.open(folder)
   _ = pass.run(files)
-  Console.print(decisions.apply(files, variant, point, decision))
+  for line in decisions.apply(files, variant, block, decision) { Console.print(line) }
   summarize(pass.run(files))
 }
 
