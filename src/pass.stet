@@ -208,5 +208,6 @@ spec fn is_next_record(visit: Visit, parent: Visit, name: Str, next: flow.Record
 
 fn Visit.items(self, max_step: values.Value) -> List<Item> {
   steps = if @sheet is some(sheet) { review.abrupt_steps(sheet.grid, max_step) } else { [] }
-  (@findings + steps).map(finding => Item { name: @name, finding })
+  findings = @findings + steps.map(step => Finding.abrupt_step(step, max_step))
+  findings.map(finding => Item { name: @name, finding })
 }

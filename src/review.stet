@@ -3,12 +3,13 @@ import csv
 import ./flow { Record }
 import ./grids { Grid, Point, Position }
 import ./manifest
+import ./steps { End, Step }
 import ./values { Value }
 
 pub type Finding =
   | base_moved(at: Point, tuned: Value, was: Value, now: Value)
   | new_override(at: Point, tuned: Value, now: Value)
-  | abrupt_step(at: Point, value: Value, neighbor: Point, neighbor_value: Value, limit: Value)
+  | abrupt_step(step: Step, limit: Value)
   | held(reason: Text)
   | rescued(file: Text)
 
@@ -86,41 +87,29 @@ table Direction | rows: Size | columns: Size {
 }
 
 // Returns each pair of neighbors that differ by more than `limit`.
-pub fn abrupt_steps(grid: Grid<Value>, limit: Value) -> List<Finding> {
+pub fn abrupt_steps(grid: Grid<Value>, limit: Value) -> List<Step> {
   claim every at: Position, next: Position {
-    if step_between(grid, at, next, limit) is some(finding) { result.has(finding) }
+    if step_between(grid, at, next, limit) is some(step) { result.has(step) }
   }
 
-  claim every finding in result {
-    any at: Position, next: Position { step_between(grid, at, next, limit) == finding }
+  claim every step in result {
+    any at: Position, next: Position { step_between(grid, at, next, limit) == step }
   }
 
   steps_along(grid, :next_speed, limit) + steps_along(grid, :next_load, limit)
 }
 
-spec fn step_between(grid: Grid<Value>, at: Position, next: Position, limit: Value) -> Finding? {
+spec fn step_between(grid: Grid<Value>, at: Position, next: Position, limit: Value) -> Step? {
   is_next = (next.row == at.row and next.column == at.column + 1)
     or (next.row == at.row + 1 and next.column == at.column)
   if not (is_next and is_abrupt(grid, at, next.row, next.column, limit)) { return none }
-  :abrupt_step(
-    at: grid.axes.point(at.row, at.column),
-    value: grid.rows[at.row][at.column],
-    neighbor: grid.axes.point(next.row, next.column),
-    neighbor_value: grid.rows[next.row][next.column],
-    limit: limit,
-  )
+  Step { from: End.of(grid, at.row, at.column), to: End.of(grid, next.row, next.column) }
 }
 
-fn steps_along(grid: Grid<Value>, direction: Direction, limit: Value) -> List<Finding> {
+fn steps_along(grid: Grid<Value>, direction: Direction, limit: Value) -> List<Step> {
   step_positions(grid, direction, limit).map(at => {
     (row, column) = (at.row + direction.rows, at.column + direction.columns)
-    Finding.abrupt_step(
-      at: grid.axes.point(at.row, at.column),
-      value: grid.rows[at.row][at.column],
-      neighbor: grid.axes.point(row, column),
-      neighbor_value: grid.rows[row][column],
-      limit: limit,
-    )
+    Step { from: End.of(grid, at.row, at.column), to: End.of(grid, row, column) }
   })
 }
 
@@ -177,11 +166,14 @@ fn columns(finding: Finding) -> List<Text> {
       detail = "kept {tuned} at a new breakpoint where the base has {now}"
       ["new override", "{at.speed}", "{at.load}", detail]
     }
-    :abrupt_step(at, value, neighbor, neighbor_value, limit) => {
-      step = "from {value} to {neighbor_value} at speed {neighbor.speed} and load {neighbor.load}"
-      ["abrupt step", "{at.speed}", "{at.load}", "{step} is more than {limit}"]
-    }
+    :abrupt_step(step, limit) => step_columns("abrupt step", step, limit)
     :held(reason) => ["held", "", "", reason]
     :rescued(file) => ["rescued", "", "", "two saves met an update: merge {file} and delete it"]
   }
+}
+
+fn step_columns(kind: Str, step: Step, limit: Value) -> List<Text> {
+  (from, to) = (step.from, step.to)
+  detail = "from {from.value} to {to.value} at {to.at.in_words()} is more than {limit}"
+  [kind, "{from.at.speed}", "{from.at.load}", detail]
 }

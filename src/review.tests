@@ -7,7 +7,8 @@ fn listed(findings: [Finding]) -> List<Text> {
 }
 
 fn steps(text: Str, limit: Str) -> List<Text> {
-  listed(abrupt_steps(grid(text), Value.read(limit) else panic("that's a number")))
+  max_step = Value.read(limit) else panic("that's a number")
+  listed(abrupt_steps(grid(text), max_step).map(step => Finding.abrupt_step(step, max_step)))
 }
 
 test "an override is listed only if its base has moved" {
