@@ -3,8 +3,9 @@ import ./blocks { Block }
 import ./flow { Decision, Record }
 import ./grids { Axes, Grid, Position }
 import ./pass
-import ./review
+import ./review { Item }
 import ./sheets { Sheet }
+import ./steps { Step }
 import ./store { Store }
 import ./values { Value }
 
@@ -31,7 +32,7 @@ pub fn apply(files: Store, name: Str, block: Block, decision: Decision) -> List<
   }
 
   listed = pass.read_manifest(files)
-  index = listed.find(name) else fail Refused { reason: "{name} isn't a listed table" }
+  index = listed.find(name) else fail unlisted(name)
   parent_index = listed.tables[index].parent else fail Refused { reason: "{name} is a base table" }
   parent_name = listed.tables[parent_index].name
   (own, parent) = (read_grid(files, name), read_grid(files, parent_name))
@@ -107,6 +108,31 @@ spec fn is_decided(
   }
 }
 
+// Accepts the table's steps that touch the block and are among `items`, which a pass has just
+// listed. Returns a line for each.
+pub fn accept(files: Store, name: Str, block: Block, items: [Item]) -> List<Text> {
+  grid = read_closed_grid(files, name)
+  chosen = listed_steps(items, name).filter(step => step.touches(block))
+  if chosen.is_empty() { fail nothing_in(name, grid.axes, block, "listed step") }
+  if not chosen.all(step => step.is_in(grid)) { fail not_ready(name) }
+
+  var acceptances = files.acceptances(name)
+  acceptances.extend(chosen)
+  files.save_acceptances(name, acceptances)
+  chosen.map(step => "{name} accepts {described(step)}")
+}
+
+fn listed_steps(items: [Item], name: Str) -> List<Step> {
+  items.filter_map(item => {
+    if item.name == name and item.finding is :abrupt_step(step, _) { some(step) } else { none }
+  })
+}
+
+fn described(step: Step) -> Text {
+  (from, to) = (step.from, step.to)
+  "the step from {from.value} at {from.at.in_words()} to {to.value} at {to.at.in_words()}"
+}
+
 fn nothing_in(name: Str, axes: Axes, block: Block, wanted: Str) -> Refused {
   has_cell = axes.positions().any(at => block.has(axes.point(at.row, at.column)))
   Refused { reason: "{name} has no {if has_cell { wanted } else { "cell" }} at {block}" }
@@ -115,5 +141,14 @@ fn nothing_in(name: Str, axes: Axes, block: Block, wanted: Str) -> Refused {
 fn read_grid(files: Store, name: Str) -> Grid<Value> {
   Sheet.read(files.read(name).text).grid catch _ { fail not_ready(name) }
 }
+
+fn read_closed_grid(files: Store, name: Str) -> Grid<Value> {
+  if pass.read_manifest(files).find(name) is none { fail unlisted(name) }
+  contents = files.read(name) catch _ { fail not_ready(name) }
+  if contents.is_open { fail not_ready(name) }
+  Sheet.read(contents.text).grid catch _ { fail not_ready(name) }
+}
+
+fn unlisted(name: Str) -> Refused { Refused { reason: "{name} isn't a listed table" } }
 
 fn not_ready(name: Str) -> Refused { Refused { reason: "{name} is held, open or being saved" } }

@@ -19,6 +19,8 @@ type Command =
   | keep(folder: cli.File, variant: Text, speed: Span, load: Span)
   // give up the overrides in a block
   | inherit(folder: cli.File, variant: Text, speed: Span, load: Span)
+  // take the abrupt steps that touch a block off the review list
+  | accept(folder: cli.File, table: Text, speed: Span, load: Span)
 
 Command is cli.Cli
 
@@ -32,6 +34,7 @@ claim never uses files except [
   Store.settle,
   Store.update,
   Store.save_record,
+  Store.save_acceptances,
   Store.save_review,
 ]
 
@@ -45,10 +48,15 @@ fn run(command: Command) -> u8 {
   match command {
     :watch(folder) => watch(folder.path())
     :sync(folder) => sync_once(folder.path())
-    :keep(folder, variant, speeds, loads) =>
-      decide(folder.path(), variant, Block { speeds, loads }, :keep)
-    :inherit(folder, variant, speeds, loads) =>
-      decide(folder.path(), variant, Block { speeds, loads }, :inherit)
+    :keep(folder, variant, speeds, loads) => decide(folder.path(), (files, _) => {
+      decisions.apply(files, variant, Block { speeds, loads }, :keep)
+    })
+    :inherit(folder, variant, speeds, loads) => decide(folder.path(), (files, _) => {
+      decisions.apply(files, variant, Block { speeds, loads }, :inherit)
+    })
+    :accept(folder, name, speeds, loads) => decide(folder.path(), (files, items) => {
+      decisions.accept(files, name, Block { speeds, loads }, items)
+    })
   }
 }
 
@@ -63,11 +71,11 @@ fn sync_once(path: Path) -> u8 {
   summarize(pass.run(Store.open(folder)))
 }
 
-fn decide(path: Path, variant: Str, block: Block, decision: Decision) -> u8 {
+// `record` is given the review list, and returns lines that say what it decided.
+fn decide<E>(path: Path, record: fn(Store, [Item]) -> List<Text> fails E) -> u8 {
   folder = io.Folder.open_to_edit(path)
   files = Store.open(folder)
-  _ = pass.run(files)
-  for line in decisions.apply(files, variant, block, decision) { Console.print(line) }
+  for line in record(files, pass.run(files)) { Console.print(line) }
   summarize(pass.run(files))
 }
 

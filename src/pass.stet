@@ -4,6 +4,7 @@ import ./flow
 import ./manifest { Manifest }
 import ./review { Finding, Item }
 import ./sheets { Sheet }
+import ./steps { Step }
 import ./store { Store }
 import ./values
 
@@ -15,7 +16,13 @@ Held is Shown {
 }
 
 // A table, and what the pass has found out about it so far.
-data Visit { name: Text, sheet: Sheet?, is_open: Bool = false, findings: List<Finding> = [] }
+data Visit {
+  name: Text,
+  sheet: Sheet?,
+  is_open: Bool = false,
+  acceptances: Set<Step>? = none,  // its own, unless they couldn't be brought up to date
+  findings: List<Finding> = [],
+}
 
 // Returns the review list, which it has also saved.
 pub fn run(files: Store) -> List<Item> {
@@ -35,6 +42,7 @@ pub fn run(files: Store) -> List<Item> {
 
   tables = read_manifest(files).tables
   var visits = tables.map(entry => Visit.start(files, entry.name))
+  for edit visit in visits { visit.check_acceptances(files) }
 
   // This comes before any update, so that a fresh copy is compared with what it was copied from.
   for index, entry in tables {
@@ -106,6 +114,23 @@ fn Visit.start(files: Store, name: Str) -> Visit {
     }
 
     Visit { name, sheet: none, findings: [:held("it can't be read: {reason}")] }
+  }
+}
+
+// Loads the table's acceptances, and ends those of steps that it no longer has.
+fn Visit.check_acceptances(edit self, files: Store) {
+  claim @name == old @name
+
+  own = @sheet else return
+  {
+    recorded = files.acceptances(@name)
+    standing = recorded.filter(step => step.is_in(own.grid))
+
+    // What an open table holds may not be final.
+    if standing.size < recorded.size and not @is_open { files.save_acceptances(@name, standing) }
+    @acceptances = standing
+  } catch e {
+    @findings.push(:held("{e}"))
   }
 }
 
@@ -208,6 +233,7 @@ spec fn is_next_record(visit: Visit, parent: Visit, name: Str, next: flow.Record
 
 fn Visit.items(self, max_step: values.Value) -> List<Item> {
   steps = if @sheet is some(sheet) { review.abrupt_steps(sheet.grid, max_step) } else { [] }
-  findings = @findings + steps.map(step => Finding.abrupt_step(step, max_step))
+  listed = steps.filter(step => not (@acceptances is some(own) and step.is_among(own)))
+  findings = @findings + listed.map(step => Finding.abrupt_step(step, max_step))
   findings.map(finding => Item { name: @name, finding })
 }

@@ -1,4 +1,5 @@
 // A step between two neighboring cells.
+import ./blocks { Block }
 import ./grids { Grid, Point }
 import ./values { Value }
 
@@ -10,4 +11,20 @@ pub fn End.of(grid: Grid<Value>, row: Size, column: Size) -> End {
   claim result.at == grid.axes.point(row, column) and result.value == grid.rows[row][column]
 
   End { at: grid.axes.point(row, column), value: grid.rows[row][column] }
+}
+
+// The same step, as it's written in a table whose axis runs the other way.
+pub fn Step.reversed(self) -> Step { Step { from: @to, to: @from } }
+
+pub fn Step.is_among(self, steps: Set<Step>) -> Bool { steps.has(self) or steps.has(@reversed()) }
+
+pub fn Step.touches(self, block: Block) -> Bool { block.has(@from.at) or block.has(@to.at) }
+
+// Whether the grid has both cells, with these values, as neighbors.
+pub fn Step.is_in(self, grid: Grid<Value>) -> Bool {
+  from = grid.axes.find(@from.at) else return false
+  to = grid.axes.find(@to.at) else return false
+  (from.row - to.row).abs() + (from.column - to.column).abs() == 1
+    and grid.rows[from.row][from.column] == @from.value
+    and grid.rows[to.row][to.column] == @to.value
 }

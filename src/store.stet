@@ -26,6 +26,7 @@ import unix
 import ./flow { Record }
 import ./grids { Axes }
 import ./manifest { review_file_name, state_folder }
+import ./steps { Step }
 
 const draft_prefix = "{state_folder}-draft"
 const intent_file = "{state_folder}/intent"
@@ -40,6 +41,10 @@ data Outline { record: GridOutline }
 data GridOutline { axes: Axes }
 Outline is Bytes
 GridOutline is Bytes { removed = ["rows"] }
+
+// These are apart from the record, since a base table has none, and a held table's may be damaged.
+data Acceptances { steps: Set<Step> }
+Acceptances is Bytes { is_saved = true }
 
 data Intent {
   name: Text,
@@ -136,6 +141,16 @@ pub fn Store.save_record(self, name: Str, record: Record) {
   // edit.
   @sync_table(name)
   @folder.save(record_file(name), bytes.encode(Saved { record }))
+}
+
+// Returns the steps that were accepted in this table itself.
+pub fn Store.acceptances(self, name: Str) -> Set<Step> {
+  saved = @load<Acceptances>(acceptances_file(name)) else return Set()
+  saved.steps
+}
+
+pub fn Store.save_acceptances(self, name: Str, steps: Set<Step>) {
+  @folder.save(acceptances_file(name), bytes.encode(Acceptances { steps }))
 }
 
 // Replaces a table and its record. Fails with `changed` unless the table still holds `before`, and
@@ -315,6 +330,8 @@ pub Damaged is Shown {
 fn key_of(name: Str) -> Text { codec.hex(sha256.sha256(name)) }
 
 fn record_file(name: Str) -> Text { "{state_folder}/{key_of(name)}" }
+
+fn acceptances_file(name: Str) -> Text { "{record_file(name)}.accepted" }
 
 fn waiting_file(name: Str) -> Text { "{record_file(name)}{waiting_mark}" }
 

@@ -1,0 +1,167 @@
+// Accepting abrupt steps.
+import codec
+import sha256
+import tasks
+import server/scenarios { CommandResult, power_loss, remove_file, run_command, write_file }
+import ./family { review_rows, sync }
+import ./fleet { Member, all_values, in_folder, listing, open_editor, save, set_mode, with_fleet }
+
+with scenarios
+
+// The first column has a step at each load.
+const stepped = "60,2,3/70,5,6"
+
+fn with_steps(scene: fn()) {
+  with_fleet(() => {
+    save(:base, stepped)
+    sync()
+    scene()
+  })
+}
+
+fn accept(member: Member, block: Str = "all all", exit_code: Int = 0) {
+  expect run_command("accept cal {member.file} {block}").exit_code == exit_code
+}
+
+// The table's steps on the review list, as in "60 to 2, 70 to 5".
+fn listed(member: Member) -> Text {
+  rows = review_rows().filter(row => row.starts_with("{member.file},abrupt step,"))
+  rows.map(row => Text(row.cut_last_text("from ").1?.cut_text(" at ").0 else "")).join(", ")
+}
+
+fn state_file(member: Member) -> Text { ".calflow/{codec.hex(sha256.sha256(member.file))}" }
+
+fn refusal(reason: Str) -> CommandResult {
+  CommandResult { exit_code: 1, stderr: "calflow: {reason}\n" }
+}
+
+test "accept takes each step with a cell in the block off the list, and changes no cell" {
+  with_fleet(() => {
+    save(:eco, "1,60,3/4,5,70")
+    expect run_command("accept cal cars/eco.csv 1500..2500 20").stdout.lines() == [
+      "cars/eco.csv accepts the step from 1 at speed 1000 and load 20 to 60 at speed 2000 and load 20",
+      "cars/eco.csv accepts the step from 60 at speed 2000 and load 20 to 3 at speed 3000 and load 20",
+      "cars/eco.csv accepts the step from 60 at speed 2000 and load 20 to 5 at speed 2000 and load 80",
+      "2 items to review in calflow-review.csv",
+    ]
+    expect listed(:eco) == "5 to 70, 3 to 70"
+
+    save(:base, "0,0,0/0,0,0")
+    sync()
+    expect all_values() == "0,0,0/0,0,0 | 0,0,0/0,0,0 | 0,60,0/0,0,70 | 0,0,0/0,0,0"
+  })
+}
+
+test "an acceptance ends for good when a value differs, or its cells are no longer neighbors" {
+  with_steps(() => {
+    accept(:base)
+    (text, ended) = each(
+      (",1000,2000,3000\n20,59,2,3\n80,70,5,6\n", "60 to 2"),
+      (",1000,2000,3000\n20,60,2,3\n80,70,30,6\n", "70 to 5"),
+      (",1000,2000,3000\n20,60,2,3\n", "70 to 5"),
+      (",1000,1500,2000,3000\n20,60,2,2,3\n80,70,5,5,6\n", "60 to 2, 70 to 5"),
+    )
+    write_file("cal/base.csv", text)
+    _ = run_command("sync cal")
+    save(:base, stepped)
+    sync()
+    expect listed(:base) == ended
+  })
+}
+
+test "an acceptance outlasts a new spelling, a breakpoint elsewhere and a reversed axis" {
+  with_steps(() => {
+    accept(:base)
+    write_file("cal/base.csv", ",3000,2500,2e3,1000\n80,6,5,5,70.0\n50,9,9,20,65\n20,3,2,2.00,60\n")
+    sync(exit_code: 3)
+    expect listed(:base) == ""
+  })
+}
+
+test "an acceptance outlasts other limits and parents, and its table being away" {
+  with_steps(() => {
+    accept(:track)
+    match each(0..5) {
+      0 => remove_file(Member.track.path())
+      1 => save(:track, "nonsense")
+      2 => write_file("cal/calflow.csv", "table,parent,max_step\n")
+      3 => write_file("cal/calflow.csv", "table,parent,max_step\ntrack.csv,,100\n")
+      else => write_file("cal/calflow.csv", listing.replace(",cars/sport.csv,", ",base.csv,20"))
+    }
+
+    _ = run_command("sync cal")
+    expect listed(:track) == ""
+    write_file("cal/calflow.csv", listing)
+    save(:track, stepped)
+    sync()
+    expect listed(:track) == ""
+  })
+}
+
+test "while a table is open, a changed step is listed, but its acceptance doesn't end" {
+  with_steps(() => {
+    accept(:base)
+    {
+      _editor = open_editor(:base)
+      save(:base, "61,2,3/70,5,6")
+      sync()
+      expect listed(:base) == "61 to 2"
+      save(:base, stepped)
+    }
+
+    sync()
+    expect listed(:base) == ""
+  })
+}
+
+test "accept needs a listed step, in a table that's listed, readable and closed" {
+  with_steps(() => {
+    accept(:base, "all 20")
+    remove_file(Member.eco.path())
+    _editor = open_editor(:track)
+    (arguments, reason) = each(
+      ("other.csv all all", "other.csv isn't a listed table"),
+      ("cars/eco.csv all all", "cars/eco.csv is held, open or being saved"),
+      ("track.csv all all", "track.csv is held, open or being saved"),
+      ("base.csv 1500 20", "base.csv has no cell at speed 1500 and load 20"),
+      ("base.csv 1000 20", "base.csv has no listed step at speed 1000 and load 20"),
+      ("base.csv 3000 all", "base.csv has no listed step at speed 3000 and load all"),
+    )
+    expect run_command("accept cal {arguments}") == refusal(reason)
+  })
+}
+
+test "accept works on a table that's held for any other reason" {
+  with_steps(() => {
+    match each(0..4) {
+      0 => remove_file(Member.base.path())
+      1 => save(:base, "1,2,3")
+      2 => write_file("cal/{state_file(:eco)}", "nonsense")
+      else => {
+        set_mode(:eco, 0o444)
+        save(:base, "1,2,3/4,5,6")
+      }
+    }
+
+    accept(:eco, "1000 20", exit_code: 3)
+    expect listed(:eco) == "70 to 5"
+  })
+}
+
+test "whatever fails, a block's steps are all accepted or none is" {
+  with_steps(() => {
+    in_folder(folder => folder.sync_tree())
+    result = simulate(() => run_command("accept cal base.csv all all"))
+    power_loss()
+    sync()
+    expect listed(:base) == "" or (listed(:base) == "60 to 2, 70 to 5" and result.stdout == "")
+  })
+}
+
+test "decisions at the same time are all recorded" {
+  with_steps(() => {
+    loads = ["20", "80"]
+    _ = simulate(only: [], () => tasks.map(loads, load => accept(:base, "all {load}")))
+    expect listed(:base) == ""
+  })
+}
