@@ -4,7 +4,9 @@ import sha256
 import tasks
 import server/scenarios { CommandResult, power_loss, remove_file, run_command, write_file }
 import ./family { review_rows, sync }
-import ./fleet { Member, all_values, in_folder, listing, open_editor, save, set_mode, with_fleet }
+import ./fleet {
+  Member, all_values, in_folder, listing, open_editor, save, set_mode, values_in, with_fleet,
+}
 
 with scenarios
 
@@ -163,5 +165,65 @@ test "decisions at the same time are all recorded" {
     loads = ["20", "80"]
     _ = simulate(only: [], () => tasks.map(loads, load => accept(:base, "all {load}")))
     expect listed(:base) == ""
+  })
+}
+
+test "an update ends the acceptance of a step that it changes, but not while it waits" {
+  with_steps(() => {
+    accept(:eco)
+    waits = each(false, true)
+    if waits { set_mode(:eco, 0o444) }
+    save(:base, "59,2,3/70,5,6")
+    sync(exit_code: if waits { 3 } else { 0 })
+
+    set_mode(:eco, 0o644)
+    for member in [Member.base, :eco] { save(member, stepped) }
+    sync()
+    expect listed(:eco) == if waits { "" } else { "60 to 2" }
+  })
+}
+
+test "whatever fails, an update ends an acceptance just if it replaced the table" {
+  with_steps(() => {
+    accept(:track)
+    save(:sport, "59,2,3/70,5,6")
+    in_folder(folder => folder.sync_tree())
+    _ = simulate(() => run_command("sync cal"))
+
+    was_replaced = values_in(:track) != stepped
+    save(:sport, stepped)
+    if was_replaced { save(:track, stepped) }
+    sync()
+    expect listed(:track) == if was_replaced { "60 to 2" } else { "" }
+  })
+}
+
+test "damaged acceptances hold only their own table, until they're deleted" {
+  with_steps(() => {
+    save(:eco, "60,2,9/70,5,6")
+    accept(:eco)
+    file = "{state_file(:eco)}.accepted"
+    write_file("cal/{file}", "nonsense")
+    save(:base, "60,2,4/70,5,7")
+    expect run_command("accept cal cars/eco.csv all all").stderr.ends_with("{file} is damaged\n")
+    expect review_rows().has("cars/eco.csv,held,,,{file} is damaged")
+    expect review_rows().any(row => row.starts_with("cars/eco.csv,base moved,3000,20"))
+    expect listed(:eco) == "60 to 2, 70 to 5"
+    expect values_in(:eco) == "60,2,9/70,5,6" and values_in(:track) == "60,2,4/70,5,7"
+
+    remove_file("cal/{file}")
+    accept(:eco)
+    expect values_in(:eco) == "60,2,9/70,5,7"
+  })
+}
+
+test "acceptances that are damaged after a crash don't stop the recovery" {
+  with_steps(() => {
+    accept(:eco)
+    save(:base, "59,2,3/70,5,6")
+    _ = simulate(only: [:crash], () => run_command("sync cal"))
+    write_file("cal/{state_file(:eco)}.accepted", "nonsense")
+    sync(exit_code: 3)
+    expect values_in(:track) == "59,2,3/70,5,6"
   })
 }

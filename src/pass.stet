@@ -205,8 +205,10 @@ fn Visit.follow(edit self, files: Store, parent: Visit) {
     }
 
     if files.is_read_only(@name) { fail Held { reason: "its update waits until it's writable" } }
+    acceptances = @acceptances else return  // It's been listed as held for that.
+    ended = acceptances.filter(step => not step.is_in(wanted))
     updated = own.rewritten(wanted, source)
-    files.update(@name, own.text, updated.text, next)
+    files.update(@name, own.text, updated.text, next, ended)
     Log.line("updated {@name} from {parent.name}")
     @sheet = updated
   } else if @is_open {

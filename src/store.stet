@@ -6,7 +6,8 @@
 // 1. The new table is written to a hidden draft beside the old one.
 // 2. The new record is written to .calflow/intent.
 // 3. The draft and the table swap names, in one system call.
-// 4. `settle` saves the record if step 3 happened, and clears up.
+// 4. `settle` saves the record if step 3 happened, ends the changed steps' acceptances, and clears
+//    up.
 //
 // After a crash, only step 4 is run. It tells by the draft and not by the table, which someone may
 // have edited since. An update that didn't reach step 3 is dropped, and the pass works it out
@@ -53,6 +54,7 @@ data Intent {
   record: Record,
   modified: FileTime? = none,  // when the table was last saved before the update
   draft: Text? = none,
+  ended: Set<Step> = Set(),  // the acceptances of the steps that the update changes
 }
 
 Intent is Bytes { is_saved = true }
@@ -153,9 +155,17 @@ pub fn Store.save_acceptances(self, name: Str, steps: Set<Step>) {
   @folder.save(acceptances_file(name), bytes.encode(Acceptances { steps }))
 }
 
-// Replaces a table and its record. Fails with `changed` unless the table still holds `before`, and
-// isn't foreign. After any failure, call `settle` before anything else.
-pub fn Store.update(self, name: Str, before: Str, after: Str, record: Record) {
+// Replaces a table and its record, and drops the `ended` acceptances with them. Fails with
+// `changed` unless the table still holds `before`, and isn't foreign. After any failure, call
+// `settle` before anything else.
+pub fn Store.update(
+  self,
+  name: Str,
+  before: Str,
+  after: Str,
+  record: Record,
+  ended: Set<Step> = Set(),
+) {
   // A second swap only puts a displaced save back.
   claim before io.Folder.swap {
     is_prepared(name, before, after) or io.Folder.swap returned _
@@ -170,7 +180,7 @@ pub fn Store.update(self, name: Str, before: Str, after: Str, record: Record) {
 
   // If a power cut damaged the old table after the swap, `settle` would take it for a save.
   @sync_table(name)
-  intent = Intent { name, before, after, record, modified: @modified(name), draft }
+  intent = Intent { name, before, after, record, modified: @modified(name), draft, ended }
   @folder.save(intent_file, bytes.encode(intent))
 
   if @is_foreign(name) or not @holds(name, before) { fail @folder.error(name, :changed) }
@@ -235,12 +245,25 @@ fn Store.settle_intent(self, intent: Intent) -> Bool {
   if @has_displaced_save(intent) { @rescue(intent.name, draft) }
 
   is_applied = @is_applied(intent)
-  if is_applied { @save_record(intent.name, intent.record) } else { @sync_table(intent.name) }
+  if is_applied {
+    @save_record(intent.name, intent.record)
+    @end_acceptances(intent)
+  } else {
+    @sync_table(intent.name)
+  }
 
   // The intent has to go first, since without the draft it's harder to tell what happened.
   @folder.remove(intent_file)
   @folder.remove(draft)
   is_applied
+}
+
+fn Store.end_acceptances(self, intent: Intent) {
+  if intent.ended.is_empty() { return }
+
+  // The pass holds a table whose acceptances are damaged, and they mustn't stop it for the rest.
+  recorded = @acceptances(intent.name) catch Damaged(_) { return }
+  @save_acceptances(intent.name, recorded.difference(intent.ended))
 }
 
 fn Store.is_applied(self, intent: Intent) -> Bool {
