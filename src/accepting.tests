@@ -227,3 +227,45 @@ test "acceptances that are damaged after a crash don't stop the recovery" {
     expect values_in(:track) == "59,2,3/70,5,6"
   })
 }
+
+test "an acceptance flows to the variants that have the same step, for as long as it lasts" {
+  with_steps(() => {
+    save(:eco, "61,2,3/70,5,6")
+    accept(:base)
+    expect Member.all.map(member => listed(member)) == ["", "", "61 to 2", ""]
+
+    // track has the base's step again, but its own parent doesn't.
+    save(:sport, "62,2,3/70,5,6")
+    sync()
+    for member in [Member.eco, :track] { save(member, stepped) }
+    sync()
+    expect Member.all.map(member => listed(member)) == ["", "62 to 2", "", "60 to 2"]
+
+    save(:base, "1,2,3/70,5,6")
+    sync()
+    expect listed(:eco) == "60 to 2"
+  })
+}
+
+test "an acceptance stops at a smaller limit, whatever the limits below it" {
+  with_steps(() => {
+    (limit, left) = each(("49.9", "60 to 2, 70 to 5"), ("50", ""), ("55", ""))
+    text = listing.replace("sport.csv,base.csv,", "sport.csv,base.csv,{limit}")
+    write_file("cal/calflow.csv", text.replace(",cars/sport.csv,", ",cars/sport.csv,55"))
+    accept(:base)
+    expect Member.all.map(member => listed(member)) == ["", left, "", left]
+  })
+}
+
+test "an acceptance flows past differing axes, but not past a parent that can't be read" {
+  with_steps(() => {
+    accept(:base)
+    write_file(Member.sport.path(), ",2000,1000\n20,2,60\n")
+    sync(exit_code: 3)
+    expect listed(:sport) == "" and listed(:track) == "70 to 5"
+
+    remove_file(Member.sport.path())
+    sync(exit_code: 3)
+    expect listed(:track) == "60 to 2, 70 to 5"
+  })
+}

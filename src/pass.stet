@@ -6,6 +6,7 @@ import ./review { Finding, Item }
 import ./sheets { Sheet }
 import ./steps { Step }
 import ./store { Store }
+import ./triage { Triage }
 import ./values
 
 // Why one table is left as it is. The pass goes on with the others.
@@ -21,6 +22,7 @@ data Visit {
   sheet: Sheet?,
   is_open: Bool = false,
   acceptances: Set<Step>? = none,  // its own, unless they couldn't be brought up to date
+  triage: Triage? = none,
   findings: List<Finding> = [],
 }
 
@@ -61,7 +63,13 @@ pub fn run(files: Store) -> List<Item> {
       }
     }
 
-    items.append(visits[index].items(entry.max_step))
+    visits[index].triage = if entry.parent is some(parent) {
+      visits[index].sort_steps(entry.max_step, visits[parent].triage)
+    } else {
+      visits[index].sort_steps(entry.max_step, none)
+    }
+
+    items.append(visits[index].items())
   }
 
   for place in Set.of(tables.map(entry => Text(store.folder_of(entry.name)))) {
@@ -233,9 +241,18 @@ spec fn is_next_record(visit: Visit, parent: Visit, name: Str, next: flow.Record
     and flow.follow(was, own.grid, source.grid) == next
 }
 
-fn Visit.items(self, max_step: values.Value) -> List<Item> {
-  steps = if @sheet is some(sheet) { review.abrupt_steps(sheet.grid, max_step) } else { [] }
-  listed = steps.filter(step => not (@acceptances is some(own) and step.is_among(own)))
-  findings = @findings + listed.map(step => Finding.abrupt_step(step, max_step))
-  findings.map(finding => Item { name: @name, finding })
+// Returns none if the table can't be read.
+fn Visit.sort_steps(self, max_step: values.Value, above: Triage?) -> Triage? {
+  abrupt = review.abrupt_steps((try @sheet).grid, max_step)
+  Triage.of(@name, max_step, abrupt, @acceptances else Set(), above)
+}
+
+fn Visit.items(self) -> List<Item> {
+  var items = @findings.map(finding => Item { name: @name, finding })
+  triage = @triage else return items
+  for step in triage.listed {
+    items.push(Item { name: @name, finding: :abrupt_step(step, triage.limit) })
+  }
+
+  items
 }
