@@ -133,7 +133,7 @@ test "accept needs a listed step, in a table that's listed, readable and closed"
   })
 }
 
-test "accept works on a table that's held for any other reason" {
+test "accept and reopen work on a table that's held for any other reason" {
   with_steps(() => {
     match each(0..4) {
       0 => remove_file(Member.base.path())
@@ -147,6 +147,8 @@ test "accept works on a table that's held for any other reason" {
 
     accept(:eco, "1000 20", exit_code: 3)
     expect listed(:eco) == "70 to 5"
+    expect run_command("reopen cal cars/eco.csv all all").exit_code == 3
+    expect listed(:eco) == "60 to 2, 70 to 5"
   })
 }
 
@@ -267,5 +269,59 @@ test "an acceptance flows past differing axes, but not past a parent that can't 
     remove_file(Member.sport.path())
     sync(exit_code: 3)
     expect listed(:track) == "60 to 2, 70 to 5"
+  })
+}
+
+test "reopen ends the acceptances with a cell in the block, even of a step within today's limit" {
+  with_steps(() => {
+    accept(:base)
+    write_file("cal/calflow.csv", listing.replace("50", each("50", "100")))
+    lines = run_command("reopen cal base.csv 2000 50..90").stdout.lines().map(line => Text(line))
+    expect lines[..lines.size - 1] == [
+      "base.csv reopens the step from 70 at speed 1000 and load 80 to 5 at speed 2000 and load 80",
+    ]
+
+    write_file("cal/calflow.csv", listing)
+    sync()
+    expect Member.all.all(member => listed(member) == "70 to 5")
+  })
+}
+
+test "reopening a parent's step leaves a variant's own acceptance, but it has none of what flowed" {
+  with_steps(() => {
+    accept(:base, "all 20")
+    accept(:sport)
+    expect run_command("reopen cal base.csv all all").exit_code == 0
+    expect listed(:sport) == "60 to 2" and listed(:track) == "60 to 2"
+  })
+}
+
+test "reopen needs an acceptance of the table's own, which has to be listed, readable and closed" {
+  with_steps(() => {
+    for member in [Member.track, :eco, :base] { accept(member) }
+    save(:eco, "nonsense")
+    _editor = open_editor(:track)
+    (arguments, reason) = each(
+      ("other.csv all all", "other.csv isn't a listed table"),
+      ("cars/eco.csv all all", "cars/eco.csv is held, open or being saved"),
+      ("track.csv all all", "track.csv is held, open or being saved"),
+      ("base.csv 3000 all", "base.csv has no acceptance of its own at speed 3000 and load all"),
+      (
+        "cars/sport.csv 1000 20",
+        "cars/sport.csv has no acceptance of its own at speed 1000 and load 20",
+      ),
+    )
+    expect run_command("reopen cal {arguments}") == refusal(reason)
+  })
+}
+
+test "whatever fails, a block's steps are all reopened or none is" {
+  with_steps(() => {
+    accept(:base)
+    in_folder(folder => folder.sync_tree())
+    result = simulate(() => run_command("reopen cal base.csv all all"))
+    power_loss()
+    sync()
+    expect listed(:base) == "60 to 2, 70 to 5" or (listed(:base) == "" and result.stdout == "")
   })
 }

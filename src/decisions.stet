@@ -122,6 +122,22 @@ pub fn accept(files: Store, name: Str, block: Block, items: [Item]) -> List<Text
   chosen.map(step => "{name} accepts {described(step)}")
 }
 
+// Ends the table's own acceptances that touch the block. Returns a line for each.
+pub fn reopen(files: Store, name: Str, block: Block) -> List<Text> {
+  grid = read_closed_grid(files, name)
+  acceptances = files.acceptances(name)
+
+  // A limit of 0 gives the list's order, and includes the steps that today's limit allows.
+  chosen = review.abrupt_steps(grid, Value { units: 0 })
+    .filter(step => step.touches(block) and step.is_among(acceptances))
+  if chosen.is_empty() {
+    fail nothing_in(name, grid.axes, block, "acceptance of its own")
+  }
+
+  files.save_acceptances(name, acceptances.filter(step => not step.touches(block)))
+  chosen.map(step => "{name} reopens {described(step)}")
+}
+
 fn listed_steps(items: [Item], name: Str) -> List<Step> {
   items.filter_map(item => {
     if item.name == name and item.finding is :abrupt_step(step, _) { some(step) } else { none }

@@ -21,6 +21,8 @@ type Command =
   | inherit(folder: cli.File, variant: Text, speed: Span, load: Span)
   // take the abrupt steps that touch a block off the review list
   | accept(folder: cli.File, table: Text, speed: Span, load: Span)
+  // end a table's own acceptances that touch a block
+  | reopen(folder: cli.File, table: Text, speed: Span, load: Span)
 
 Command is cli.Cli
 
@@ -56,6 +58,9 @@ fn run(command: Command) -> u8 {
     })
     :accept(folder, name, speeds, loads) => decide(folder.path(), (files, items) => {
       decisions.accept(files, name, Block { speeds, loads }, items)
+    })
+    :reopen(folder, name, speeds, loads) => decide(folder.path(), (files, _) => {
+      decisions.reopen(files, name, Block { speeds, loads })
     })
   }
 }
