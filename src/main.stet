@@ -23,6 +23,7 @@ type Command =
   | accept(folder: cli.File, table: Text, speed: Span, load: Span)
   // end a table's own acceptances that touch a block
   | reopen(folder: cli.File, table: Text, speed: Span, load: Span)
+  | accepted(folder: cli.File)  // sync, and print the steps that are left off the review list
 
 Command is cli.Cli
 
@@ -49,7 +50,7 @@ const grace = 10s
 fn run(command: Command) -> u8 {
   match command {
     :watch(folder) => watch(folder.path())
-    :sync(folder) => sync_once(folder.path())
+    :sync(folder) => summarize(sync_once(folder.path()).items)
     :keep(folder, variant, speeds, loads) => decide(folder.path(), (files, _) => {
       decisions.apply(files, variant, Block { speeds, loads }, :keep)
     })
@@ -62,6 +63,7 @@ fn run(command: Command) -> u8 {
     :reopen(folder, name, speeds, loads) => decide(folder.path(), (files, _) => {
       decisions.reopen(files, name, Block { speeds, loads })
     })
+    :accepted(folder) => print_accepted(sync_once(folder.path()))
   }
 }
 
@@ -71,21 +73,30 @@ fn watch(path: Path) -> u8 {
   0
 }
 
-fn sync_once(path: Path) -> u8 {
+fn sync_once(path: Path) -> pass.Report {
   folder = io.Folder.open_to_edit(path)
-  summarize(pass.run(Store.open(folder)))
+  pass.run(Store.open(folder))
 }
 
 // `record` is given the review list, and returns lines that say what it decided.
 fn decide<E>(path: Path, record: fn(Store, [Item]) -> List<Text> fails E) -> u8 {
   folder = io.Folder.open_to_edit(path)
   files = Store.open(folder)
-  for line in record(files, pass.run(files)) { Console.print(line) }
-  summarize(pass.run(files))
+  for line in record(files, pass.run(files).items) { Console.print(line) }
+  summarize(pass.run(files).items)
 }
 
 fn summarize(items: [Item]) -> u8 {
   Console.print(review.summary(items))
+  exit_code(items)
+}
+
+fn print_accepted(report: pass.Report) -> u8 {
+  Console.print(review.to_csv(report.accepted()).trim_suffix("\n"))
+  exit_code(report.items)
+}
+
+fn exit_code(items: [Item]) -> u8 {
   if items.any(item => item.finding is :held(_)) { exit_held } else { 0 }
 }
 

@@ -26,8 +26,13 @@ data Visit {
   findings: List<Finding> = [],
 }
 
-// Returns the review list, which it has also saved.
-pub fn run(files: Store) -> List<Item> {
+// `items` is the review list, which the pass has also saved.
+pub type Report { pub readonly items: List<Item>, visits: List<Visit> }
+
+// Returns the abrupt steps that are left off the review list, in its order.
+pub fn Report.accepted(self) -> List<Item> { @visits.flat_map(visit => visit.accepted_items()) }
+
+pub fn run(files: Store) -> Report {
   claim before Visit.adopt(visit, _, above) { is_parent(above.name, visit.name) }
   claim before Visit.follow(visit, _, above) { is_parent(above.name, visit.name) }
 
@@ -77,7 +82,7 @@ pub fn run(files: Store) -> List<Item> {
   }
 
   files.save_review(review.to_csv(items))
-  items
+  Report { items, visits }
 }
 
 fn rescued_items(files: Store, place: Str, tables: [manifest.Table]) -> List<Item> {
@@ -255,4 +260,11 @@ fn Visit.items(self) -> List<Item> {
   }
 
   items
+}
+
+fn Visit.accepted_items(self) -> List<Item> {
+  triage = @triage else return []
+  triage.accepted.map((step, accepted_in) => {
+    Item { name: @name, finding: :accepted_step(step, triage.limit, accepted_in) }
+  })
 }

@@ -10,6 +10,7 @@ pub type Finding =
   | base_moved(at: Point, tuned: Value, was: Value, now: Value)
   | new_override(at: Point, tuned: Value, now: Value)
   | abrupt_step(step: Step, limit: Value)
+  | accepted_step(step: Step, limit: Value, accepted_in: Text)
   | held(reason: Text)
   | rescued(file: Text)
 
@@ -167,6 +168,7 @@ fn columns(finding: Finding) -> List<Text> {
       ["new override", "{at.speed}", "{at.load}", detail]
     }
     :abrupt_step(step, limit) => step_columns("abrupt step", step, limit)
+    :accepted_step(step, limit, name) => step_columns("accepted in {name}", step, limit)
     :held(reason) => ["held", "", "", reason]
     :rescued(file) => ["rescued", "", "", "two saves met an update: merge {file} and delete it"]
   }

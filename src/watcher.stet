@@ -59,7 +59,7 @@ fn run_pass(folder: io.Folder) -> Text {
   files = Store.open(folder)
 
   // A signal lets the pass finish, so that the tables are left in step.
-  review.summary(tasks.uncanceled(forever, () => pass.run(files)))
+  review.summary(tasks.uncanceled(forever, () => pass.run(files)).items)
 }
 
 fn wait_for_change(edit tree: TreeWatch, folder: io.Folder) {
