@@ -1,6 +1,6 @@
 // Long random histories of the fleet, run through the whole program and through a plain model of
-// SPEC.md and NOTES.md. Unlike the short ones in model.tests, they have holds, changes of axes and
-// changes to calflow.csv.
+// SPEC.md and NOTES.md. Unlike the short ones in model.tests, they have holds, changes of axes,
+// changes to calflow.csv, blocks and acceptances.
 import io
 import random { Rng }
 import unix { FakeProcess }
@@ -24,6 +24,26 @@ const shapes: List<Shape> = [
 fn Shape.places(self) -> List<Place> {
   @loads.flat_map(load => @speeds.map(speed => Place { speed, load }))
 }
+
+// `text` is how the command line gives it.
+data Reach { text: Text, low: Int, high: Int }
+data Area { speeds: Reach, loads: Reach }
+
+fn Area.has(self, place: Place) -> Bool {
+  @speeds.low <= place.speed <= @speeds.high and @loads.low <= place.load <= @loads.high
+}
+
+// Two neighbors and their numbers.
+data Pair { here: Place, from: Int, there: Place, to: Int }
+
+fn Pair.is_one_of(self, pairs: [Pair]) -> Bool {
+  pairs.any(pair => {
+    cells = [(pair.here, pair.from), (pair.there, pair.to)]
+    cells.has((@here, @from)) and cells.has((@there, @to))
+  })
+}
+
+fn Place.words(self) -> Text { "speed {@speed} and load {@load}" }
 
 data Listed { member: Member, parent: Member? = none, limit: Int? = none }
 
@@ -59,10 +79,16 @@ data ModelTable {
   numbers: Map<Place, Int>,
   seen: Map<Place, SeenCell> = Map(),
   seen_shape: Shape? = none,
+  accepted: List<Pair> = [],
   condition: Condition = :usual,
 }
 
-data Model { tables: List<ModelTable>, listing: List<Listed>, review: List<Text> = [] }
+data Model {
+  tables: List<ModelTable>,
+  listing: List<Listed>,
+  review: List<Text> = [],
+  left_off: List<Text> = [],
+}
 
 fn Model.new() -> Model {
   var numbers = Map<Place, Int>()
@@ -110,7 +136,14 @@ fn ModelTable.remember(edit self, take cells: Map<Place, SeenCell>) {
   @seen_shape = @shape
 }
 
+fn ModelTable.end_acceptances(edit self) {
+  if @condition is :open | :missing { return }
+  pairs = @pairs()
+  @accepted.retain(pair => pair.is_one_of(pairs))
+}
+
 fn Model.pass(edit self) {
+  for entry in @listing { @tables[Int(entry.member)].end_acceptances() }
   for entry in @listing {
     above = @tables[Int(entry.parent else continue)]
     edit own = @tables[Int(entry.member)]
@@ -120,6 +153,7 @@ fn Model.pass(edit self) {
   }
 
   @review.clear()
+  @left_off.clear()
   for entry in @listing {
     var rows = List<Text>()
     if @tables[Int(entry.member)].condition == :missing {
@@ -130,7 +164,17 @@ fn Model.pass(edit self) {
         rows = @tables[Int(entry.member)].follow(above, parent.file)
       }
 
-      rows.append(@tables[Int(entry.member)].steps(@limit(entry.member)))
+      @tables[Int(entry.member)].end_acceptances()
+      limit = @limit(entry.member)
+      for pair in @steps(entry.member) {
+        detail = "from {pair.from} to {pair.to} at {pair.there.words()} is more than {limit}"
+        columns = "{pair.here.speed},{pair.here.load},{detail}"
+        if @accepted_in(entry.member, pair) is some(nearest) {
+          @left_off.push("{entry.member.file},accepted in {nearest.file},{columns}")
+        } else {
+          rows.push("abrupt step,{columns}")
+        }
+      }
     }
 
     for row in rows { @review.push("{entry.member.file},{row}") }
@@ -178,7 +222,7 @@ fn ModelTable.follow(edit self, above: ModelTable, parent: Str) -> List<Text> {
   rows
 }
 
-fn ModelTable.steps(self, limit: Int) -> List<Text> {
+fn ModelTable.pairs(self) -> List<Pair> {
   places = @shape.places()
   width = @shape.speeds.size
   var pairs = List<(Place, Place)>()
@@ -188,12 +232,19 @@ fn ModelTable.steps(self, limit: Int) -> List<Text> {
 
   for at in width..places.size { pairs.push((places[at - width], places[at])) }
 
-  pairs.filter_map(((here, there)) => {
-    (from, to) = (@number(here), @number(there))
-    if (from - to).abs() <= limit { return none }
-    step = "from {from} to {to} at speed {there.speed} and load {there.load}"
-    some("abrupt step,{here.speed},{here.load},{step} is more than {limit}")
-  })
+  pairs.map(((here, there)) => Pair { here, from: @number(here), there, to: @number(there) })
+}
+
+fn Model.steps(self, member: Member) -> List<Pair> {
+  @tables[Int(member)].pairs().filter(pair => (pair.from - pair.to).abs() > @limit(member))
+}
+
+fn Model.accepted_in(self, member: Member, pair: Pair) -> Member? {
+  own = @tables[Int(member)]
+  if own.condition == :missing or not pair.is_one_of(own.pairs()) { return none }
+  if pair.is_one_of(own.accepted) { return member }
+  parent = try @entry(member)?.parent
+  if @limit(member) < @limit(parent) { none } else { @accepted_in(parent, pair) }
 }
 
 fn Model.entry(self, member: Member) -> Listed? {
@@ -205,16 +256,57 @@ fn Model.limit(self, member: Member) -> Int {
   entry.limit else @limit(entry.parent else panic("a base has a limit"))
 }
 
-// Returns false if the decision is refused.
-fn Model.decide(edit self, command: Str, member: Member, place: Place) -> Bool {
-  above = @tables[Int(@entry(member)?.parent else return false)]
+// Returns what `keep` or `inherit` prints, which is nothing if it's refused.
+fn Model.decide(edit self, command: Str, member: Member, area: Area) -> List<Text> {
+  parent = @entry(member)?.parent else return []
+  above = @tables[Int(parent)]
   edit own = @tables[Int(member)]
-  if not own.lines_up_with(above) or own.seen_shape != own.shape { return false }
-  if own.seen.any((at, cell) => cell.number != own.number(at)) { return false }
-  if own.seen.get(place)?.base is none { return false }
-  reviewed = if command == "keep" { some(above.number(place)) } else { none }
-  own.seen[place] = SeenCell { number: own.number(place), base: reviewed }
-  true
+  if not own.lines_up_with(above) or own.seen_shape != own.shape { return [] }
+  if own.seen.any((at, cell) => cell.number != own.number(at)) { return [] }
+
+  var lines = List<Text>()
+  for place in own.shape.places() {
+    if not area.has(place) or own.seen.get(place)?.base is none { continue }
+    (number, now) = (own.number(place), above.number(place))
+    cell = "{number} at {place.words()}"
+    if command == "keep" {
+      own.seen[place] = SeenCell { number, base: now }
+      lines.push("{member.file} keeps {cell}, where {parent.file} has {now}")
+    } else {
+      own.seen[place] = SeenCell { number }
+      lines.push("{member.file} gives up {cell}, and inherits {now} from {parent.file}")
+    }
+  }
+
+  lines
+}
+
+// The same for `accept` and `reopen`.
+fn Model.decide_steps(edit self, command: Str, member: Member, area: Area) -> List<Text> {
+  own = @tables[Int(member)]
+  if @entry(member) is none or own.condition is :open | :missing { return [] }
+  candidates = if command == "accept" {
+    @steps(member).filter(pair => @accepted_in(member, pair) is none)
+  } else {
+    own.pairs().filter(pair => pair.is_one_of(own.accepted))
+  }
+
+  chosen = candidates.filter(pair => area.has(pair.here) or area.has(pair.there))
+  @tables[Int(member)].accepted = if command == "accept" {
+    own.accepted + chosen
+  } else {
+    own.accepted.filter(pair => not pair.is_one_of(chosen))
+  }
+
+  chosen.map(pair => {
+    ends = "from {pair.from} at {pair.here.words()} to {pair.to} at {pair.there.words()}"
+    "{member.file} {command}s the step {ends}"
+  })
+}
+
+fn Model.summary(self) -> Text {
+  if @review.is_empty() { return "nothing to review" }
+  "{@review.size} item{if @review.size > 1 { "s" } else { "" }} to review in calflow-review.csv"
 }
 
 fn Model.exit_code(self) -> Int {
@@ -222,7 +314,7 @@ fn Model.exit_code(self) -> Int {
 }
 
 // Runs the program with each table in its condition, and expects it to end up as the model has.
-fn Model.expect_same_after(self, command: Str, exit_code: Int) {
+fn Model.expect_same_after(self, command: Str, lines: [Text], exit_code: Int) {
   var editors = List<io.File>()
   for member in Member.all {
     match @tables[Int(member)].condition {
@@ -234,7 +326,9 @@ fn Model.expect_same_after(self, command: Str, exit_code: Int) {
     }
   }
 
-  expect run_command(command).exit_code == exit_code
+  result = run_command(command)
+  expect result.exit_code == exit_code
+  expect result.stdout == lines.map(line => "{line}\n").join("")
   editors.clear()
   expect review_rows() == @review
   for member in Member.all {
@@ -250,6 +344,16 @@ fn Model.expect_same_after(self, command: Str, exit_code: Int) {
 }
 
 fn pick<T: Copy>(edit rng: Rng, choices: [T]) -> T { choices[rng.below(choices.size)] }
+
+fn pick_reach(edit rng: Rng, axis: [Int]) -> Reach {
+  first = pick(edit rng, axis)
+  last = pick(edit rng, axis) + pick(edit rng, [-1, 0, 1])
+  match rng.below(3) {
+    0 => Reach { text: "{first}", low: first, high: first }
+    1 => Reach { text: "{first}..{last}", low: min(first, last), high: max(first, last) }
+    else => Reach { text: "all", low: Int.min_value(), high: Int.max_value() }
+  }
+}
 
 fn Model.save(self, member: Member) { write_file(member.path(), @tables[Int(member)].text()) }
 
@@ -296,27 +400,42 @@ fn Model.change_something(edit self, edit rng: Rng) {
   }
 }
 
+fn Model.run_something(edit self, edit rng: Rng) {
+  @pass()
+  command =
+    pick(edit rng, ["sync", "accepted", "keep", "inherit", "inherit", "accept", "accept", "reopen"])
+  if command is "sync" | "accepted" {
+    header: List<Text> = ["table,kind,speed,load,detail"]
+    lines: List<Text> = if command == "sync" { [@summary()] } else { header + @left_off }
+    return @expect_same_after("{command} cal", lines, @exit_code())
+  }
+
+  member = pick(edit rng, Member.all)
+  shape = @tables[Int(member)].shape
+  area = Area {
+    speeds: pick_reach(edit rng, shape.speeds),
+    loads: pick_reach(edit rng, shape.loads),
+  }
+
+  lines = if command is "keep" | "inherit" {
+    @decide(command, member, area)
+  } else {
+    @decide_steps(command, member, area)
+  }
+
+  command_line = "{command} cal {member.file} {area.speeds.text} {area.loads.text}"
+  if lines.is_empty() { return @expect_same_after(command_line, [], 1) }
+  @pass()
+  @expect_same_after(command_line, lines + [@summary()], @exit_code())
+}
+
 test "a long history of edits, holds, axes and manifests matches a plain model" (seed: u32) {
   set_time_limit(120s)
   with_owners(:ann, :ann, () => {
     var model = Model.new(), rng = random.new(seed)
-    for _ in 0..50 {
+    for _ in 0..80 {
       for _ in 0..rng.below(5) { model.change_something(edit rng) }
-      model.pass()
-      command = pick(edit rng, ["sync", "sync", "keep", "inherit", "inherit"])
-      if command == "sync" {
-        model.expect_same_after("sync cal", model.exit_code())
-        continue
-      }
-
-      member = pick(edit rng, Member.all)
-      place = pick(edit rng, model.tables[Int(member)].shape.places())
-      is_accepted = model.decide(command, member, place)
-      if is_accepted { model.pass() }
-      model.expect_same_after(
-        "{command} cal {member.file} {place.speed} {place.load}",
-        if is_accepted { model.exit_code() } else { 1 },
-      )
+      model.run_something(edit rng)
     }
   })
 }
