@@ -6,8 +6,7 @@ import ./review { Finding, Item }
 import ./sheets { Sheet }
 import ./steps { Step }
 import ./store { Store }
-import ./triage { Triage }
-import ./values
+import ./triage { Accepted }
 
 // Why one table is left as it is. The pass goes on with the others.
 data Held { reason: Text }
@@ -22,15 +21,19 @@ data Visit {
   sheet: Sheet?,
   is_open: Bool = false,
   acceptances: Set<Step>? = none,  // its own, unless they couldn't be brought up to date
-  triage: Triage? = none,
   findings: List<Finding> = [],
 }
 
 // `items` is the review list, which the pass has also saved.
-pub type Report { pub readonly items: List<Item>, visits: List<Visit> }
+pub type Report { pub readonly items: List<Item>, tables: List<Accepted> }
 
 // Returns the abrupt steps that are left off the review list, in its order.
-pub fn Report.accepted(self) -> List<Item> { @visits.flat_map(visit => visit.accepted_items()) }
+pub fn Report.accepted(self) -> List<Item> {
+  @tables.flat_map(accepted => accepted.steps.map((step, acceptor) => {
+    entry = accepted.entry
+    Item { name: entry.name, finding: :accepted_step(step, entry.max_step, acceptor) }
+  }))
+}
 
 pub fn run(files: Store) -> Report {
   claim before Visit.adopt(visit, _, above) { is_parent(above.name, visit.name) }
@@ -56,7 +59,7 @@ pub fn run(files: Store) -> Report {
     if entry.parent is some(parent) { visits[index].adopt(files, visits[parent]) }
   }
 
-  var items = List<Item>()
+  var items = List<Item>(), accepted = List<Accepted>()
   for index, entry in tables {
     invariant visits.size == tables.size
       and every at, visit in visits { visit.name == tables[at].name }
@@ -68,13 +71,10 @@ pub fn run(files: Store) -> Report {
       }
     }
 
-    visits[index].triage = if entry.parent is some(parent) {
-      visits[index].sort_steps(entry.max_step, visits[parent].triage)
-    } else {
-      visits[index].sort_steps(entry.max_step, none)
-    }
-
-    items.append(visits[index].items())
+    from_above = if entry.parent is some(parent) { accepted.get(parent) } else { none }
+    (listed, left_off) = visits[index].items(entry, from_above)
+    items.append(listed)
+    accepted.push(left_off)
   }
 
   for place in Set.of(tables.map(entry => Text(store.folder_of(entry.name)))) {
@@ -82,7 +82,7 @@ pub fn run(files: Store) -> Report {
   }
 
   files.save_review(review.to_csv(items))
-  Report { items, visits }
+  Report { items, tables: accepted }
 }
 
 fn rescued_items(files: Store, place: Str, tables: [manifest.Table]) -> List<Item> {
@@ -246,25 +246,10 @@ spec fn is_next_record(visit: Visit, parent: Visit, name: Str, next: flow.Record
     and flow.follow(was, own.grid, source.grid) == next
 }
 
-// Returns none if the table can't be read.
-fn Visit.sort_steps(self, max_step: values.Value, above: Triage?) -> Triage? {
-  abrupt = review.abrupt_steps((try @sheet).grid, max_step)
-  Triage.of(@name, max_step, abrupt, @acceptances else Set(), above)
-}
-
-fn Visit.items(self) -> List<Item> {
-  var items = @findings.map(finding => Item { name: @name, finding })
-  triage = @triage else return items
-  for step in triage.listed {
-    items.push(Item { name: @name, finding: :abrupt_step(step, triage.limit) })
-  }
-
-  items
-}
-
-fn Visit.accepted_items(self) -> List<Item> {
-  triage = @triage else return []
-  triage.accepted.map((step, accepted_in) => {
-    Item { name: @name, finding: :accepted_step(step, triage.limit, accepted_in) }
-  })
+// Returns the table's part of the review list, and the steps that are left off it.
+fn Visit.items(self, entry: manifest.Table, above: read Accepted?) -> (List<Item>, Accepted) {
+  abrupt = if @sheet is some(sheet) { review.abrupt_steps(sheet.grid, entry.max_step) } else { [] }
+  (listed, accepted) = triage.divide(entry, abrupt, @acceptances else Set(), above)
+  findings = @findings + listed.map(step => Finding.abrupt_step(step, entry.max_step))
+  (findings.map(finding => Item { name: @name, finding }), accepted)
 }

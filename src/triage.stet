@@ -1,40 +1,35 @@
 // Which of a table's abrupt steps are accepted, and which go on the review list. Nothing here
 // touches a file.
+import ./manifest { Table }
 import ./steps { Step }
-import ./values { Value }
 
-// Both parts are in the review list's order.
-pub data Triage {
-  limit: Value,
-  listed: List<Step> = [],
-  accepted: Map<Step, Text> = Map(),  // each with the nearest table that accepted it
-}
+// The abrupt steps that a table leaves off the list, each with the nearest table that accepted it.
+pub data Accepted { entry: Table, steps: Map<Step, Text> }
 
-// Divides the steps that are `abrupt` in the table `name`, whose own acceptances are `own`. `above`
-// is its parent's result, if it has a parent that can be read. A parent's abrupt steps are all that
-// can matter, since nothing flows to a variant with a smaller limit.
-pub fn Triage.of(
-  name: Str,
-  limit: Value,
+// Divides a table's `abrupt` steps into those to list and those that are accepted, keeping their
+// order. `own` is the table's own acceptances, and `above` is its parent's result. The parent's
+// abrupt steps are all that can matter, since nothing flows to a variant with a smaller limit.
+pub fn divide(
+  entry: Table,
   abrupt: [Step],
   own: Set<Step>,
-  above: Triage?,
-) -> Triage {
-  var triage = Triage { limit }
+  above: read Accepted?,
+) -> (List<Step>, Accepted) {
+  var listed = List<Step>(), accepted = Map<Step, Text>()
   for step in abrupt {
-    if acceptor(step, name, limit, own, above) is some(table_name) {
-      triage.accepted[step] = table_name
+    if acceptor(entry, step, own, above) is some(name) {
+      accepted[step] = name
     } else {
-      triage.listed.push(step)
+      listed.push(step)
     }
   }
 
-  triage
+  (listed, Accepted { entry, steps: accepted })
 }
 
-fn acceptor(step: Step, name: Str, limit: Value, own: Set<Step>, above: Triage?) -> Text? {
-  if step.is_among(own) { return Text(name) }
+fn acceptor(entry: Table, step: Step, own: Set<Step>, above: read Accepted?) -> Text? {
+  if step.is_among(own) { return entry.name }
   parent = try above
-  if limit.units < parent.limit.units { return none }
-  parent.accepted.get(step) else parent.accepted.get(step.reversed())
+  if entry.max_step.units < parent.entry.max_step.units { return none }
+  parent.steps.get(step) else parent.steps.get(step.reversed())
 }
