@@ -78,12 +78,27 @@ fn sync_once(path: Path) -> pass.Report {
   pass.run(Store.open(folder))
 }
 
-// `record` is given the review list, and returns lines that say what it decided.
+// `record` is given the review list, and returns lines that say what it decided. They're printed
+// once the work is done and the lock is free, since a reader such as `head` or `less` may not take
+// them all.
 fn decide<E>(path: Path, record: fn(Store, [Item]) -> List<Text> fails E) -> u8 {
   folder = io.Folder.open_to_edit(path)
-  files = Store.open(folder)
-  for line in record(files, pass.run(files).items) { Console.print(line) }
-  summarize(pass.run(files).items)
+  var lines = List<Text>()
+  report = {
+    files = Store.open(folder)
+    lines = record(files, pass.run(files).items)
+    pass.run(files)
+  } catch e {
+    print_lines(lines)  // A decision stands, even if the pass after it fails.
+    fail e
+  }
+
+  print_lines(lines)
+  summarize(report.items)
+}
+
+fn print_lines(lines: [Text]) {
+  for line in lines { Console.print(line) }
 }
 
 fn summarize(items: [Item]) -> u8 {

@@ -97,6 +97,39 @@ def nested(variants=20):
     assert exit_codes == [0, 0]
 
 
+def blocks(size=200):
+    """Each command covers a whole table, and prints far more than a pipe holds."""
+    folder = Path("blocks")
+    make_family(folder, size, 2)
+    listing = folder / "calflow.csv"
+    listing.write_text(listing.read_text().replace("1e9", "0"))
+    (folder / "2.csv").write_text(table(size, 1))
+    (folder / "3.csv").write_text(table(size, 0).replace(",0,0", ",0,9"))
+    steps = size * (size - 1)
+
+    def lines(command, *block):
+        run = subprocess.run([PROGRAM, command, folder, *block], capture_output=True, check=True, timeout=30)
+        return run.stdout.decode().splitlines()
+
+    def listed():
+        return (folder / "calflow-review.csv").read_text().count("\n") - 1
+
+    assert len(lines("keep", "2.csv", "all", "all")) == size * size + 1
+    assert len(lines("inherit", "2.csv", "all", "all")) == size * size + 1
+    assert (folder / "2.csv").read_text() == table(size, 0) and listed() == steps
+
+    # A reader that stops at the first line holds up neither the work nor another run.
+    for arguments in ["accept", folder, "3.csv", "all", "all"], ["accepted", folder]:
+        with subprocess.Popen([PROGRAM, *arguments], stdout=subprocess.PIPE) as run:
+            run.stdout.readline()
+            assert listed() == 0
+            assert len(lines("accepted")) == steps + 1
+
+    assert len(lines("reopen", "3.csv", "all", "all")) == steps + 1
+    assert listed() == steps
+
+
 kills()
 races()
 nested()
+blocks()
