@@ -25,12 +25,6 @@ pub Span is Shown, FromText {
 }
 
 fn Span.has(self, value: Value) -> Bool {
-  claim result == match self {
-    :all => true
-    :only(only) => value == only
-    :range(a, b) => a.units <= value.units <= b.units or b.units <= value.units <= a.units
-  }
-
   match self {
     :all => true
     :only(only) => value == only
@@ -44,4 +38,16 @@ pub Block is Shown {
   fn text(self) -> Text { "speed {@speeds} and load {@loads}" }
 }
 
-pub fn Block.has(self, point: Point) -> Bool { @speeds.has(point.speed) and @loads.has(point.load) }
+pub fn Block.has(self, point: Point) -> Bool {
+  claim result == (covers(@speeds, point.speed) and covers(@loads, point.load))
+
+  @speeds.has(point.speed) and @loads.has(point.load)
+}
+
+spec fn covers(span: Span, value: Value) -> Bool {
+  match span {
+    :all => true
+    :only(only) => value == only
+    :range(a, b) => a.units <= value.units <= b.units or b.units <= value.units <= a.units
+  }
+}

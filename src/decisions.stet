@@ -19,6 +19,8 @@ pub Refused is Shown {
 // carry it out. Returns a line for each override, which says what was decided.
 pub fn apply(files: Store, name: Str, block: Block, decision: Decision) -> List<Text> {
   claim if succeeds { Store.save_record(_, name) returned _ }
+  claim Store.save_record.calls.size <= 1
+  claim never uses Store.save_acceptances
 
   // What's saved is the table's own record, up to date with its file, and decided against its
   // parent.
@@ -111,6 +113,15 @@ spec fn is_decided(
 // Accepts the table's steps that touch the block and are among `items`, which a pass has just
 // listed. Returns a line for each.
 pub fn accept(files: Store, name: Str, block: Block, items: [Item]) -> List<Text> {
+  claim if succeeds { Store.save_acceptances(_, name) returned _ }
+  claim Store.save_acceptances.calls.size <= 1
+  claim never uses Store.save_record
+  claim before Store.save_acceptances(_, saved_name, saved) {
+    saved_name == name and last Store.acceptances(_, name) returned was and every step: Step {
+      saved.has(step) == (was.has(step) or (step.touches(block) and is_listed(items, name, step)))
+    }
+  }
+
   grid = read_closed_grid(files, name)
   chosen = listed_steps(items, name).filter(step => step.touches(block))
   if chosen.is_empty() { fail nothing_in(name, grid.axes, block, "listed step") }
@@ -124,6 +135,15 @@ pub fn accept(files: Store, name: Str, block: Block, items: [Item]) -> List<Text
 
 // Ends the table's own acceptances that touch the block. Returns a line for each.
 pub fn reopen(files: Store, name: Str, block: Block) -> List<Text> {
+  claim if succeeds { Store.save_acceptances(_, name) returned _ }
+  claim Store.save_acceptances.calls.size <= 1
+  claim never uses Store.save_record
+  claim before Store.save_acceptances(_, saved_name, saved) {
+    saved_name == name and last Store.acceptances(_, name) returned was and every step: Step {
+      saved.has(step) == (was.has(step) and not step.touches(block))
+    }
+  }
+
   grid = read_closed_grid(files, name)
   acceptances = files.acceptances(name)
 
@@ -138,7 +158,15 @@ pub fn reopen(files: Store, name: Str, block: Block) -> List<Text> {
   chosen.map(step => "{name} reopens {described(step)}")
 }
 
+spec fn is_listed(items: [Item], name: Str, step: Step) -> Bool {
+  any item in items {
+    item.name == name and item.finding is :abrupt_step(found, _) and found == step
+  }
+}
+
 fn listed_steps(items: [Item], name: Str) -> List<Step> {
+  claim every step: Step { result.has(step) == is_listed(items, name, step) }
+
   items.filter_map(item => {
     if item.name == name and item.finding is :abrupt_step(step, _) { some(step) } else { none }
   })

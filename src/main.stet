@@ -30,6 +30,14 @@ Command is cli.Cli
 // The only way to replace a table is through `Visit.follow`, whose claims say what it may write.
 claim never uses Store.update except [pass.Visit.follow]
 
+// Each of these claims what it saves, and only `accept` adds anything.
+claim never uses Store.save_acceptances except [
+  decisions.accept,
+  decisions.reopen,
+  pass.Visit.check_acceptances,
+  Store.end_acceptances,
+]
+
 claim never uses files except [
   files.read,
   io.Folder.open_to_edit,

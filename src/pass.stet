@@ -133,6 +133,13 @@ fn Visit.start(files: Store, name: Str) -> Visit {
 // Loads the table's acceptances, and ends those of steps that it no longer has.
 fn Visit.check_acceptances(edit self, files: Store) {
   claim @name == old @name
+  claim before Store.save_acceptances(_, name, saved) {
+    name == old @name
+      and not old @is_open
+      and (old @sheet) is some(own)
+      and last Store.acceptances(_, name) returned was
+      and every step: Step { saved.has(step) == (was.has(step) and step.is_in(own.grid)) }
+  }
 
   own = @sheet else return
   {

@@ -259,6 +259,12 @@ fn Store.settle_intent(self, intent: Intent) -> Bool {
 }
 
 fn Store.end_acceptances(self, intent: Intent) {
+  claim before Store.save_acceptances(_, name, saved) {
+    name == intent.name and last Store.acceptances(_, name) returned was and every step: Step {
+      saved.has(step) == (was.has(step) and not intent.ended.has(step))
+    }
+  }
+
   if intent.ended.is_empty() { return }
 
   // The pass holds a table whose acceptances are damaged, and they mustn't stop it for the rest.

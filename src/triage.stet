@@ -15,6 +15,24 @@ pub fn divide(
   own: Set<Step>,
   above: read Accepted?,
 ) -> (List<Step>, Accepted) {
+  claim every step: Step {
+    result.0.has(step) == (abrupt.has(step) and nearest(entry, step, own, above) is none)
+  }
+
+  claim every step: Step {
+    result.1.steps.get(step)
+      == if abrupt.has(step) { nearest(entry, step, own, above) } else { none }
+  }
+
+  claim result.1.entry == entry
+
+  // No step goes unseen unless its very cells and values were accepted, here or above.
+  claim every step in abrupt {
+    result.0.has(step) or any seen: Step {
+      is_same(seen, step) and (own.has(seen) or (above is some(parent) and parent.steps.has(seen)))
+    }
+  }
+
   var listed = List<Step>(), accepted = Map<Step, Text>()
   for step in abrupt {
     if acceptor(entry, step, own, above) is some(name) {
@@ -27,7 +45,24 @@ pub fn divide(
   (listed, Accepted { entry, steps: accepted })
 }
 
+spec fn is_same(a: Step, b: Step) -> Bool {
+  (a.from == b.from and a.to == b.to) or (a.from == b.to and a.to == b.from)
+}
+
+spec fn nearest(entry: Table, step: Step, own: Set<Step>, above: read Accepted?) -> Text? {
+  turned = Step { from: step.to, to: step.from }
+  if own.has(step) or own.has(turned) {
+    entry.name
+  } else if above is some(parent) and parent.entry.max_step.units <= entry.max_step.units {
+    parent.steps.get(if parent.steps.has(step) { step } else { turned })
+  } else {
+    none
+  }
+}
+
 fn acceptor(entry: Table, step: Step, own: Set<Step>, above: read Accepted?) -> Text? {
+  claim result == nearest(entry, step, own, above)
+
   if step.is_among(own) { return entry.name }
   parent = try above
   if entry.max_step.units < parent.entry.max_step.units { return none }
