@@ -28,24 +28,60 @@ sport.csv has taken the 7 and kept its 13, so the review list says:
 If a variant gains a speed or a load, or one is respaced, each new cell that differs from the parent's is an
 override too. It's listed as a `new override` until you `keep` it or `inherit`.
 
+## Work the list down
+Now lower the base's idle column on purpose. That leaves two abrupt steps in each table, and the moved base.
+
+    $ printf 'load/rpm,1000,2000\n20,2,11\n80,3,9\n' > spark/base.csv
+    $ calflow accept spark base.csv 1000 all
+    updated sport.csv from base.csv
+    base.csv accepts the step from 2 at speed 1000 and load 20 to 11 at speed 2000 and load 20
+    base.csv accepts the step from 3 at speed 1000 and load 80 to 9 at speed 2000 and load 80
+    2 items to review in calflow-review.csv
+
+sport.csv has the same step from 3 to 9, so that has left the list too. Its step from 2 to 13 is its own.
+
+    $ calflow accept spark sport.csv 500..1500 20
+    sport.csv accepts the step from 2 at speed 1000 and load 20 to 13 at speed 2000 and load 20
+    1 item to review in calflow-review.csv
+    $ calflow keep spark sport.csv all all
+    sport.csv keeps 13 at speed 2000 and load 20, where base.csv has 11
+    nothing to review
+    $ calflow accepted spark
+    table,kind,speed,load,detail
+    base.csv,accepted in base.csv,1000,20,from 2 to 11 at speed 2000 and load 20 is more than 5
+    base.csv,accepted in base.csv,1000,80,from 3 to 9 at speed 2000 and load 80 is more than 5
+    sport.csv,accepted in sport.csv,1000,20,from 2 to 13 at speed 2000 and load 20 is more than 5
+    sport.csv,accepted in base.csv,1000,80,from 3 to 9 at speed 2000 and load 80 is more than 5
+
+An acceptance is of those two cells with those two values. It ends for good when either value changes, or the
+cells stop being neighbors, though not while the table is open for writing. It flows down through the variants
+that have the same step, and stops at one whose limit is smaller than its parent's, or whose parent can't be read.
+
+## Commands
 | Command | What it does |
 |-|-|
 | `calflow watch spark` | Updates the variants and the review list whenever a table is saved, until it's stopped |
 | `calflow sync spark` | Does that once |
-| `calflow keep spark sport.csv 2000 20` | Takes the override at that speed and load off the list, until its base moves again |
-| `calflow inherit spark sport.csv 2000 20` | Gives up that override, so the cell follows its parent again |
+| `calflow keep spark sport.csv 2000 20` | Takes each override in the block off the list, until its base moves again |
+| `calflow inherit spark sport.csv 2000 20` | Gives up each override in the block, so its cell follows the parent again |
+| `calflow accept spark base.csv 1000 all` | Takes each listed step with a cell in the block off the list |
+| `calflow reopen spark base.csv 1000 all` | Ends the table's own acceptances with a cell in the block. One from above is reopened there |
+| `calflow accepted spark` | Syncs, and prints the abrupt steps that are left off the list |
 
-They can run at the same time. The exit code is 1 for a failure, 2 for a wrong command line, and 3 if a
+The speed and the load choose a *block*. Each is a number, `all`, or a range such as `-20..37.5`. A range includes
+its ends, which may come in either order and needn't be breakpoints. A block with nothing to act on is refused.
+
+The commands can run at the same time. The exit code is 1 for a failure, 2 for a wrong command line, and 3 if a
 table is *held*. That's one whose axes differ from its parent's, that can't be read, or whose update has
 to wait because it's read-only, open for writing or another user's. It's on the review list, and catches
 up by itself.
 
-Overrides are remembered in the folder's .calflow/, so back that up with the tables.
+Overrides and acceptances are remembered in the folder's .calflow/, so back that up with the tables.
 
 ## A folder that several people save in
 Run calflow as root, on the machine whose disk has the folder, as in `sudo calflow watch spark`. Linux only
 tells root, or a file's owner, that an editor has the file open. Each table keeps its owner and mode.
-`keep` and `inherit` then need root too, unless others can write in .calflow/.
+`keep`, `inherit`, `accept` and `reopen` then need root too, unless others can write in .calflow/.
 
 Run as an ordinary user, calflow updates only that user's variants. Anyone else's is held while an update
 is due. Its edits still count, its overrides are still listed, and it passes its own values on. It catches
@@ -80,8 +116,18 @@ Of the cells, given the numbers in the tables and what was remembered:
   parent differs from their base, those with no base, and the neighbors that differ by more than the limit, each
   with the right place and values. So a known variant's cell that differs at a new breakpoint is found, whatever
   the parent has later. Putting them on the review list is only tested.
-- What `keep` or `inherit` records is no longer a moved base or a new override, and changes no other cell.
-  Neither records anything if the table, as it was read, has an edit that calflow hasn't recorded.
+- What `keep` or `inherit` records leaves no moved base or new override in its block, and changes no cell but the
+  block's overrides. Neither records anything if the table, as it was read, has an edit that calflow hasn't recorded.
+
+Of acceptances:
+
+- Given a table's acceptances and its parent's accepted steps, an abrupt step is left off just if the same cells and
+  values are among the first, or among the second and the table's limit is no smaller. It's credited to the nearest.
+  That a pass supplies the right table's and parent's, and writes out the result, is only tested.
+- `accept` adds just the steps on the list that it's given which are that table's and touch the block, and `reopen`
+  removes just the acceptances that touch it. Neither changes a record of cells. Each of the four decisions is one save.
+- As a pass reads a table, it ends only acceptances whose cells aren't neighbors with those values there, and none if
+  it's open. That every such acceptance does end, and which ones an update ends, are only tested.
 
 Of calflow.csv, once its rows are parsed and accepted:
 
@@ -104,8 +150,8 @@ Of what's written:
 - A pass goes on to write the review list, unless it fails at calflow.csv, at recording new cells or at recovery.
 
 The rest is only tested too: reading files and records, watching, and saves at the same time. The tests
-compare the whole program with plain models, through edits, decisions, holds, new axes and changes to
-calflow.csv. They try a kill, a power cut, a failing disk and an editor's save at each file operation of an
-update, and move, delete, open or unlist files between a crash and the next run. They also run one folder
-inside another, and as root and as ordinary users on each other's tables. The scripts in test/ use real
-files, signals and kills, but only one user.
+compare the whole program with plain models, through edits, decisions, acceptances, holds, new axes and changes
+to calflow.csv. They try a kill, a power cut, a failing disk and an editor's save at each file operation of an
+update, interrupt each kind of decision, and move, delete, open or unlist files between a crash and the next run.
+They also run one folder inside another, and as root and as ordinary users on each other's tables. The scripts in
+test/ use real files, signals and kills, but only one user.
