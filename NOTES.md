@@ -1,18 +1,14 @@
 # Notes
 
 ## Open questions
-- **Does "no acceptance ends" while a table is open cover its variants?** It's taken to cover only that table's own. An
-  open table still passes its values on, and an update that changes a closed variant's step ends that variant's
-  acceptance of it, even if the editor then puts the value back.
-- **Does an acceptance flow from an open table in which the step has changed?** It doesn't, since the parent no longer
-  has the same step. A variant that still has the old values is listed until the parent has them again.
-- **Should `accept` and `reopen` work on a table that's held because its own acceptances are damaged?** They're refused
-  there, though they work on other held tables. Writing over the file would drop acceptances outside the block, against
-  rule 11.
+- **Should a ceiling lower a cell that you tuned?** The ticket says that a pass lowers a variant's cells that are above its
+  ceiling, but rule 1 says that a tuned cell is never changed automatically. Rule 1 is kept. So an override above the
+  ceiling stays, flows to the table's own variants, and is listed as `over ceiling` until you edit it or `inherit`.
 
 ## Rules that must always hold
 1. A cell that I tuned is never changed automatically.
-2. A cell that I left alone gets its parent's value, through any number of variants.
+2. A cell that I left alone gets its parent's value, or its table's ceiling if that's smaller, through any number of
+   variants.
 3. A value that the watcher wrote never counts as my override.
 4. A table whose axes differ from its parent's isn't changed, and is listed for review.
 5. After a crash, the update finishes, and nothing is applied twice.
@@ -23,6 +19,7 @@
 10. An abrupt step is off the review list only if someone accepted those very values at those cells, in that table or
     one that it flows from.
 11. A decision touches nothing that its block doesn't select, and is recorded whole or not at all, even through a crash.
+12. After a pass, no readable table has a cell above its ceiling that isn't on the review list.
 
 ## Other rules
 - An edit is a difference from what calflow last saw, so one that's undone between two passes, or while the
@@ -31,12 +28,12 @@
   includes variants that arrive already updated, as by a pull from another clone.
 - A stale copy that's saved over an update makes overrides. An edit that puts back one of the last 16 values that
   calflow replaced in an inherited cell is listed at once, as a moved base.
-- In a newly listed variant, and at a new breakpoint, a cell that differs from the parent's is an override.
-  So let calflow see a listed copy before you edit its parent, and give a new row or column the parent's
-  values. The comparison is with the parent's file as it was before that pass updated it.
+- In a newly listed variant, and at a new breakpoint, a cell is an override unless it has the parent's value or the
+  value that it would inherit. So let calflow see a listed copy before you edit its parent, and give a new row or column
+  the parent's values. Both come from the parent's file as it was before that pass updated it, or lowered it.
 - In a variant that calflow has a record of, an override at a new breakpoint is listed as a `new override`, with
   today's values, where its moved base would be and never with one. Only `keep`, `inherit` or its breakpoint going
-  clears that. After `keep`, its base is the parent's value at that time. A respaced breakpoint is a new one.
+  clears that. After `keep`, its base is what it would inherit at that time. A respaced breakpoint is a new one.
 - A table that's open for writing passes its values on, but its edits and new breakpoints only count once it's
   closed, though they're listed meanwhile. A newly listed variant is compared with its parent at once, even if
   it's open.
@@ -50,10 +47,17 @@
   the base moving back.
 - While a table's axes differ, or it or its parent can't be read, it's listed as held in place of its moved bases
   and new overrides, which come back after the hold.
-- A held table that can be read still passes its own values on to its variants.
+- A held table that can be read still passes its own values on to its variants. Its cells aren't lowered to its ceiling
+  until the hold ends, and are listed as `over ceiling` meanwhile.
+- A ceiling is a number like those in a table. Anything else but an empty cell makes calflow.csv invalid. Only a column
+  that's headed exactly `ceiling` counts, since other columns are ignored.
+- What a cell would inherit is its base value, for a new override as for a moved base. `keep` prints the parent's own.
+- Cells that are over a table's ceiling are listed row by row, after its abrupt steps. They don't change the exit code,
+  and neither `accept` nor `keep` takes one off the list.
 - Each base table has to state its step limit.
 - A step is listed for every table that has it, base or variant. Diagonal cells aren't neighbors.
 - An update changes only the cells that get new values, spells them as the parent does, and keeps the file's mode.
+  A ceiling that's below the parent's value is written plainly, so 31.50 becomes 31.5.
 - A table is UTF-8 with commas. Its speeds and loads each rise or fall, with no repeats. A number has at most 15
   digits before the point and 20 after it, and may have an exponent. Nothing is rounded.
 - Tables may be in subfolders, but not outside the folder or behind a symbolic link.
@@ -80,10 +84,13 @@
   runs the other way. A step is always printed in the order of its table's file.
 - An acceptance outlasts restarts, changes of limit or parent, new breakpoints elsewhere, and its table being missing,
   unreadable or unlisted. An update ends one only when it replaces the table, and not while it waits.
-- While a table is open for writing, a changed step is listed, but none of its acceptances ends.
+- While a table is open for writing, a changed step is listed, but none of its acceptances ends. A variant that still
+  has the old values is listed too, until the parent has them again. An update that changes a closed variant's step
+  ends that variant's own acceptance, even if the editor then puts the value back.
 - `accept` skips a step that's accepted from above, so that one is listed again when it's reopened there. `reopen` also
   ends and prints an acceptance whose step is within today's limit, or is accepted from above as well.
 - `accept` and `reopen` are refused for a table that's unlisted, unreadable or open for writing, in `keep`'s words.
+  They're also refused if its own acceptances are damaged, but work on other held tables.
 - A table whose acceptances can't be read, or can't be ended when they should be, is held, and none of its own counts.
   They're in .calflow/KEY.accepted, and deleting that reopens them all and changes no override.
 - If a new variant's cells can't be recorded, or the review list can't be saved, the run fails and the list stays
