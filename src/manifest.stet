@@ -7,7 +7,7 @@ pub const review_file_name = "calflow-review.csv"
 pub const state_folder = ".calflow"
 
 // `name` is a path inside the folder, and `parent` is an index into the manifest's tables.
-pub data Table { name: Text, parent: Size?, max_step: Value }
+pub data Table { name: Text, parent: Size?, max_step: Value, ceiling: Value? }
 
 pub type Manifest { pub readonly tables: List<Table> }
   // Parents come first, so one pass carries a change all the way down, and there are no cycles.
@@ -21,15 +21,13 @@ pub Invalid is Shown {
   fn text(self) -> Text { "{file_name}: {@reason}" }
 }
 
-data Row { name: Text, parent: Text?, max_step: Text? }
+data Row { name: Text, parent: Text?, max_step: Text?, ceiling: Text? }
 Row is csv.Csv { name as "table" }
 
 pub fn Manifest.read(text: Str) -> Manifest {
-  var rows = csv.decode<Row>(text, ',', csv.RecordOptions { trim_cells: true }) catch e {
-    fail Invalid { reason: "{e}" }
-  }
-
-  rows.retain(row => row != Row { name: "", parent: none, max_step: none })
+  options = csv.RecordOptions { allow_missing: ["ceiling"], trim_cells: true }
+  var rows = csv.decode<Row>(text, ',', options) catch e { fail Invalid { reason: "{e}" } }
+  rows.retain(row => row != Row { name: "", parent: none, max_step: none, ceiling: none })
   Manifest.of(rows)
 }
 
@@ -103,7 +101,11 @@ fn Manifest.add(edit self, row: Row) {
     ].max_step
   }
 
-  @tables.push(Table { name: row.name, parent, max_step })
+  ceiling = row.ceiling.map(text => {
+    Value.read(text) else fail Invalid { reason: "the ceiling of {row.name} isn't a number" }
+  })
+
+  @tables.push(Table { name: row.name, parent, max_step, ceiling })
 }
 
 fn read_step(text: Str) -> Value? {

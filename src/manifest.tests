@@ -19,6 +19,24 @@ test summary {
   "spark/base.csv,,0" => "spark/base.csv -1 0"
 }
 
+fn ceilings(rows: Str) -> Text {
+  manifest = Manifest.read("table,parent,max_step,ceiling\n{rows}") catch e { return e.reason }
+  manifest.tables.map(entry => entry.ceiling.map(value => "{value}") else "none").join(" ")
+}
+
+test ceilings {
+  "a,,1,31.50\n,,,\nb,a,,\nc,a,, " => "31.5 none none"
+  "b,a,, -2 \na,,1,0"              => "0 -2"
+  "a,,1,\nb,a,,high"               => "the ceiling of b isn't a number"
+  "a,,1,1e15"                      => "the ceiling of a isn't a number"
+  "a,,1,\n,,,30"                   => "`` can't name a table"
+}
+
+test "a list with no column for ceilings has none" {
+  text = each("table,parent,max_step\na,,1", "table,parent,max_step,notes\na,,1,30")
+  expect Manifest.read(text).tables[0].ceiling is none
+}
+
 test "a table can't be outside the folder, or be one of calflow's files" {
   name = each(
     "",

@@ -257,6 +257,10 @@ spec fn is_next_record(visit: Visit, parent: Visit, name: Str, next: flow.Record
 fn Visit.items(self, entry: manifest.Table, above: read Accepted?) -> (List<Item>, Accepted) {
   abrupt = if @sheet is some(sheet) { review.abrupt_steps(sheet.grid, entry.max_step) } else { [] }
   (listed, accepted) = triage.divide(entry, abrupt, @acceptances else Set(), above)
-  findings = @findings + listed.map(step => Finding.abrupt_step(step, entry.max_step))
+  var findings = @findings + listed.map(step => Finding.abrupt_step(step, entry.max_step))
+  if @sheet is some(sheet) {
+    findings.append(review.over_ceiling(sheet.grid, entry.ceiling))
+  }
+
   (findings.map(finding => Item { name: @name, finding }), accepted)
 }

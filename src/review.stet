@@ -11,6 +11,7 @@ pub type Finding =
   | new_override(at: Point, tuned: Value, now: Value)
   | abrupt_step(step: Step, limit: Value)
   | accepted_step(step: Step, limit: Value, accepted_in: Text)
+  | over_ceiling(at: Point, value: Value, ceiling: Value)
   | held(reason: Text)
   | rescued(file: Text)
 
@@ -140,6 +141,14 @@ spec fn is_abrupt(grid: Grid<Value>, at: Position, row: Int, column: Int, limit:
   here > there + limit.units or there > here + limit.units
 }
 
+// Returns the cells that are above `ceiling`, a row at a time.
+pub fn over_ceiling(grid: Grid<Value>, ceiling: Value?) -> List<Finding> {
+  limit = ceiling else return []
+  grid.axes.positions().filter(at => grid.rows[at.row][at.column].units > limit.units).map(at => {
+    Finding.over_ceiling(grid.axes.point(at.row, at.column), grid.rows[at.row][at.column], limit)
+  })
+}
+
 pub fn summary(items: [Item]) -> Text {
   if items.is_empty() { return "nothing to review" }
   "{items.size.with_noun("item", "items")} to review in {manifest.review_file_name}"
@@ -169,6 +178,9 @@ fn columns(finding: Finding) -> List<Text> {
     }
     :abrupt_step(step, limit) => step_columns("abrupt step", step, limit)
     :accepted_step(step, limit, name) => step_columns("accepted in {name}", step, limit)
+    :over_ceiling(at, value, ceiling) => {
+      ["over ceiling", "{at.speed}", "{at.load}", "{value} is more than {ceiling}"]
+    }
     :held(reason) => ["held", "", "", reason]
     :rescued(file) => ["rescued", "", "", "two saves met an update: merge {file} and delete it"]
   }

@@ -37,6 +37,22 @@ test "the widest step doesn't overflow" {
   expect steps(",1,2\n1,-999999999999999,999999999999999", "0").size == 1
 }
 
+fn over(text: Str, ceiling: Str) -> List<Text> {
+  listed(over_ceiling(grid(text), Value.read(ceiling)))
+}
+
+test "cells above the ceiling are listed row by row, and those at it aren't" {
+  expect over(",1000,2000\n80,30,36\n20,30.00000000000000000001,-40", "30.0") == [
+    "t,over ceiling,2000,80,36 is more than 30",
+    "t,over ceiling,1000,20,30.00000000000000000001 is more than 30",
+  ]
+}
+
+test "a negative value above the ceiling can't run as a formula" {
+  expect over(",1000,2000\n20,-1,-3", "-2")
+    == [`"t","over ceiling","1000","20","'-1 is more than -2"`]
+}
+
 test "a table's name can't run as a formula" {
   expect to_csv([Item { name: "=1+1", finding: :held("why") }]).contains("'=1+1")
 }
