@@ -1,6 +1,7 @@
 // Tables that have a ceiling.
 import server/scenarios { CommandResult, run_command, write_file }
-import ./family { all_values, review_rows, save, sync, with_family }
+import ./family { all_values, review_rows, save, sync, values_in, with_family }
+import ./fleet { in_folder }
 
 with scenarios
 
@@ -41,5 +42,99 @@ test "nothing is updated while a ceiling isn't a number" {
     expect run_command("sync cal") == CommandResult { exit_code: 1, stderr: "calflow: {problem}\n" }
     expect all_values() == "4,5,6 | 1,2,3 | 1,2,3"
     expect review_rows() == ["calflow.csv,held,,,no table is updated: {problem}"]
+  })
+}
+
+test "a variant is lowered to its ceiling, and rises again when that's raised or removed" {
+  with_family(() => {
+    save(:base, "28.0,30.0,34.0")
+    sync()
+    set_ceilings(sport: "29.50")
+    expect run_command("sync cal") == CommandResult {
+      stdout: "nothing to review\n",
+      stderr: "updated cars/sport.csv from base.csv\nupdated track.csv from cars/sport.csv\n",
+    }
+
+    expect all_values() == "28.0,30.0,34.0 | 28.0,29.5,29.5 | 28.0,29.5,29.5"
+
+    set_ceilings(sport: "3e1", track: "-2")
+    sync()
+    expect all_values() == "28.0,30.0,34.0 | 28.0,30.0,30 | -2,-2,-2"
+
+    set_ceilings()
+    sync()
+    expect all_values() == "28.0,30.0,34.0 | 28.0,30.0,34.0 | 28.0,30.0,34.0"
+  })
+}
+
+test "a tuned cell above the ceiling stays, flows down, and is listed" {
+  with_family(() => {
+    save(:sport, "1,35,3")
+    if each(true, false) { sync() }
+    set_ceilings(sport: "30")
+    save(:base, "40,2,3")
+    sync()
+    expect all_values() == "40,2,3 | 30,35,3 | 30,35,3"
+    expect review_rows() == ["cars/sport.csv,over ceiling,2000,20,35 is more than 30"]
+  })
+}
+
+test "an override's base moves with the ceiling, and not with a parent that stays above it" {
+  with_family(() => {
+    save(:base, "1,2,34")
+    sync()
+    save(:sport, "1,2,27")
+    set_ceilings(sport: "30")
+    sync()
+    expect review_rows()
+      == ["cars/sport.csv,base moved,3000,20,kept 27 while the base went from 34 to 30"]
+
+    set_ceilings(sport: "34")
+    save(:base, "1,2,36")
+    sync()
+    expect review_rows().is_empty()
+  })
+}
+
+test "a stale save over a lowered cell is listed as a moved base too" {
+  with_family(() => {
+    set_ceilings(sport: "2")
+    sync()
+    save(:sport, "1,2,3")
+    sync()
+    expect review_rows() == [
+      "cars/sport.csv,base moved,3000,20,kept 3 while the base went from 3 to 2",
+      "cars/sport.csv,over ceiling,3000,20,3 is more than 2",
+    ]
+  })
+}
+
+test "a held variant isn't lowered, and its cells above the ceiling are listed" {
+  with_family(() => {
+    set_ceilings(sport: "2")
+    if each(true, false) { write_file("cal/base.csv", ",1000\n20,1\n") } else { save(:base, "") }
+    sync(exit_code: 3)
+    expect review_rows().last() == "cars/sport.csv,over ceiling,3000,20,3 is more than 2"
+    expect values_in(:sport) == "1,2,3"
+
+    save(:base, "1,2,3")
+    sync()
+    expect all_values() == "1,2,3 | 1,2,2 | 1,2,2"
+  })
+}
+
+test "whatever fails, a lowered cell doesn't become an override" {
+  with_family(() => {
+    set_ceilings(sport: "1.5")
+    in_folder(folder => folder.sync_tree())
+    _ = simulate(() => run_command("sync cal"))
+    if each(true, false) {
+      sync()
+      expect all_values() == "1,2,3 | 1,1.5,1.5 | 1,1.5,1.5"
+    }
+
+    set_ceilings()
+    sync()
+    expect all_values() == "1,2,3 | 1,2,3 | 1,2,3" and review_rows().is_empty()
   })
 }

@@ -1,14 +1,17 @@
 // The rules for what a variant inherits. Nothing here touches a file.
 //
 // A variant's record holds each cell as the watcher last saw or wrote it. So a cell that differs
-// from the record was edited by a person, and an inherited cell that differs from the parent's is
+// from the record was edited by a person, and an inherited cell that differs from its base is
 // due a change. Both compare states and not events, which makes a second pass harmless.
+//
+// A cell's base is what it would inherit: its parent's value, or its table's ceiling if that's
+// smaller.
 import ./grids { Grid }
 import ./values { Value }
 
 pub type Origin =
   | inherited(earlier: List<Value>)  // the latest values that the watcher replaced here
-  // The parent's value that this was tuned against. An override at a new breakpoint has none until
+  // The base that this was tuned against. An override at a new breakpoint has none until
   // it's reviewed, so no value of the parent's takes it off the review list.
   | overridden(base: Value?)
 
@@ -18,19 +21,29 @@ pub type Record = Grid<Cell>
 // How many updates of one cell an editor can miss, and still have its stale save recognized.
 const remembered_values = 16
 
+fn base_of(parent: Value, ceiling: Value?) -> Value {
+  if ceiling is some(limit) and limit.units < parent.units { limit } else { parent }
+}
+
+// Returns the base of each of a variant's cells.
+pub fn bases(parent: Grid<Value>, ceiling: Value?) -> Grid<Value> {
+  Grid {
+    axes: parent.axes,
+    rows: parent.rows.map(row => row.map(value => base_of(value, ceiling))),
+  }
+}
+
 // Returns a variant's next record, whose values are what its file should hold. `own` is what the
 // file holds now. Returns none if the table has to be held.
-pub fn follow(record: Record?, own: Grid<Value>, parent: Grid<Value>) -> Record? {
+pub fn follow(record: Record?, own: Grid<Value>, parent: Grid<Value>, ceiling: Value?) -> Record? {
   claim (result is none) == (own.axes != parent.axes)
   claim if result is some(next) {
     next.axes == own.axes and every row in 0..own.axes.loads.size {
       every column in 0..own.axes.speeds.size {
         (value, above) = (own.rows[row][column], parent.rows[row][column])
-        if recorded(record, own.axes.point(row, column)) is some(was) {
-          obeys_rules(was, value, above, next.rows[row][column])
-        } else {
-          starts_right(record, value, above, next.rows[row][column])
-        }
+        was = recorded(record, own.axes.point(row, column))
+          else first_seen(record, value, above, ceiling)
+        obeys_rules(was, value, base_of(above, ceiling), next.rows[row][column])
       }
     }
   }
@@ -39,8 +52,9 @@ pub fn follow(record: Record?, own: Grid<Value>, parent: Grid<Value>) -> Record?
   rows = List.filled_by(own.axes.loads.size, row => {
     List.filled_by(own.axes.speeds.size, column => {
       (value, above) = (own.rows[row][column], parent.rows[row][column])
-      was = recorded(record, own.axes.point(row, column)) else return new_cell(record, value, above)
-      next_cell(was, value, above)
+      was = recorded(record, own.axes.point(row, column))
+        else new_cell(record, value, above, ceiling)
+      next_cell(was, value, base_of(above, ceiling))
     })
   })
 
@@ -48,8 +62,8 @@ pub fn follow(record: Record?, own: Grid<Value>, parent: Grid<Value>) -> Record?
 }
 
 // Returns the record on the table's axes, with the cells that it lacked. It takes in no edit and
-// no change to the parent, which are left for `follow`. Returns none if the table has to be held.
-pub fn adopt(record: Record?, own: Grid<Value>, parent: Grid<Value>) -> Record? {
+// no change to a base, which are left for `follow`. Returns none if the table has to be held.
+pub fn adopt(record: Record?, own: Grid<Value>, parent: Grid<Value>, ceiling: Value?) -> Record? {
   claim (result is none) == (own.axes != parent.axes)
   claim if result is some(next) {
     next.axes == own.axes and every row in 0..own.axes.loads.size {
@@ -58,7 +72,7 @@ pub fn adopt(record: Record?, own: Grid<Value>, parent: Grid<Value>) -> Record? 
         if recorded(record, own.axes.point(row, column)) is some(was) {
           cell == was
         } else {
-          starts_right(record, own.rows[row][column], parent.rows[row][column], cell)
+          cell == first_seen(record, own.rows[row][column], parent.rows[row][column], ceiling)
         }
       }
     }
@@ -68,7 +82,7 @@ pub fn adopt(record: Record?, own: Grid<Value>, parent: Grid<Value>) -> Record? 
   rows = List.filled_by(own.axes.loads.size, row => {
     List.filled_by(own.axes.speeds.size, column => {
       was = recorded(record, own.axes.point(row, column))
-      was else new_cell(record, own.rows[row][column], parent.rows[row][column])
+      was else new_cell(record, own.rows[row][column], parent.rows[row][column], ceiling)
     })
   })
 
@@ -77,28 +91,33 @@ pub fn adopt(record: Record?, own: Grid<Value>, parent: Grid<Value>) -> Record? 
 
 fn recorded(record: Record?, point: grids.Point) -> read Cell? { (try record).get(point) }
 
-// A cell that the record doesn't have counts as tuned if it differs from the parent's. It has a
-// base only in a newly listed variant.
-spec fn starts_right(record: Record?, own: Value, parent: Value, cell: Cell) -> Bool {
-  cell.value == own and match cell.origin {
-    :inherited(earlier) => own == parent and earlier.is_empty()
-    :overridden(some(base)) => own != parent and record is none and base == parent
-    :overridden(none) => own != parent and record is not none
+// A cell that the record doesn't have counts as tuned if it has neither the parent's value nor its
+// base. That base is remembered only in a newly listed variant.
+spec fn first_seen(record: Record?, own: Value, parent: Value, ceiling: Value?) -> Cell {
+  is_tuned = own != parent and own != base_of(parent, ceiling)
+  origin: Origin = match (is_tuned, record) {
+    (false, _) => :inherited([])
+    (true, none) => :overridden(base_of(parent, ceiling))
+    (true, some(_)) => :overridden(none)
   }
+
+  Cell { value: own, origin }
 }
 
-fn new_cell(record: Record?, own: Value, parent: Value) -> Cell {
-  claim starts_right(record, own, parent, result)
+fn new_cell(record: Record?, own: Value, parent: Value, ceiling: Value?) -> Cell {
+  claim result == first_seen(record, own, parent, ceiling)
 
-  if own == parent { return Cell { value: own, origin: :inherited([]) } }
-  Cell { value: own, origin: :overridden(if record is none { parent } else { none }) }
+  base = base_of(parent, ceiling)
+  if own == parent or own == base { return Cell { value: own, origin: :inherited([]) } }
+  Cell { value: own, origin: :overridden(if record is none { base } else { none }) }
 }
 
-spec fn obeys_rules(was: Cell, own: Value, parent: Value, next: Cell) -> Bool {
+// `due` is the cell's base today.
+spec fn obeys_rules(was: Cell, own: Value, due: Value, next: Cell) -> Bool {
   if was.origin is :overridden(_) or was.value != own {
     next.value == own and next.origin is :overridden(base) and base == tuned_against(was, own)
   } else {
-    next.value == parent and next.origin is :inherited(earlier) and earlier == replaced(was, parent)
+    next.value == due and next.origin is :inherited(earlier) and earlier == replaced(was, due)
   }
 }
 
@@ -113,15 +132,15 @@ spec fn tuned_against(cell: Cell, own: Value) -> Value? {
 
 // What an inherited cell has to remember. The 16 is from NOTES.md, and is written out so that it
 // checks `remembered_values`.
-spec fn replaced(cell: Cell, parent: Value) -> [Value] {
+spec fn replaced(cell: Cell, due: Value) -> [Value] {
   :inherited(earlier) = cell.origin else return []
-  if cell.value == parent { return earlier }
+  if cell.value == due { return earlier }
   history = earlier + [cell.value]
   history[max(history.size - 16, 0)..]
 }
 
-fn next_cell(cell: Cell, own: Value, parent: Value) -> Cell {
-  claim obeys_rules(cell, own, parent, result)
+fn next_cell(cell: Cell, own: Value, due: Value) -> Cell {
+  claim obeys_rules(cell, own, due, result)
 
   match cell.origin {
     :overridden(base) => Cell { value: own, origin: :overridden(base) }
@@ -130,8 +149,8 @@ fn next_cell(cell: Cell, own: Value, parent: Value) -> Cell {
       // base move, so the base is the one that they did see, and the cell comes up for review.
       Cell { value: own, origin: :overridden(if earlier.has(own) { own } else { cell.value }) }
     }
-    :inherited(earlier) if own != parent => {
-      Cell { value: parent, origin: :inherited(earlier.last_items(remembered_values - 1) + [own]) }
+    :inherited(earlier) if own != due => {
+      Cell { value: due, origin: :inherited(earlier.last_items(remembered_values - 1) + [own]) }
     }
     :inherited(_) => cell
   }
@@ -169,8 +188,19 @@ pub fn override_count(record: Record) -> Int {
 }
 
 // Running an update again changes nothing, and doesn't take its own write for an edit.
-pub proof fn second_pass_changes_nothing(record: Record?, was: Cell, own: Value, parent: Value) {
-  claim next_cell(new_cell(record, own, parent), own, parent) == new_cell(record, own, parent)
+pub proof fn second_pass_changes_nothing(
+  record: Record?,
+  was: Cell,
+  own: Value,
+  parent: Value,
+  ceiling: Value?,
+) {
+  // Only a new cell that has the parent's value, above the ceiling, is due a first update.
+  claim if own != parent or own == base_of(parent, ceiling) {
+    next_cell(new_cell(record, own, parent, ceiling), own, base_of(parent, ceiling))
+      == new_cell(record, own, parent, ceiling)
+  }
+
   claim next_cell(next_cell(was, own, parent), next_cell(was, own, parent).value, parent)
     == next_cell(was, own, parent)
 }

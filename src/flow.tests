@@ -4,9 +4,12 @@ fn grid(text: Str) -> Grid<Value> { Sheet.read(text).grid }
 
 // Follows each (variant, parent) in turn, and describes the last record. An override is shown with
 // its base, as in 7/5, or as 7/new if it has none.
-fn after(passes: [(Str, Str)]) -> Text {
+fn after(passes: [(Str, Str)], ceiling: Str = "") -> Text {
   var record: Record? = none
-  for (own, parent) in passes { record = follow(record, grid(own), grid(parent)) else record }
+  for (own, parent) in passes {
+    record = follow(record, grid(own), grid(parent), Value.read(ceiling)) else record
+  }
+
   last = record else return "held"
   last.rows.map(row => row.map(cell => describe(cell)).join(" ")).join("; ")
 }
@@ -54,4 +57,10 @@ test "a table with other speeds or loads is held" {
 test "cells keep their origins when a breakpoint is added to both tables" {
   passes = [(",1,4\n9,5,7", ",1,4\n9,5,6"), (",1,2,3,4\n9,5,2,0,7", ",1,2,3,4\n9,1,2,3,4")]
   expect after(passes) == "1 2 0/new 7/6"
+}
+
+test "a new cell follows if it has the parent's value or the one that it would inherit" {
+  pass = (",1,2,3,4,5\n9,34,30,32,30,28", ",1,2,3,4,5\n9,34,34,34,28,28")
+  expect after([pass], ceiling: "30") == "30 30 32/30 30/28 28"
+  expect after([(",0\n9,1", ",0\n9,1"), pass], ceiling: "30") == "30 30 32/new 30/new 28"
 }

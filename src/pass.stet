@@ -7,6 +7,7 @@ import ./sheets { Sheet }
 import ./steps { Step }
 import ./store { Store }
 import ./triage { Accepted }
+import ./values { Value }
 
 // Why one table is left as it is. The pass goes on with the others.
 data Held { reason: Text }
@@ -36,8 +37,8 @@ pub fn Report.accepted(self) -> List<Item> {
 }
 
 pub fn run(files: Store) -> Report {
-  claim before Visit.adopt(visit, _, above) { is_parent(above.name, visit.name) }
-  claim before Visit.follow(visit, _, above) { is_parent(above.name, visit.name) }
+  claim before Visit.adopt(visit, _, above, _) { is_parent(above.name, visit.name) }
+  claim before Visit.follow(visit, _, above, _) { is_parent(above.name, visit.name) }
 
   // There's only one intent, so the next update would wipe out that of one which failed.
   claim before Store.update {
@@ -56,7 +57,7 @@ pub fn run(files: Store) -> Report {
 
   // This comes before any update, so that a fresh copy is compared with what it was copied from.
   for index, entry in tables {
-    if entry.parent is some(parent) { visits[index].adopt(files, visits[parent]) }
+    if entry.parent is some(parent) { visits[index].adopt(files, visits[parent], entry.ceiling) }
   }
 
   var items = List<Item>(), accepted = List<Accepted>()
@@ -65,7 +66,11 @@ pub fn run(files: Store) -> Report {
       and every at, visit in visits { visit.name == tables[at].name }
 
     if entry.parent is some(parent) {
-      visits.edit_two(index, parent, (visit, above) => visit.follow(files, above)) catch e {
+      visits.edit_two(
+        index,
+        parent,
+        (visit, above) => visit.follow(files, above, entry.ceiling),
+      ) catch e {
         visits[index].findings.push(:held("{e}"))
         files.settle()
       }
@@ -154,9 +159,9 @@ fn Visit.check_acceptances(edit self, files: Store) {
   }
 }
 
-// Records the cells of a new variant, or those at a new breakpoint. The ones that differ from the
-// parent's are overrides.
-fn Visit.adopt(self, files: Store, parent: Visit) {
+// Records the cells of a new variant, or those at a new breakpoint. The ones that have neither the
+// parent's value nor their base are overrides.
+fn Visit.adopt(self, files: Store, parent: Visit, ceiling: Value?) {
   own = @sheet else return
   source = parent.sheet else return
 
@@ -172,15 +177,15 @@ fn Visit.adopt(self, files: Store, parent: Visit) {
     }
   }
 
-  record = flow.adopt(was, own.grid, source.grid) else return
+  record = flow.adopt(was, own.grid, source.grid, ceiling) else return
   files.save_record(@name, record)
   Log.line("found {@name} with overrides: {flow.override_count(record)}")
 }
 
-fn Visit.follow(edit self, files: Store, parent: Visit) {
+fn Visit.follow(edit self, files: Store, parent: Visit, ceiling: Value?) {
   claim @name == old @name
   claim before Store.update(_, name, old_text, new_text, next) {
-    is_next_record(old self, parent, name, next)
+    is_next_record(old self, parent, ceiling, name, next)
       and last Store.is_read_only(_, name) returned false
       and (old @sheet)?.text == old_text
       and last Sheet.read(new_text) returned written
@@ -188,9 +193,9 @@ fn Visit.follow(edit self, files: Store, parent: Visit) {
   }
 
   claim before Store.save_record(_, name, next) {
-    is_next_record(old self, parent, name, next)
+    is_next_record(old self, parent, ceiling, name, next)
       or (last Store.is_foreign(_, name) returned true
-        and is_next_record(old self, old self, name, next)
+        and is_next_record(old self, old self, none, name, next)
         and last Store.record(_, name) returned some(was)
         and was.axes == next.axes)
   }
@@ -203,10 +208,10 @@ fn Visit.follow(edit self, files: Store, parent: Visit) {
   own = @sheet else return
   source = parent.sheet else fail Held { reason: "its parent {parent.name} can't be read" }
   record = files.record(@name)
-  next = flow.follow(record, own.grid, source.grid)
+  next = flow.follow(record, own.grid, source.grid, ceiling)
     else fail Held { reason: "its axes differ from those of {parent.name}" }
 
-  @findings.append(review.moved_bases(next, source.grid))
+  @findings.append(review.moved_bases(next, flow.bases(source.grid, ceiling)))
   wanted = flow.values_of(next)
   if wanted != own.grid {
     if @is_open {
@@ -216,7 +221,7 @@ fn Visit.follow(edit self, files: Store, parent: Visit) {
     if files.is_foreign(@name) {
       // People go on tuning it while it waits. Following itself takes in their edits, and no more.
       if record?.axes == own.grid.axes
-          and flow.follow(record, own.grid, own.grid) is some(edited)
+          and flow.follow(record, own.grid, own.grid, none) is some(edited)
           and record != edited {
         files.save_record(@name, edited)
       }
@@ -243,14 +248,21 @@ fn Visit.follow(edit self, files: Store, parent: Visit) {
   }
 }
 
-// The table isn't open, and `next` is what the rules make of its record, its file and its parent.
-spec fn is_next_record(visit: Visit, parent: Visit, name: Str, next: flow.Record) -> Bool {
+// The table isn't open, and `next` is what the rules make of its record, its file, its parent and
+// its ceiling.
+spec fn is_next_record(
+  visit: Visit,
+  parent: Visit,
+  ceiling: Value?,
+  name: Str,
+  next: flow.Record,
+) -> Bool {
   name == visit.name
     and not visit.is_open
     and visit.sheet is some(own)
     and parent.sheet is some(source)
     and last Store.record(_, name) returned was
-    and flow.follow(was, own.grid, source.grid) == next
+    and flow.follow(was, own.grid, source.grid, ceiling) == next
 }
 
 // Returns the table's part of the review list, and the steps that are left off it.

@@ -17,30 +17,30 @@ pub type Finding =
 
 pub data Item { name: Text, finding: Finding }
 
-// Returns the overrides whose parent no longer has the value that they were tuned against, and
-// those at a new breakpoint, which have no such value yet.
-pub fn moved_bases(record: Record, parent: Grid<Value>) -> List<Finding> {
-  require record.axes == parent.axes
+// Returns the overrides whose base is no longer the value that they were tuned against, and those
+// at a new breakpoint, which have no such value yet.
+pub fn moved_bases(record: Record, bases: Grid<Value>) -> List<Finding> {
+  require record.axes == bases.axes
   claim every at: Position {
-    if move_at(record, parent, at) is some(finding) { result.has(finding) }
+    if move_at(record, bases, at) is some(finding) { result.has(finding) }
   }
 
   claim every finding in result {
-    any at: Position { move_at(record, parent, at) == finding }
+    any at: Position { move_at(record, bases, at) == finding }
   }
 
-  moved_positions(record, parent).map(at => {
+  moved_positions(record, bases).map(at => {
     cell = record.rows[at.row][at.column]
-    (point, now) = (record.axes.point(at.row, at.column), parent.rows[at.row][at.column])
+    (point, now) = (record.axes.point(at.row, at.column), bases.rows[at.row][at.column])
     :overridden(base) = cell.origin else panic("only an override has a base")
     was = base else return Finding.new_override(point, cell.value, now)
     Finding.base_moved(point, cell.value, was, now)
   })
 }
 
-pub spec fn move_at(record: Record, parent: Grid<Value>, at: Position) -> Finding? {
-  if not (record.axes.has(at) and parent.axes.has(at)) { return none }
-  (cell, now) = (record.rows[at.row][at.column], parent.rows[at.row][at.column])
+pub spec fn move_at(record: Record, bases: Grid<Value>, at: Position) -> Finding? {
+  if not (record.axes.has(at) and bases.axes.has(at)) { return none }
+  (cell, now) = (record.rows[at.row][at.column], bases.rows[at.row][at.column])
   point = record.axes.point(at.row, at.column)
   match cell.origin {
     :overridden(none) => :new_override(at: point, tuned: cell.value, now: now)
@@ -56,29 +56,32 @@ pub proof fn a_new_override_is_listed(
   was: Record,
   own: Grid<Value>,
   parent: Grid<Value>,
+  ceiling: Value?,
   later: Grid<Value>,
   at: Position,
 ) {
   require own.axes == parent.axes, own.axes == later.axes, own.axes.has(at)
   require was.get(own.axes.point(at.row, at.column)) is none
   require own.rows[at.row][at.column] != parent.rows[at.row][at.column]
+  require own.rows[at.row][at.column] != flow.bases(parent, ceiling).rows[at.row][at.column]
 
-  claim flow.adopt(was, own, parent) is some(next) and move_at(next, later, at) is not none
-  claim flow.follow(was, own, parent) is some(next) and move_at(next, later, at) is not none
+  claim flow.adopt(was, own, parent, ceiling) is some(next) and move_at(next, later, at) is not none
+  claim flow.follow(was, own, parent, ceiling) is some(next)
+    and move_at(next, later, at) is not none
 }
 
-fn moved_positions(record: Record, parent: Grid<Value>) -> List<Position> {
-  require record.axes == parent.axes
+fn moved_positions(record: Record, bases: Grid<Value>) -> List<Position> {
+  require record.axes == bases.axes
   claim every at: Position {
     result.has(at)
       == (record.axes.has(at)
         and record.rows[at.row][at.column].origin is :overridden(base)
-        and base != parent.rows[at.row][at.column])
+        and base != bases.rows[at.row][at.column])
   }
 
   record.axes.positions().filter(at => {
     origin = record.rows[at.row][at.column].origin
-    origin is :overridden(base) and base != parent.rows[at.row][at.column]
+    origin is :overridden(base) and base != bases.rows[at.row][at.column]
   })
 }
 

@@ -71,8 +71,8 @@ fn check_order(axis: [Value], name: Str) {
   }
 }
 
-// Returns this sheet with `wanted` for its values. Each one that changes comes from `parent`, and
-// is spelled as it is there. All else stays as it's written, byte for byte.
+// Returns this sheet with `wanted` for its values. Each one that changes is spelled as it is in
+// `parent`, or plainly if it's a ceiling instead. All else stays as it's written, byte for byte.
 pub fn Sheet.rewritten(self, wanted: Grid<Value>, parent: Sheet) -> Sheet {
   require wanted.axes == @grid.axes, parent.grid.axes == @grid.axes
   claim result.grid == wanted
@@ -81,7 +81,9 @@ pub fn Sheet.rewritten(self, wanted: Grid<Value>, parent: Sheet) -> Sheet {
   for row, line in @lines {
     for column, value in wanted.rows[row] {
       if value == @grid.rows[row][column] { continue }
-      changes.push(:set(line.row_number, column + 1, parent.lines[row].cells[column + 1]))
+      is_parents = value == parent.grid.rows[row][column]
+      spelling = if is_parents { parent.lines[row].cells[column + 1] } else { "{value}" }
+      changes.push(:set(line.row_number, column + 1, spelling))
     }
   }
 
@@ -89,6 +91,6 @@ pub fn Sheet.rewritten(self, wanted: Grid<Value>, parent: Sheet) -> Sheet {
     panic("a sheet can still be read after its numbers are replaced")
   }
 
-  if sheet.grid != wanted { panic("every new value comes from the parent") }
+  if sheet.grid != wanted { panic("every new value reads back as it's written") }
   sheet
 }

@@ -30,6 +30,12 @@ test "a rewrite changes only the cells that get new values" {
     == "\u{feff}\"a, b\",1e3,2000\r\n\r\n20, 1.50,2.00\r\n,,\r\n80,9,\"4.0\""
 }
 
+test "a rewrite can write any value that the parent doesn't have" (value: Value) {
+  sheet = Sheet.read(",1\n5,7\n")
+  wanted = Grid { axes: sheet.grid.axes, rows: [[value]] }
+  expect sheet.rewritten(wanted, sheet).text == ",1\n5,{value}\n"
+}
+
 test "a rewrite finds its cell however the two files are laid out" {
   ending = each("\n", "\r\n")
   gap = each("", ending, " , {ending}")

@@ -14,7 +14,7 @@ fn draft_path() -> Path {
 
 fn record_of(text: Str) -> Record {
   grid = Sheet.read(text).grid
-  flow.follow(none, grid, grid) else panic("a table has its own axes")
+  flow.follow(none, grid, grid, none) else panic("a table has its own axes")
 }
 
 fn with_store<E>(work: fn(Store) fails E) {
