@@ -1,7 +1,8 @@
 // Tables that have a ceiling.
-import server/scenarios { CommandResult, run_command, write_file }
+import server/scenarios { CommandResult, read_file, run_command, write_file }
 import ./family { all_values, review_rows, save, sync, values_in, with_family }
 import ./fleet { in_folder }
+import ./main
 
 with scenarios
 
@@ -136,5 +137,98 @@ test "whatever fails, a lowered cell doesn't become an override" {
     set_ceilings()
     sync()
     expect all_values() == "1,2,3 | 1,2,3 | 1,2,3" and review_rows().is_empty()
+  })
+}
+
+fn expect_output(command: Str, lines: [Str]) {
+  result = run_command(command)
+  expect result.stdout.lines() == lines and result.exit_code == 0
+}
+
+const nothing = "nothing to review"
+const one_item = "1 item to review in calflow-review.csv"
+
+test "keep leaves an override above the ceiling on the list, and inherit lowers it" {
+  with_family(() => {
+    save(:sport, "1,35,3")
+    sync()
+    set_ceilings(sport: "30")
+    save(:base, "1,40,3")
+    expect_output("keep cal cars/sport.csv all all", [
+      "cars/sport.csv keeps 35 at speed 2000 and load 20, where base.csv has 40",
+      one_item,
+    ])
+    expect review_rows() == ["cars/sport.csv,over ceiling,2000,20,35 is more than 30"]
+
+    expect_output("inherit cal cars/sport.csv all all", [
+      "cars/sport.csv gives up 35 at speed 2000 and load 20, and inherits 30 from base.csv",
+      nothing,
+    ])
+    expect all_values() == "1,40,3 | 1,30,3 | 1,30,3"
+  })
+}
+
+fn list_city(base: Str, city: Str) {
+  rows = "base.csv,,50,{base}\ncity.csv,base.csv,,{city}\nvan.csv,city.csv,,\n"
+  write_file("cal/calflow.csv", "table,parent,max_step,ceiling\n{rows}")
+}
+
+fn two_loads(light: Str, heavy: Str) -> Text { "load/rpm,1000,2000,3000\n20,{light}\n80,{heavy}\n" }
+
+test "a city variant's ceiling is set, raised and removed, with decisions along the way" {
+  scenarios.run(main.main, autostart: false, () => {
+    list_city("", "30")
+    for name in ["base", "city"] {
+      write_file("cal/{name}.csv", two_loads("20,28,34", "10,30,32"))
+    }
+
+    write_file("cal/van.csv", two_loads("20,28,25", "10,30,32"))
+    expect_output("sync cal", [one_item])
+    expect_output("keep cal van.csv all all", [
+      "van.csv keeps 25 at speed 3000 and load 20, where city.csv has 30",
+      nothing,
+    ])
+
+    write_file("cal/base.csv", two_loads("20,28,36", "10,30,33"))
+    write_file("cal/city.csv", two_loads("20,28,30", "10,30,27"))
+    expect_output("sync cal", [nothing])
+    expect_output("keep cal city.csv all all", [
+      "city.csv keeps 27 at speed 3000 and load 80, where base.csv has 33",
+      nothing,
+    ])
+
+    list_city("", "31.50")
+    expect_output("inherit cal city.csv all all", [
+      "city.csv gives up 27 at speed 3000 and load 80, and inherits 31.5 from base.csv",
+      one_item,
+    ])
+    expect read_file("cal/van.csv") == two_loads("20,28,25", "10,30,31.5")
+
+    list_city("33", "")
+    expect_output("keep cal van.csv all all", [
+      "van.csv keeps 25 at speed 3000 and load 20, where city.csv has 36",
+      one_item,
+    ])
+    expect review_rows() == ["base.csv,over ceiling,3000,20,36 is more than 33"]
+
+    list_city("", "high")
+    expect run_command("sync cal") == CommandResult {
+      exit_code: 1,
+      stderr: "calflow: calflow.csv: the ceiling of city.csv isn't a number\n",
+    }
+  })
+}
+
+test "a new variant under a negative ceiling has only the overrides that were tuned" {
+  scenarios.run(main.main, autostart: false, () => {
+    listing = "table,parent,max_step,ceiling\nbase.csv,,5,\ncold.csv,base.csv,,-2\n"
+    write_file("cal/calflow.csv", listing)
+    write_file("cal/base.csv", "load/rpm,1000,2000,3000,4000\n20,-4,0,8,9\n")
+    write_file("cal/cold.csv", "load/rpm,1000,2000,3000,4000\n20,-4,-2,8,-3\n")
+    expect_output("inherit cal cold.csv all all", [
+      "cold.csv gives up -3 at speed 4000 and load 20, and inherits -2 from base.csv",
+      one_item,
+    ])
+    expect read_file("cal/cold.csv") == "load/rpm,1000,2000,3000,4000\n20,-4,-2,-2,-2\n"
   })
 }

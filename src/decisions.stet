@@ -23,13 +23,16 @@ pub fn apply(files: Store, name: Str, block: Block, decision: Decision) -> List<
   claim never uses Store.save_acceptances
 
   // What's saved is the table's own record, up to date with its file, and decided against its
-  // parent.
+  // parent and its ceiling.
   claim before Store.save_record(_, saved_name, saved) {
     saved_name == name
       and last Store.record(_, name) returned some(was)
       and (any read_grid(_, own) returned grid { own == name and grid == flow.values_of(was) })
       and any read_grid(_, above) returned grid {
-        pass.is_parent(above, name) and is_decided(was, grid, block, decision, saved)
+        any ceiling: Value? {
+          pass.inherits(name, above, ceiling)
+            and is_decided(was, flow.bases(grid, ceiling), block, decision, saved)
+        }
       }
   }
 
@@ -46,12 +49,14 @@ pub fn apply(files: Store, name: Str, block: Block, decision: Decision) -> List<
   overrides = overrides_in(record, block)
   if overrides.is_empty() { fail nothing_in(name, own.axes, block, "override") }
 
-  files.save_record(name, decided(record, parent, block, decision))
+  bases = flow.bases(parent, listed.tables[index].ceiling)
+  files.save_record(name, decided(record, bases, block, decision))
   overrides.map(at => {
     place = own.axes.point(at.row, at.column).in_words()
-    (tuned, base) = (own.rows[at.row][at.column], parent.rows[at.row][at.column])
+    tuned = own.rows[at.row][at.column]
+    (above, base) = (parent.rows[at.row][at.column], bases.rows[at.row][at.column])
     match decision {
-      :keep => "{name} keeps {tuned} at {place}, where {parent_name} has {base}"
+      :keep => "{name} keeps {tuned} at {place}, where {parent_name} has {above}"
       :inherit => "{name} gives up {tuned} at {place}, and inherits {base} from {parent_name}"
     }
   })
@@ -72,15 +77,15 @@ spec fn is_selected(record: Record, block: Block, at: Position) -> Bool {
     and record.rows[at.row][at.column].origin is :overridden(_)
 }
 
-fn decided(record: Record, parent: Grid<Value>, block: Block, decision: Decision) -> Record {
-  require record.axes == parent.axes
-  claim is_decided(record, parent, block, decision, result)
+fn decided(record: Record, bases: Grid<Value>, block: Block, decision: Decision) -> Record {
+  require record.axes == bases.axes
+  claim is_decided(record, bases, block, decision, result)
 
   rows = List.filled_by(record.axes.loads.size, row => {
     List.filled_by(record.axes.speeds.size, column => {
       cell = record.rows[row][column]
       if cell.origin is :overridden(_) and block.has(record.axes.point(row, column)) {
-        flow.decided(cell, parent.rows[row][column], decision)
+        flow.decided(cell, bases.rows[row][column], decision)
       } else {
         cell
       }
@@ -93,17 +98,17 @@ fn decided(record: Record, parent: Grid<Value>, block: Block, decision: Decision
 // Each override in the block keeps its value and is off the review list, and no other cell changes.
 spec fn is_decided(
   was: Record,
-  parent: Grid<Value>,
+  bases: Grid<Value>,
   block: Block,
   decision: Decision,
   now: Record,
 ) -> Bool {
-  now.axes == was.axes and parent.axes == was.axes and every at: Position {
+  now.axes == was.axes and bases.axes == was.axes and every at: Position {
     if is_selected(was, block, at) {
       cell = now.rows[at.row][at.column]
       cell.value == was.rows[at.row][at.column].value
         and (cell.origin is :overridden(_)) == (decision is :keep)
-        and review.move_at(now, parent, at) is none
+        and review.move_at(now, bases, at) is none
     } else {
       not was.axes.has(at) or now.rows[at.row][at.column] == was.rows[at.row][at.column]
     }

@@ -160,18 +160,18 @@ pub type Decision = keep | inherit
 
 // Returns an override after an engineer has decided about it. Its value is still the one in the
 // file, and `follow` changes that if it's to be inherited.
-pub fn decided(cell: Cell, parent: Value, decision: Decision) -> Cell {
-  claim next_cell(result, cell.value, parent).value
-    == if decision is :keep { cell.value } else { parent }
+pub fn decided(cell: Cell, base: Value, decision: Decision) -> Cell {
+  claim next_cell(result, cell.value, base).value
+    == if decision is :keep { cell.value } else { base }
 
-  // A kept override is listed again only when the parent leaves the value that was reviewed.
+  // A kept override is listed again only when the base leaves the value that was reviewed.
   claim if decision is :keep {
     every later: Value {
-      next_cell(result, cell.value, later).origin == :overridden(parent)
+      next_cell(result, cell.value, later).origin == :overridden(base)
     }
   }
 
-  Cell { ..cell, origin: if decision is :keep { :overridden(parent) } else { :inherited([]) } }
+  Cell { ..cell, origin: if decision is :keep { :overridden(base) } else { :inherited([]) } }
 }
 
 pub fn values_of(record: Record) -> Grid<Value> {

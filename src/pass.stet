@@ -37,8 +37,8 @@ pub fn Report.accepted(self) -> List<Item> {
 }
 
 pub fn run(files: Store) -> Report {
-  claim before Visit.adopt(visit, _, above, _) { is_parent(above.name, visit.name) }
-  claim before Visit.follow(visit, _, above, _) { is_parent(above.name, visit.name) }
+  claim before Visit.adopt(visit, _, above, ceiling) { inherits(visit.name, above.name, ceiling) }
+  claim before Visit.follow(visit, _, above, ceiling) { inherits(visit.name, above.name, ceiling) }
 
   // There's only one intent, so the next update would wipe out that of one which failed.
   claim before Store.update {
@@ -101,10 +101,14 @@ fn rescued_items(files: Store, place: Str, tables: [manifest.Table]) -> List<Ite
   saves.map(((name, file)) => Item { name, finding: :rescued(file) })
 }
 
-pub spec fn is_parent(parent: Str, variant: Str) -> Bool {
+// calflow.csv gives the variant this parent and this ceiling.
+pub spec fn inherits(variant: Str, parent: Str, ceiling: Value?) -> Bool {
   any read_manifest(_) returned listed {
     any entry in listed.tables {
-      entry.name == variant and entry.parent is some(index) and listed.tables[index].name == parent
+      entry.name == variant
+        and entry.ceiling == ceiling
+        and entry.parent is some(index)
+        and listed.tables[index].name == parent
     }
   }
 }
