@@ -1,6 +1,6 @@
 // Long random histories of the fleet, run through the whole program and through a plain model of
 // SPEC.md and NOTES.md. Unlike the short ones in model.tests, they have holds, changes of axes,
-// changes to calflow.csv, blocks and acceptances.
+// changes to calflow.csv, blocks, acceptances and ceilings.
 import io
 import random { Rng }
 import unix { FakeProcess }
@@ -81,6 +81,7 @@ data ModelTable {
   seen_shape: Shape? = none,
   accepted: List<Pair> = [],
   condition: Condition = :usual,
+  ceiling: Int? = none,
 }
 
 data Model {
@@ -88,6 +89,7 @@ data Model {
   listing: List<Listed>,
   review: List<Text> = [],
   left_off: List<Text> = [],
+  has_ceiling_column: Bool = false,
 }
 
 fn Model.new() -> Model {
@@ -117,11 +119,16 @@ fn ModelTable.lines_up_with(self, above: ModelTable) -> Bool {
   @condition != :missing and above.condition != :missing and @shape == above.shape
 }
 
-// Returns what's remembered of each cell that the file has. A new one is an override if it differs.
+fn ModelTable.would_inherit(self, above: ModelTable, place: Place) -> Int {
+  min(above.number(place), @ceiling else Int.max_value())
+}
+
+// Returns what's remembered of each cell that the file has. A new one is an override unless it has
+// the parent's number or the one that it would inherit.
 fn ModelTable.cells(self, above: ModelTable) -> Map<Place, SeenCell> {
   Map.of(@shape.places(), place => {
-    (number, inherited) = (@number(place), above.number(place))
-    fresh = if number == inherited {
+    (number, inherited) = (@number(place), @would_inherit(above, place))
+    fresh = if number == above.number(place) or number == inherited {
       SeenCell { number }
     } else {
       SeenCell { number, base: inherited, is_undecided: @seen_shape is not none }
@@ -140,6 +147,11 @@ fn ModelTable.end_acceptances(edit self) {
   if @condition is :open | :missing { return }
   pairs = @pairs()
   @accepted.retain(pair => pair.is_one_of(pairs))
+}
+
+// A row that has a minus sign in its text is quoted.
+fn as_printed(row: Str) -> Text {
+  if row.contains("-") { row.split(',').map(cell => "\"{cell}\"").join(",") } else { row }
 }
 
 fn Model.pass(edit self) {
@@ -170,11 +182,13 @@ fn Model.pass(edit self) {
         detail = "from {pair.from} to {pair.to} at {pair.there.words()} is more than {limit}"
         columns = "{pair.here.speed},{pair.here.load},{detail}"
         if @accepted_in(entry.member, pair) is some(nearest) {
-          @left_off.push("{entry.member.file},accepted in {nearest.file},{columns}")
+          @left_off.push(as_printed("{entry.member.file},accepted in {nearest.file},{columns}"))
         } else {
           rows.push("abrupt step,{columns}")
         }
       }
+
+      rows.append(@tables[Int(entry.member)].over_ceiling())
     }
 
     for row in rows { @review.push("{entry.member.file},{row}") }
@@ -189,7 +203,7 @@ fn ModelTable.follow(edit self, above: ModelTable, parent: Str) -> List<Text> {
   var cells = @cells(above), numbers = Map<Place, Int>(), rows = List<Text>()
   for place in @shape.places() {
     edit cell = cells.get(place) else panic("it's on the axes")
-    (number, now) = (@number(place), above.number(place))
+    (number, now) = (@number(place), @would_inherit(above, place))
     if number != cell.number and cell.base is none {
       cell.base = if cell.replaced.last_items(16).has(number) { number } else { cell.number }
     }
@@ -217,6 +231,19 @@ fn ModelTable.follow(edit self, above: ModelTable, parent: Str) -> List<Text> {
   } else if @condition != :open {
     @numbers = numbers
     @remember(cells)
+  }
+
+  rows
+}
+
+fn ModelTable.over_ceiling(self) -> List<Text> {
+  ceiling = @ceiling else return []
+  var rows = List<Text>()
+  for place in @shape.places() {
+    detail = "{@number(place)} is more than {ceiling}"
+    if @number(place) > ceiling {
+      rows.push("over ceiling,{place.speed},{place.load},{detail}")
+    }
   }
 
   rows
@@ -267,11 +294,11 @@ fn Model.decide(edit self, command: Str, member: Member, area: Area) -> List<Tex
   var lines = List<Text>()
   for place in own.shape.places() {
     if not area.has(place) or own.seen.get(place)?.base is none { continue }
-    (number, now) = (own.number(place), above.number(place))
+    (number, now) = (own.number(place), own.would_inherit(above, place))
     cell = "{number} at {place.words()}"
     if command == "keep" {
       own.seen[place] = SeenCell { number, base: now }
-      lines.push("{member.file} keeps {cell}, where {parent.file} has {now}")
+      lines.push("{member.file} keeps {cell}, where {parent.file} has {above.number(place)}")
     } else {
       own.seen[place] = SeenCell { number }
       lines.push("{member.file} gives up {cell}, and inherits {now} from {parent.file}")
@@ -357,6 +384,27 @@ fn pick_reach(edit rng: Rng, axis: [Int]) -> Reach {
 
 fn Model.save(self, member: Member) { write_file(member.path(), @tables[Int(member)].text()) }
 
+fn or_empty(number: Int?) -> Text { number.map(known => "{known}") else "" }
+
+fn Model.save_listing(self) {
+  var text = "table,parent,max_step"
+  if @has_ceiling_column { text.add(",ceiling") }
+  for entry in @listing {
+    text.add("\n{entry.member.file},{entry.parent?.file else ""},{or_empty(entry.limit)}")
+    if @has_ceiling_column { text.add(",{or_empty(@tables[Int(entry.member)].ceiling)}") }
+  }
+
+  write_file("cal/calflow.csv", "{text}\n")
+}
+
+// The ceilings are below, at and between the numbers that are typed in.
+fn Model.change_a_ceiling(edit self, edit rng: Rng) {
+  ceilings: List<Int?> = [none, none, -1, 2, 3, 30, 52]
+  @tables[Int(pick(edit rng, Member.all))].ceiling = pick(edit rng, ceilings)
+  @has_ceiling_column = true
+  @save_listing()
+}
+
 // New cells get the parent's values where it has them, as NOTES.md advises.
 fn Model.reshape(edit self, member: Member, shape: Shape) {
   above = @tables[Int(@entry(member)?.parent else member)]
@@ -374,12 +422,7 @@ fn Model.change_something(edit self, edit rng: Rng) {
   match rng.below(16) {
     0 => {
       @listing = pick(edit rng, listings)
-      lines = @listing.map(entry => {
-        limit = entry.limit.map(number => "{number}") else ""
-        "{entry.member.file},{entry.parent?.file else ""},{limit}\n"
-      })
-
-      write_file("cal/calflow.csv", "table,parent,max_step\n{lines.join("")}")
+      @save_listing()
     }
     1 => @reshape(member, pick(edit rng, shapes))
     2 | 3 => {
@@ -434,6 +477,18 @@ test "a long history of edits, holds, axes and manifests matches a plain model" 
   with_owners(:ann, :ann, () => {
     var model = Model.new(), rng = random.new(seed)
     for _ in 0..80 {
+      for _ in 0..rng.below(5) { model.change_something(edit rng) }
+      model.run_something(edit rng)
+    }
+  })
+}
+
+test "a long history with ceilings matches the model too" (seed: u32) {
+  set_time_limit(120s)
+  with_owners(:ann, :ann, () => {
+    var model = Model.new(), rng = random.new(seed)
+    for _ in 0..80 {
+      if rng.below(3) == 0 { model.change_a_ceiling(edit rng) }
       for _ in 0..rng.below(5) { model.change_something(edit rng) }
       model.run_something(edit rng)
     }

@@ -129,7 +129,22 @@ def blocks(size=200):
     assert listed() == steps
 
 
+def ceilings(size=200):
+    """A ceiling is below every cell of a base and of its variant, and is then taken away."""
+    folder = Path("ceilings")
+    make_family(folder, size, 3)
+    (folder / "1.csv").write_text(table(size, 34))
+    for ceiling, value, listed in ("29.50", 29.5, size * size), ("", 34, 0):
+        rows = f"1.csv,,1e9,{ceiling}\n2.csv,1.csv,,{ceiling}\n4.csv,2.csv,,\n"
+        (folder / "calflow.csv").write_text("table,parent,max_step,ceiling\n" + rows)
+        assert start_sync(folder).wait(timeout=30) == 0
+        for name in "2.csv", "4.csv":
+            assert (folder / name).read_text() == table(size, value, tuned=-1), name
+        assert (folder / "calflow-review.csv").read_text().count(",over ceiling,") == listed
+
+
 kills()
 races()
 nested()
 blocks()
+ceilings()
