@@ -22,11 +22,18 @@ pub type Record = Grid<Cell>
 const remembered_values = 16
 
 fn base_of(parent: Value, ceiling: Value?) -> Value {
+  claim result.units == min(parent.units, (ceiling else parent).units)
+
   if ceiling is some(limit) and limit.units < parent.units { limit } else { parent }
 }
 
 // Returns the base of each of a variant's cells.
 pub fn bases(parent: Grid<Value>, ceiling: Value?) -> Grid<Value> {
+  claim result.axes == parent.axes
+  claim every row, numbers in parent.rows {
+    every column, value in numbers { result.rows[row][column] == base_of(value, ceiling) }
+  }
+
   Grid {
     axes: parent.axes,
     rows: parent.rows.map(row => row.map(value => base_of(value, ceiling))),
@@ -205,31 +212,64 @@ pub proof fn second_pass_changes_nothing(
     == next_cell(was, own, parent)
 }
 
-// A table whose update waits can follow itself, to record its edits. The record then matches the
-// file, and the update comes out as it would have.
-pub proof fn edits_can_be_recorded_first(was: Cell, own: Value, parent: Value) {
-  claim next_cell(was, own, own).value == own
-  claim next_cell(next_cell(was, own, own), own, parent) == next_cell(was, own, parent)
+// Whatever was remembered, a cell that's left above the ceiling is an override, and calflow didn't
+// put it there.
+pub proof fn nothing_is_written_above_the_ceiling(
+  record: Record?,
+  own: Grid<Value>,
+  parent: Grid<Value>,
+  ceiling: Value,
+  at: grids.Position,
+) {
+  require own.axes == parent.axes, own.axes.has(at)
+
+  claim follow(record, own, parent, ceiling) is some(next) and {
+    cell = next.rows[at.row][at.column]
+    cell.value.units <= ceiling.units
+      or (cell.origin is :overridden(_) and cell.value == own.rows[at.row][at.column])
+  }
 }
 
-// A person's edit outlasts whatever the parent does, at the time and afterward.
-pub proof fn an_edit_lasts(was: Cell, edited: Value, parent: Value, later_parent: Value) {
+// No ceiling costs an engineer a tuned value, whether it's an override already or a fresh edit.
+pub proof fn no_ceiling_changes_a_tuned_cell(
+  record: Record,
+  own: Grid<Value>,
+  parent: Grid<Value>,
+  ceiling: Value,
+  at: grids.Position,
+) {
+  require own.axes == parent.axes, own.axes.has(at)
+  require record.get(own.axes.point(at.row, at.column)) is some(was)
+    and (was.origin is :overridden(_) or was.value != own.rows[at.row][at.column])
+
+  claim follow(record, own, parent, ceiling) is some(next)
+    and next.rows[at.row][at.column].value == own.rows[at.row][at.column]
+}
+
+// A table whose update waits can follow itself, to record its edits. The record then matches the
+// file, and the update comes out as it would have.
+pub proof fn edits_can_be_recorded_first(was: Cell, own: Value, due: Value) {
+  claim next_cell(was, own, own).value == own
+  claim next_cell(next_cell(was, own, own), own, due) == next_cell(was, own, due)
+}
+
+// A person's edit outlasts whatever its base does, at the time and afterward.
+pub proof fn an_edit_lasts(was: Cell, edited: Value, due: Value, due_later: Value) {
   require edited != was.value
 
-  claim next_cell(next_cell(was, edited, parent), edited, later_parent).value == edited
+  claim next_cell(next_cell(was, edited, due), edited, due_later).value == edited
 }
 
 // An edit doesn't hide a move of the base in the same pass, unless the cell ends up at that base.
-pub proof fn an_edit_hides_no_move(was: Cell, edited: Value, parent: Value) {
-  require was.origin is :inherited(_), edited != was.value, parent != was.value, edited != parent
+pub proof fn an_edit_hides_no_move(was: Cell, edited: Value, due: Value) {
+  require was.origin is :inherited(_), edited != was.value, due != was.value, edited != due
 
-  claim next_cell(was, edited, parent).origin is :overridden(base) and base != parent
+  claim next_cell(was, edited, due).origin is :overridden(base) and base != due
 }
 
 // An editor that saves its stale copy over an update doesn't undo that update unnoticed.
-pub proof fn a_stale_save_is_noticed(was: Cell, parent: Value) {
-  require was.origin is :inherited(_), parent != was.value
+pub proof fn a_stale_save_is_noticed(was: Cell, due: Value) {
+  require was.origin is :inherited(_), due != was.value
 
-  claim next_cell(next_cell(was, was.value, parent), was.value, parent).origin
-    == :overridden(was.value)
+  claim next_cell(next_cell(was, was.value, due), was.value, due).origin == :overridden(was.value)
 }

@@ -63,16 +63,23 @@ spec fn has_row(tables: [Table], row: Row) -> Bool {
   any entry in tables { matches_row(tables, entry, row) }
 }
 
-// A table has the parent that its row names, and the row's step limit or else that parent's.
+// A table has the parent that its row names, its own row's ceiling, and the row's step limit or
+// else that parent's.
 spec fn matches_row(tables: [Table], entry: Table, row: Row) -> Bool {
   parent = if entry.parent is some(index) { tables.get(index) } else { none }
   entry.name == row.name
     and parent?.name == row.parent
+    and has_ceiling_of(entry, row)
     and if row.max_step is some(text) {
       Value.read(text) == entry.max_step
     } else {
       parent?.max_step == entry.max_step
     }
+}
+
+spec fn has_ceiling_of(entry: Table, row: Row) -> Bool {
+  text = row.ceiling else return entry.ceiling is none
+  entry.ceiling is not none and entry.ceiling == Value.read(text)
 }
 
 pub fn Manifest.find(self, name: Str) -> Size? { @tables.find_where(entry => entry.name == name) }

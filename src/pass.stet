@@ -1,6 +1,7 @@
 // One pass over a folder, which brings every variant up to date with its parent.
 import io
 import ./flow
+import ./grids { Position }
 import ./manifest { Manifest }
 import ./review { Finding, Item }
 import ./sheets { Sheet }
@@ -271,6 +272,13 @@ spec fn is_next_record(
 
 // Returns the table's part of the review list, and the steps that are left off it.
 fn Visit.items(self, entry: manifest.Table, above: read Accepted?) -> (List<Item>, Accepted) {
+  // No hold or acceptance keeps a cell that's above the ceiling off the list.
+  claim every at: Position {
+    if @sheet is some(sheet) and review.excess_at(sheet.grid, entry.ceiling, at) is some(finding) {
+      result.0.has(Item { name: @name, finding })
+    }
+  }
+
   abrupt = if @sheet is some(sheet) { review.abrupt_steps(sheet.grid, entry.max_step) } else { [] }
   (listed, accepted) = triage.divide(entry, abrupt, @acceptances else Set(), above)
   var findings = @findings + listed.map(step => Finding.abrupt_step(step, entry.max_step))

@@ -146,10 +146,25 @@ spec fn is_abrupt(grid: Grid<Value>, at: Position, row: Int, column: Int, limit:
 
 // Returns the cells that are above `ceiling`, a row at a time.
 pub fn over_ceiling(grid: Grid<Value>, ceiling: Value?) -> List<Finding> {
+  claim every at: Position {
+    if excess_at(grid, ceiling, at) is some(finding) { result.has(finding) }
+  }
+
+  claim every finding in result {
+    any at: Position { excess_at(grid, ceiling, at) == finding }
+  }
+
   limit = ceiling else return []
   grid.axes.positions().filter(at => grid.rows[at.row][at.column].units > limit.units).map(at => {
     Finding.over_ceiling(grid.axes.point(at.row, at.column), grid.rows[at.row][at.column], limit)
   })
+}
+
+pub spec fn excess_at(grid: Grid<Value>, ceiling: Value?, at: Position) -> Finding? {
+  if not grid.axes.has(at) { return none }
+  (value, limit) = (grid.rows[at.row][at.column], try ceiling)
+  if value.units <= limit.units { return none }
+  Finding.over_ceiling(grid.axes.point(at.row, at.column), value, limit)
 }
 
 pub fn summary(items: [Item]) -> Text {
