@@ -1,9 +1,9 @@
 # Notes
 
 ## Open questions
-- **Should a ceiling lower a cell that you tuned?** The ticket says that a pass lowers a variant's cells that are above its
-  ceiling, but rule 1 says that a tuned cell is never changed automatically. Rule 1 is kept. So an override above the
-  ceiling stays, flows to the table's own variants, and is listed as `over ceiling` until you edit it or `inherit`.
+- **Should a ceiling lower a cell that you tuned?** The ticket says that a pass lowers a variant's cells that are above
+  its ceiling, but rule 1 says that a tuned cell is never changed automatically. Rule 1 is kept. So an override above
+  the ceiling stays, flows to the table's own variants, and is listed as `over ceiling` until you lower it or `inherit`.
 
 ## Rules that must always hold
 1. A cell that I tuned is never changed automatically.
@@ -58,6 +58,8 @@
 - A step is listed for every table that has it, base or variant. Diagonal cells aren't neighbors.
 - An update changes only the cells that get new values, spells them as the parent does, and keeps the file's mode.
   A ceiling that's below the parent's value is written plainly, so 31.50 becomes 31.5.
+- The review list is safe to open in a spreadsheet, so a detail that starts with a minus sign gets a `'` before it, as in
+  `'-1 is more than -2`.
 - A table is UTF-8 with commas. Its speeds and loads each rise or fall, with no repeats. A number has at most 15
   digits before the point and 20 after it, and may have an exponent. Nothing is rounded.
 - Tables may be in subfolders, but not outside the folder or behind a symbolic link.

@@ -25,8 +25,9 @@ sport.csv has taken the 7 and kept its 13, so the review list says:
     sport.csv,base moved,2000,20,kept 13 while the base went from 12 to 11
     sport.csv,abrupt step,1000,20,from 7 to 13 at speed 2000 and load 20 is more than 5
 
-If a variant gains a speed or a load, or one is respaced, each new cell that differs from the parent's is an
-override too. It's listed as a `new override` until you `keep` it or `inherit`.
+If a variant gains a speed or a load, or one is respaced, each new cell that differs from the parent's, and from
+what it would inherit under a ceiling, is an override too. It's listed as a `new override` until you `keep` it
+or `inherit`.
 
 ## Work the list down
 Now lower the base's idle column on purpose. That leaves two abrupt steps in each table, and the moved base.
@@ -56,6 +57,39 @@ sport.csv has the same step from 3 to 9, so that has left the list too. Its step
 An acceptance is of those two cells with those two values. It ends for good when either value changes, or the
 cells stop being neighbors, though not while the table is open for writing. It flows down through the variants
 that have the same step, and stops at one whose limit is smaller than its parent's, or whose parent can't be read.
+
+## Give a variant a ceiling
+calflow.csv may have a fourth column, `ceiling`. A cell inherits the smaller of its parent's value and its table's
+ceiling. An empty one means none, whatever the parent's is. This city variant runs on poor fuel, and mustn't pass 30.
+
+    $ mkdir advance
+    $ printf 'table,parent,max_step,ceiling\nbase.csv,,10,\ncity.csv,base.csv,,30\n' > advance/calflow.csv
+    $ printf 'load/rpm,1000,2000,3000\n20,28,32,34\n' > advance/base.csv
+    $ printf 'load/rpm,1000,2000,3000\n20,28,32,33\n' > advance/city.csv
+    $ calflow sync advance
+    found city.csv with overrides: 1
+    updated city.csv from base.csv
+    1 item to review in calflow-review.csv
+    $ cat advance/city.csv advance/calflow-review.csv
+    load/rpm,1000,2000,3000
+    20,28,30,33
+    table,kind,speed,load,detail
+    city.csv,over ceiling,3000,20,33 is more than 30
+
+The 32 followed the base, so it was lowered. **The 33 was tuned, and a ceiling never changes an override.** It's
+listed until you lower it yourself or give it up:
+
+    $ calflow inherit advance city.csv all all
+    updated city.csv from base.csv
+    city.csv gives up 33 at speed 3000 and load 20, and inherits 30 from base.csv
+    nothing to review
+
+Both cells still follow the base, and rise again if the ceiling is raised or removed. city.csv's own variants get the
+lowered values. If you've been typing in 30 by hand, `inherit` makes those cells follow again too.
+
+What a cell would inherit is its *base value* on the review list. So a new ceiling can move an override's base, and
+here a parent's move from 34 to 36 doesn't. A base table may have a ceiling, but is never written. Its cells above it
+are listed, as are those of a held variant. That doesn't change the exit code, and `accept` doesn't apply to it.
 
 ## Commands
 | Command | What it does |
@@ -96,7 +130,7 @@ before. So use a local disk.
 
 ## Limits
 - A renamed table is a newly listed variant. Its review items go, and its overrides are just the cells that
-  differ from its parent's, so review its items before you rename it.
+  differ from its parent's and from what they'd inherit, so review its items before you rename it.
 - A new table under a deleted one's name is the old one coming back. It has the old overrides, and each cell
   that differs from the old table's becomes one.
 - A variant belongs in only one calflow.csv. If an inner and an outer folder both list it, each takes the
@@ -105,17 +139,22 @@ before. So use a local disk.
 ## What's proved
 Of the cells, given the numbers in the tables and what was remembered:
 
-- An override, or a cell that has just been edited, keeps its value. Every other cell gets its parent's.
+- An override, or a cell that has just been edited, keeps its value, whatever the ceiling. Every other cell gets its
+  parent's, or the ceiling if that's smaller. So calflow never changes a cell to a value above the ceiling.
 - No values are chosen for a table whose axes differ from its parent's, and they are for every other.
 - Deciding a cell again changes nothing, so calflow's own write isn't taken for an edit.
 - An edited cell's base is the value that it replaced, or its own if that's one of the last 16 that calflow
-  replaced there. In a newly listed variant it's the parent's, and at a new breakpoint there's none. No pass
-  changes an override's base, or gives it one, while its speed and load stay on the axes. That the right cells
+  replaced there. In a newly listed variant it's what the cell would inherit, and at a new breakpoint there's none.
+  No pass changes an override's base, or gives it one, while its speed and load stay on the axes. That the right cells
   are remembered for a new variant or breakpoint is only tested.
 - The moved bases, new overrides and abrupt steps that are found in a table are exactly the overrides whose
-  parent differs from their base, those with no base, and the neighbors that differ by more than the limit, each
-  with the right place and values. So a known variant's cell that differs at a new breakpoint is found, whatever
-  the parent has later. Putting them on the review list is only tested.
+  base isn't the value that's given for it today, those with no base, and the neighbors that differ by more than the
+  limit, each with the right place and values. So a known variant's cell at a new breakpoint that has neither the
+  parent's value nor what it would inherit is found, whatever the parent has later. That a pass gives today's bases
+  with the ceiling applied, and puts what's found on the review list, is only tested.
+- The cells that are found over a ceiling are exactly those above it, each with the right place and value, and all are
+  in their table's part of the list, even if it's held. That a pass supplies the table as it left it and that table's
+  ceiling, and writes out the result row by row, is only tested.
 - What `keep` or `inherit` records leaves no moved base or new override in its block, and changes no cell but the
   block's overrides. Neither records anything if the table, as it was read, has an edit that calflow hasn't recorded.
 
@@ -132,12 +171,13 @@ Of acceptances:
 Of calflow.csv, once its rows are parsed and accepted:
 
 - Each row gives one table, which comes after the parent that it names, and has the row's step limit or else
-  that parent's. That a valid list is accepted is only tested.
+  that parent's. It has the row's own ceiling, which is a number, or none if the row has none. That a valid list is
+  accepted is only tested.
 
 Of what's written:
 
-- A table is only updated by those rules, from its listed parent, and not if it was found open or read-only.
-  It's checked on every write that the new CSV reads back as the values that were decided.
+- A table is only updated by those rules, from its listed parent and ceiling, and not if it was found open or
+  read-only. It's checked on every write that the new CSV reads back as the values that were decided.
 - Unless a table is being replaced, a pass records only the values that its file was read with, so an update that
   waits isn't remembered as done.
 - No table is replaced, by an update or by recovery, unless the last check found that it's calflow's own user's,
@@ -150,8 +190,8 @@ Of what's written:
 - A pass goes on to write the review list, unless it fails at calflow.csv, at recording new cells or at recovery.
 
 The rest is only tested too: reading files and records, watching, and saves at the same time. The tests
-compare the whole program with plain models, through edits, decisions, acceptances, holds, new axes and changes
-to calflow.csv. They try a kill, a power cut, a failing disk and an editor's save at each file operation of an
+compare the whole program with plain models, through edits, decisions, acceptances, holds, new axes, ceilings and
+changes to calflow.csv. They try a kill, a power cut, a failing disk and an editor's save at each file operation of an
 update, interrupt each kind of decision, and move, delete, open or unlist files between a crash and the next run.
 They also run one folder inside another, and as root and as ordinary users on each other's tables. The scripts in
 test/ use real files, signals and kills, but only one user.
