@@ -137,59 +137,62 @@ before. So use a local disk.
   other's updates for edits.
 
 ## What's proved
-Of the cells, given the numbers in the tables and what was remembered:
+Each rule below is proved of one step of a run, given the numbers and records that the step is handed. Unless a rule
+says otherwise, it's only tested that a run hands each step the right ones, and writes what it finds to the review list.
+So it's also only tested that a change goes all the way down through variants of variants.
+
+Of the cells:
 
 - An override, or a cell that has just been edited, keeps its value, whatever the ceiling. Every other cell gets its
-  parent's, or the ceiling if that's smaller. So calflow never changes a cell to a value above the ceiling.
-- No values are chosen for a table whose axes differ from its parent's, and they are for every other.
-- Deciding a cell again changes nothing, so calflow's own write isn't taken for an edit.
-- An edited cell's base is the value that it replaced, or its own if that's one of the last 16 that calflow
-  replaced there. In a newly listed variant it's what the cell would inherit, and at a new breakpoint there's none.
-  No pass changes an override's base, or gives it one, while its speed and load stay on the axes. That the right cells
-  are remembered for a new variant or breakpoint is only tested.
-- The moved bases, new overrides and abrupt steps that are found in a table are exactly the overrides whose
-  base isn't the value that's given for it today, those with no base, and the neighbors that differ by more than the
-  limit, each with the right place and values. So a known variant's cell at a new breakpoint that has neither the
-  parent's value nor what it would inherit is found, whatever the parent has later. That a pass gives today's bases
-  with the ceiling applied, and puts what's found on the review list, is only tested.
-- The cells that are found over a ceiling are exactly those above it, each with the right place and value, and all are
-  in their table's part of the list, even if it's held. That a pass supplies the table as it left it and that table's
-  ceiling, and writes out the result row by row, is only tested.
+  parent's value, or the ceiling if that's smaller. So calflow never changes a cell to a value above the ceiling.
+- A table gets no new values while its axes differ from its parent's. If they match, its values are always worked out.
+- Working a cell out a second time changes nothing. So a value that calflow wrote, and remembered, isn't taken for an edit.
+- When you edit an inherited cell, the value that you replaced is remembered as its base. If you put back one of the
+  last 16 values that calflow replaced there, that one is, so a stale save shows up as a moved base.
+- In a newly listed variant, an override's base is what it would inherit. At a new breakpoint, it has none.
+- No pass changes an override's remembered base, or gives it one, while its speed and load stay on the axes.
+
+Of what's found for review, each with the right place and values:
+
+- The moved bases are exactly the overrides whose remembered base isn't today's.
+- The new overrides are exactly those with no base. So a known variant's cell at a new breakpoint is found if it has
+  neither the parent's value nor what it would inherit, whatever the parent has later.
+- The abrupt steps are exactly the neighbors that differ by more than the limit.
+- The cells over a ceiling are exactly those above it. They're found in a held table too, if it can be read.
+- An abrupt step is left off the list just if the same cells and values are accepted in its table, or are left off for
+  its parent and its own limit is no smaller. The nearest table that accepted it is the one named.
+
+Of decisions:
+
 - What `keep` or `inherit` records leaves no moved base or new override in its block, and changes no cell but the
   block's overrides. Neither records anything if the table, as it was read, has an edit that calflow hasn't recorded.
+- `accept` adds just the table's listed steps that touch the block, and `reopen` removes just its acceptances that
+  touch the block. Neither changes an override.
+- Each of the four decisions is recorded in one save.
+- When a pass reads a table, it ends an acceptance only if the table is closed and no longer has that step. That every
+  such acceptance does end, and which ones an update ends, are only tested.
 
-Of acceptances:
+Of calflow.csv, once it has been read and found valid:
 
-- Given a table's acceptances and its parent's accepted steps, an abrupt step is left off just if the same cells and
-  values are among the first, or among the second and the table's limit is no smaller. It's credited to the nearest.
-  That a pass supplies the right table's and parent's, and writes out the result, is only tested.
-- `accept` adds just the steps on the list that it's given which are that table's and touch the block, and `reopen`
-  removes just the acceptances that touch it. Neither changes a record of cells. Each of the four decisions is one save.
-- As a pass reads a table, it ends only acceptances whose cells aren't neighbors with those values there, and none if
-  it's open. That every such acceptance does end, and which ones an update ends, are only tested.
-
-Of calflow.csv, once its rows are parsed and accepted:
-
-- Each row gives one table, which comes after the parent that it names, and has the row's step limit or else
-  that parent's. It has the row's own ceiling, which is a number, or none if the row has none. That a valid list is
-  accepted is only tested.
+- Each row gives one table, with the parent that it names, its own step limit or else that parent's, and its own
+  ceiling or none. Parents are dealt with before their variants. That a valid file is accepted is only tested.
 
 Of what's written:
 
-- A table is only updated by those rules, from its listed parent and ceiling, and not if it was found open or
-  read-only. It's checked on every write that the new CSV reads back as the values that were decided.
-- Unless a table is being replaced, a pass records only the values that its file was read with, so an update that
-  waits isn't remembered as done.
-- No table is replaced, by an update or by recovery, unless the last check found that it's calflow's own user's,
-  or that Linux will say whether it's open. That check itself is only tested, as is keeping an old copy that
-  may be open.
-- Before a table is replaced, the new copy and a note of the update have been saved, and the table has been
-  seen to be unchanged. Recovery runs when the folder is opened, and between an update that fails and the next.
-  These are about the order of the steps. That the right copy is put in place and remembered, that recovery
-  comes out right, and that an update which is due does happen, are only tested.
+- A table is only updated by the rules for cells, from the parent and the ceiling that calflow.csv gives it, and not if it
+  was found open or read-only. It's checked on every write that the new CSV reads back as the intended values.
+- An update that has to wait, because its table is open, read-only or another user's, isn't remembered as done.
+- A table is only replaced if the last check found that it belongs to calflow's own user, or that Linux will say whether
+  it's open. That check itself is only tested, as is keeping an old copy that may be open.
+- Before an update replaces a table, the new copy and a note of the update are saved, and the table is seen to be
+  unchanged. Recovery runs at the start of each run, and between an update that fails and the next.
 - A pass goes on to write the review list, unless it fails at calflow.csv, at recording new cells or at recovery.
 
-The rest is only tested too: reading files and records, watching, and saves at the same time. The tests
+**It isn't proved that an update comes out right on disk.** It's only tested that one which is due does happen, that no
+save is lost, and that the right copy ends up in place and remembered, after a crash or a save in the middle of it.
+REVIEWS.md has a rare case where the wrong one is remembered, so that a cell you left alone becomes an override.
+
+Reading the command line, numbers, files and records is only tested too, and so is watching. The tests
 compare the whole program with plain models, through edits, decisions, acceptances, holds, new axes, ceilings and
 changes to calflow.csv. They try a kill, a power cut, a failing disk and an editor's save at each file operation of an
 update, interrupt each kind of decision, and move, delete, open or unlist files between a crash and the next run.
