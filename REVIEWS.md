@@ -78,3 +78,70 @@ These are older, and you've answered them before:
 - 500 x 500 tables full of abrupt steps and high cells, where each command took under 5 s.
 
 Not tried: running as an ordinary user, NFS, a real power cut, and a draft that's deleted after a crash.
+
+## 2027-01-07, a second review, of 91cc7fb
+One new bug, which loses a tuned value. The code is as it was for the review above, so its two bugs are still open.
+
+### 1. Respacing a breakpoint onto a speed or a load that the table already had can overwrite a tuned cell
+Respace 2000 to 3000 and 3000 to 4000 in every table, and change no value:
+
+    mkdir cal
+    printf 'table,parent,max_step\nbase.csv,,5\nsport.csv,base.csv,\n' > cal/calflow.csv
+    printf 'l,1000,2000,3000\n20,10,12,14\n' > cal/base.csv
+    printf 'l,1000,2000,3000\n20,10,14,14\n' > cal/sport.csv
+    calflow sync cal
+    sed -i '1s/.*/l,1000,3000,4000/' cal/base.csv cal/sport.csv
+    calflow sync cal
+
+**Right:** sport.csv stays `20,10,14,14`, and its tuned 14 is listed. A tuned cell is never changed automatically
+(rule 1). README.md says that when a breakpoint is respaced, a cell that differs from the parent's is listed as a
+`new override`, and NOTES.md that a respaced breakpoint is a new one. With 2900 for 3000, that's just what happens.
+
+**Seen:** `updated sport.csv from base.csv`, `nothing to review` and exit code 0. sport.csv is `20,10,12,14`, and no copy
+of the 14 is kept. Its own variants lose it too. It's the same under `watch` with the files saved one at a time, and
+with loads of 20, 40 and 60 that become 40, 80 and 120.
+
+It takes a tuned value that equals the inherited one which was at the new speed before, as where a curve was
+flattened. With other values, the same respacing goes wrong in two more ways, and with 2900 neither does:
+
+- **An item leaves the list undecided** (rules 7 and 8). Start with `10,12,11` in the base and `10,13,11` in sport.csv.
+  Change the base's 12 to 11 and sync, which lists the 13 as a moved base. Respace and sync. The 13 should be a
+  `new override`, but the run says `nothing to review`.
+- **A cell that nobody edited stops following** (rule 2). Start with `10,12,14` in both. After the respacing, sport.csv's
+  12 is an override, listed as `kept 12 while the base went from 14 to 12`. It stays 12 when the base goes to 13.
+
+The same files could come from dropping 2000, adding 4000 and editing the values at 3000, and the program's answers
+fit that story. So the owner may have to say which is meant. But only respacing is a one-line edit, and taking it for
+the other story destroys a tuned value with no warning.
+
+### For the owner to decide
+Each of these was seen, and could hurt.
+
+- **Undoing a change in every table stops its cells following, with nothing listed.** Change the base's 20 to 21 and
+  sync. Put both files back, as `git checkout .` would. The variant's 20 is now an override, and the run says
+  `nothing to review`. It's only listed when the base next moves, and then misses that move. NOTES.md says that an edit
+  which matches the parent is an override, but also that one which puts back a replaced value is listed at once.
+- **A private table's values aren't private.** With a variant of mode 600 and a umask of 022, its record in .calflow/ has
+  mode 644, and `strings` shows its cells. The review list quotes some too. README.md only says that a table keeps its
+  mode. Should a record be as private as its table?
+- **Another user's half-written table leaves an override for good.** README.md says that it's read as it stands. A pass
+  that saw 3, while an unchanged 34 was being saved, left that 34 an override, with nothing listed until the base moved.
+- **After a crash and a deleted draft, a new file time is enough to lose the update.** NOTES.md allows that if the table
+  is saved. It also happens after `touch`, or a copy of the folder that doesn't keep times. The cells are listed.
+
+### What else was tried, and was right
+- Rule 9: 1,500 folders with random histories under five earlier builds, 709 of them left by a kill. Today's build went
+  on to give the same tables, review lists and exit codes as the earlier one. Against the last build without ceilings,
+  all that's printed matched too.
+- 1,378 kills, on a disk that can swap and with swaps refused as on NFS. Then the draft was deleted, the folder copied,
+  the table tuned or taken away, or the recovery killed. All recovered, but for the deleted draft above. So did the other
+  tables when one became a folder or a FIFO after a crash, or its subfolder a file, a link or immutable.
+- 20,000 rewrites of tables with random layouts and spellings, line breaks inside cells and 35-digit numbers, checked by
+  another CSV reader. Also odd calflow.csv files, negative blocks, odd folder paths, and file times from long before 1970.
+- The review list open, locked or read-only, and tables that are locked, leased, immutable or append-only.
+- The watcher under `nohup`, through a link, with its log in the folder or on a full disk, with a path of 6,000 bytes,
+  and through 25 s of subfolders being made, moved and removed as fast as possible.
+- Updating 9,000 variants at once took 33 s, in proportion to 900. A 1,000 x 1,000 table with two million abrupt steps
+  took under 30 s for each command.
+
+Not tried: a real ordinary user or NFS (their refusals were injected with strace), and a real power cut.
