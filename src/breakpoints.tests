@@ -1,4 +1,4 @@
-// Variants that gain a speed or a load.
+// Variants that gain a speed or a load, or whose breakpoints are respaced.
 import codec
 import sha256
 import server/scenarios { read_file, remove_file, run_command, write_file }
@@ -111,6 +111,42 @@ test "whatever fails, a new override is listed, even beside a cell that's update
     sync()
     expect review_rows() == [new_override("sport", 20, 13, 11), new_override("sport", 80, 9, 7)]
     expect read_file("cal/track.csv") == table_text("1000,2100/20,12,13/80,8,9")
+  })
+}
+
+// sport's 14 is tuned, and its 13 is listed. Then 2000 becomes 3000, and 3000 becomes 4000.
+fn after_shifting_the_speeds(scene: fn()) {
+  scenarios.run(main.main, autostart: false, () => {
+    write_file("cal/calflow.csv", listing)
+    tuned = "20,10,14,14/50,10,12,14/80,10,13,11"
+    save("base", "1000,2000,3000/20,10,12,14/50,10,12,14/80,10,12,11")
+    for name in ["sport", "track"] { save(name, "1000,2000,3000/{tuned}") }
+    expect output_of("sync cal") == "nothing to review\n"
+    save("base", "1000,2000,3000/20,10,12,14/50,10,12,14/80,10,11,11")
+    expect output_of("sync cal") == "1 item to review in calflow-review.csv\n"
+
+    save("base", "1000,3000,4000/20,10,12,14/50,10,12,14/80,10,11,11")
+    for name in ["sport", "track"] { save(name, "1000,3000,4000/{tuned}") }
+    expect output_of("sync cal") == two_items
+    scene()
+  })
+}
+
+test "respacing onto a speed that the table had keeps tuned cells, and the rest go on following" {
+  after_shifting_the_speeds(() => {
+    expect review_rows() == [
+      "sport.csv,new override,3000,20,kept 14 at a new breakpoint where the base has 12",
+      "sport.csv,new override,3000,80,kept 13 at a new breakpoint where the base has 11",
+    ]
+
+    save("base", "1000,3000,4000/20,10,12,15/50,10,13,14/80,10,11,11")
+    expect output_of("keep cal sport.csv all all").lines() == [
+      "sport.csv keeps 14 at speed 3000 and load 20, where base.csv has 12",
+      "sport.csv keeps 13 at speed 3000 and load 80, where base.csv has 11",
+      "nothing to review",
+    ]
+    expect read_file("cal/track.csv")
+      == table_text("1000,3000,4000/20,10,14,15/50,10,13,14/80,10,13,11")
   })
 }
 
