@@ -19,7 +19,15 @@ const shapes: List<Shape> = [
   Shape { speeds: [1000, 2000, 3000], loads: [80, 20] },
   Shape { speeds: [1000, 1500, 2000], loads: [20, 80] },
   Shape { speeds: [3000, 2000], loads: [20, 50, 80] },
+  Shape { speeds: [2000, 3000, 4000], loads: [20, 80] },
+  Shape { speeds: [1000, 2000, 3000], loads: [80, 110] },
 ]
+
+// Whether the breakpoint is in another row or column of an axis that has lost one and gained one.
+fn has_shifted(breakpoint: Int, was: [Int], now: [Int]) -> Bool {
+  shared = was.count(other => now.has(other))
+  shared < was.size and shared < now.size and was.find(breakpoint) != now.find(breakpoint)
+}
 
 fn Shape.places(self) -> List<Place> {
   @loads.flat_map(load => @speeds.map(speed => Place { speed, load }))
@@ -134,7 +142,12 @@ fn ModelTable.cells(self, above: ModelTable) -> Map<Place, SeenCell> {
       SeenCell { number, base: inherited, is_undecided: @seen_shape is not none }
     }
 
-    (place, @seen.get(place) else fresh)
+    known = @seen.get(place) else return (place, fresh)
+    was = @seen_shape else panic("it has been seen")
+    is_new = has_shifted(place.speed, was.speeds, @shape.speeds)
+      or has_shifted(place.load, was.loads, @shape.loads)
+    is_same_override = known.base is not none and known.number == number
+    (place, if is_new and not is_same_override { fresh } else { known })
   })
 }
 
@@ -405,10 +418,16 @@ fn Model.change_a_ceiling(edit self, edit rng: Rng) {
   @save_listing()
 }
 
-// New cells get the parent's values where it has them, as NOTES.md advises.
-fn Model.reshape(edit self, member: Member, shape: Shape) {
+// New cells get the parent's values where it has them, as NOTES.md advises. With `only_headings`, a
+// table of the right size keeps each number in its row and column instead.
+fn Model.reshape(edit self, member: Member, shape: Shape, only_headings: Bool) {
   above = @tables[Int(@entry(member)?.parent else member)]
   edit own = @tables[Int(member)]
+  if only_headings and own.shape.speeds.size == shape.speeds.size {
+    numbers = own.shape.places().map(place => own.number(place))
+    for at, place in shape.places() { own.numbers[place] = numbers[at] }
+  }
+
   own.numbers = Map.of(shape.places(), place => {
     (place, own.numbers.get(place) else above.numbers.get(place) else 1)
   })
@@ -419,17 +438,18 @@ fn Model.reshape(edit self, member: Member, shape: Shape) {
 
 fn Model.change_something(edit self, edit rng: Rng) {
   member = pick(edit rng, Member.all)
+  only_headings = rng.below(2) == 0
   match rng.below(16) {
     0 => {
       @listing = pick(edit rng, listings)
       @save_listing()
     }
-    1 => @reshape(member, pick(edit rng, shapes))
+    1 => @reshape(member, pick(edit rng, shapes), only_headings)
     2 | 3 => {
       // Most of the tables catch up with this one's axes.
       shape = @tables[Int(member)].shape
       for other in Member.all {
-        if rng.below(6) > 0 { @reshape(other, shape) }
+        if rng.below(6) > 0 { @reshape(other, shape, only_headings) }
       }
     }
     4 | 5 => @tables[Int(member)].condition = pick(edit rng, Condition.all)

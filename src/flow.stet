@@ -246,6 +246,67 @@ pub proof fn no_ceiling_changes_a_tuned_cell(
     and next.rows[at.row][at.column].value == own.rows[at.row][at.column]
 }
 
+// Each axis is as it was, or has both lost and gained a breakpoint. No sheet repeats one.
+spec fn is_respacing(was: grids.Axes, now: grids.Axes) -> Bool {
+  is_same_or_respaced(was.speeds, now.speeds) and is_same_or_respaced(was.loads, now.loads)
+}
+
+spec fn is_same_or_respaced(was: [Value], now: [Value]) -> Bool {
+  if was == now {
+    return every at, value in was { was.find(value) == at }
+  }
+
+  (any value in was { not now.has(value) }) and any value in now { not was.has(value) }
+}
+
+// Whatever the new headings are, a tuned value that differs from the parent's stays in its cell.
+pub proof fn respacing_keeps_a_tuned_value(
+  was: Record,
+  own: Grid<Value>,
+  parent: Grid<Value>,
+  ceiling: Value?,
+  at: grids.Position,
+) {
+  require own.axes == parent.axes, own.axes.has(at), was.axes.has(at)
+  require is_respacing(was.axes, own.axes)
+  require was.rows[at.row][at.column].origin is :overridden(_)
+  require own.rows[at.row][at.column] != parent.rows[at.row][at.column]
+
+  claim follow(was, own, parent, ceiling) is some(next)
+    and next.rows[at.row][at.column].value == own.rows[at.row][at.column]
+
+  claim adopt(was, own, parent, ceiling) is some(next) and {
+    next.rows[at.row][at.column].origin is :overridden(_)
+      or own.rows[at.row][at.column] == base_of(parent.rows[at.row][at.column], ceiling)
+  }
+}
+
+// And an untouched cell goes on following, unless its value was tuned at its new speed and load.
+pub proof fn respacing_makes_no_override(
+  was: Record,
+  own: Grid<Value>,
+  parent: Grid<Value>,
+  ceiling: Value?,
+  at: grids.Position,
+) {
+  require own.axes == parent.axes, own.axes.has(at), was.axes.has(at)
+  require is_respacing(was.axes, own.axes)
+  require was.rows[at.row][at.column].origin is :inherited(_)
+  require was.rows[at.row][at.column].value == own.rows[at.row][at.column]
+  require own.rows[at.row][at.column] == base_of(parent.rows[at.row][at.column], ceiling)
+  require if was.get(own.axes.point(at.row, at.column)) is some(there) {
+    there.origin is :inherited(_) or there.value != own.rows[at.row][at.column]
+  }
+
+  claim follow(was, own, parent, ceiling) is some(next)
+    and next.rows[at.row][at.column].origin is :inherited(_)
+
+  claim adopt(was, own, parent, ceiling) is some(next) and {
+    cell = next.rows[at.row][at.column]
+    cell.origin is :inherited(_) and cell.value == own.rows[at.row][at.column]
+  }
+}
+
 // A table whose update waits can follow itself, to record its edits. The record then matches the
 // file, and the update comes out as it would have.
 pub proof fn edits_can_be_recorded_first(was: Cell, own: Value, due: Value) {
