@@ -1,12 +1,10 @@
 # Notes
 
 ## Open questions
-- **Should a ceiling lower a cell that you tuned?** The ticket says that a pass lowers a variant's cells that are above
-  its ceiling, but rule 1 says that a tuned cell is never changed automatically. Rule 1 is kept. So an override above
-  the ceiling stays, flows to the table's own variants, and is listed as `over ceiling` until you lower it or `inherit`.
+None.
 
 ## Rules that must always hold
-1. A cell that I tuned is never changed automatically.
+1. A cell that I tuned is never changed automatically, not even by a ceiling.
 2. A cell that I left alone gets its parent's value, or its table's ceiling if that's smaller, through any number of
    variants.
 3. A value that the watcher wrote never counts as my override.
@@ -20,6 +18,7 @@
     one that it flows from.
 11. A decision touches nothing that its block doesn't select, and is recorded whole or not at all, even through a crash.
 12. After a pass, no readable table has a cell above its ceiling that isn't on the review list.
+13. Respacing the headings keeps every tuned value that differs from its parent's.
 
 ## Other rules
 - An edit is a difference from what calflow last saw, so one that's undone between two passes, or while the
@@ -33,7 +32,9 @@
   the parent's values. Both come from the parent's file as it was before that pass updated it, or lowered it.
 - In a variant that calflow has a record of, an override at a new breakpoint is listed as a `new override`, with
   today's values, where its moved base would be and never with one. Only `keep`, `inherit` or its breakpoint going
-  clears that. After `keep`, its base is what it would inherit at that time. A respaced breakpoint is a new one.
+  clears that. After `keep`, its base is what it would inherit at that time.
+- Whether an axis was respaced is judged against the variant's record, so changes that are made while it's held for its
+  axes, open or unlisted count as one.
 - A table that's open for writing passes its values on, but its edits and new breakpoints only count once it's
   closed, though they're listed meanwhile. A newly listed variant is compared with its parent at once, even if
   it's open.

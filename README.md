@@ -29,6 +29,11 @@ If a variant gains a speed or a load, or one is respaced, each new cell that dif
 what it would inherit under a ceiling, is an override too. It's listed as a `new override` until you `keep` it
 or `inherit`.
 
+The files can't say whether you respaced an axis, or dropped one breakpoint and added another. So if an axis has both
+lost and gained one, each of its breakpoints that's now in another column or row counts as new. After 1000,2000,3000
+becomes 1000,3000,4000, that includes 3000. But an override that still has the value which was recorded at its speed and
+load stays as it was, listed or not. Only adding, only dropping or reversing makes no old breakpoint new.
+
 ## Work the list down
 Now lower the base's idle column on purpose. That leaves two abrupt steps in each table, and the moved base.
 
@@ -129,6 +134,12 @@ calflow's own user are updated, which can lose a save that's made through an ope
 before. So use a local disk.
 
 ## Limits
+- The rule for respacing can guess wrong. If you respace, and a cell lands on a speed and load where an override had that
+  very value, it's taken for that override. So an untouched cell can stop following, and an undecided one can leave the list.
+  To avoid that, respace to breakpoints that the table doesn't have, sync, and then go on to the ones that you want.
+- If you really did drop one breakpoint and add another, the cells that shifted are judged afresh. One that's due an update
+  becomes a `new override`, and one that you've just tuned to its parent's value follows. To avoid that, sync in between.
+- At a respaced breakpoint, a tuned cell that has its parent's value, or what it would inherit, follows from then on.
 - A renamed table is a newly listed variant. Its review items go, and its overrides are just the cells that
   differ from its parent's and from what they'd inherit, so review its items before you rename it.
 - A new table under a deleted one's name is the old one coming back. It has the old overrides, and each cell
@@ -143,14 +154,19 @@ So it's also only tested that a change goes all the way down through variants of
 
 Of the cells:
 
-- An override, or a cell that has just been edited, keeps its value, whatever the ceiling. Every other cell gets its
-  parent's value, or the ceiling if that's smaller. So calflow never changes a cell to a value above the ceiling.
+- An override, or a cell that has just been edited, keeps its value, whatever the ceiling, unless its breakpoint counts
+  as new. Every cell that follows gets its parent's value, or the ceiling if that's smaller. So calflow never changes a
+  cell to a value above the ceiling.
 - A table gets no new values while its axes differ from its parent's. If they match, its values are always worked out.
 - Working a cell out a second time changes nothing. So a value that calflow wrote, and remembered, isn't taken for an edit.
 - When you edit an inherited cell, the value that you replaced is remembered as its base. If you put back one of the
   last 16 values that calflow replaced there, that one is, so a stale save shows up as a moved base.
 - In a newly listed variant, an override's base is what it would inherit. At a new breakpoint, it has none.
-- No pass changes an override's remembered base, or gives it one, while its speed and load stay on the axes.
+- No pass changes an override's remembered base, or gives it one, while its speed and load stay on the axes, unless
+  they count as new after a respacing and it has another value.
+- Respacing keeps each override's value that differs from its parent's. An untouched cell that's up to date goes on
+  following, unless an override had that value at its new speed and load. Both are for axes that are respaced or
+  unchanged, so respacing one while you reverse or extend the other is only tested.
 
 Of what's found for review, each with the right place and values:
 

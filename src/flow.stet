@@ -6,7 +6,7 @@
 //
 // A cell's base is what it would inherit: its parent's value, or its table's ceiling if that's
 // smaller.
-import ./grids { Grid }
+import ./grids { Axes, Grid }
 import ./values { Value }
 
 pub type Origin =
@@ -48,18 +48,18 @@ pub fn follow(record: Record?, own: Grid<Value>, parent: Grid<Value>, ceiling: V
     next.axes == own.axes and every row in 0..own.axes.loads.size {
       every column in 0..own.axes.speeds.size {
         (value, above) = (own.rows[row][column], parent.rows[row][column])
-        was = recorded(record, own.axes.point(row, column))
-          else first_seen(record, value, above, ceiling)
+        was = known_cell(record, own, row, column) else first_seen(record, value, above, ceiling)
         obeys_rules(was, value, base_of(above, ceiling), next.rows[row][column])
       }
     }
   }
 
   if own.axes != parent.axes { return none }
+  respaced = Respaced.since(record, own.axes)
   rows = List.filled_by(own.axes.loads.size, row => {
     List.filled_by(own.axes.speeds.size, column => {
       (value, above) = (own.rows[row][column], parent.rows[row][column])
-      was = recorded(record, own.axes.point(row, column))
+      was = recorded(record, own, respaced, row, column)
         else new_cell(record, value, above, ceiling)
       next_cell(was, value, base_of(above, ceiling))
     })
@@ -76,7 +76,7 @@ pub fn adopt(record: Record?, own: Grid<Value>, parent: Grid<Value>, ceiling: Va
     next.axes == own.axes and every row in 0..own.axes.loads.size {
       every column in 0..own.axes.speeds.size {
         cell = next.rows[row][column]
-        if recorded(record, own.axes.point(row, column)) is some(was) {
+        if known_cell(record, own, row, column) is some(was) {
           cell == was
         } else {
           cell == first_seen(record, own.rows[row][column], parent.rows[row][column], ceiling)
@@ -86,9 +86,10 @@ pub fn adopt(record: Record?, own: Grid<Value>, parent: Grid<Value>, ceiling: Va
   }
 
   if own.axes != parent.axes { return none }
+  respaced = Respaced.since(record, own.axes)
   rows = List.filled_by(own.axes.loads.size, row => {
     List.filled_by(own.axes.speeds.size, column => {
-      was = recorded(record, own.axes.point(row, column))
+      was = recorded(record, own, respaced, row, column)
       was else new_cell(record, own.rows[row][column], parent.rows[row][column], ceiling)
     })
   })
@@ -96,7 +97,54 @@ pub fn adopt(record: Record?, own: Grid<Value>, parent: Grid<Value>, ceiling: Va
   Record { axes: own.axes, rows }
 }
 
-fn recorded(record: Record?, point: grids.Point) -> read Cell? { (try record).get(point) }
+// A cell is known by its speed and load. But if its breakpoint has shifted, the record may be of
+// another cell, so that's only believed of an override that still has its value.
+pub spec fn known_cell(record: Record?, own: Grid<Value>, row: Size, column: Size) -> Cell? {
+  was = try record
+  at = try was.axes.find(own.axes.point(row, column))
+  cell = was.rows[at.row][at.column]
+  if cell.origin is :overridden(_) and cell.value == own.rows[row][column] { return cell }
+  if at.column != column and has_lost_and_gained(was.axes.speeds, own.axes.speeds) { return none }
+  if at.row != row and has_lost_and_gained(was.axes.loads, own.axes.loads) { return none }
+  cell
+}
+
+spec fn has_lost_and_gained(was: [Value], now: [Value]) -> Bool {
+  (any value in was { not now.has(value) }) and any value in now { not was.has(value) }
+}
+
+// Which axes may have been respaced. It takes too long to work out again for each cell.
+data Respaced { speeds: Bool, loads: Bool }
+
+fn Respaced.since(record: Record?, axes: Axes) -> Respaced {
+  was = record else return Respaced { speeds: false, loads: false }
+  Respaced {
+    speeds: is_respaced(was.axes.speeds, axes.speeds),
+    loads: is_respaced(was.axes.loads, axes.loads),
+  }
+}
+
+fn is_respaced(was: [Value], now: [Value]) -> Bool {
+  claim result == has_lost_and_gained(was, now)
+
+  was != now and was.any(value => not now.has(value)) and now.any(value => not was.has(value))
+}
+
+fn recorded(
+  record: Record?,
+  own: Grid<Value>,
+  respaced: Respaced,
+  row: Size,
+  column: Size,
+) -> read Cell? {
+  was = try record
+  at = try was.axes.find(own.axes.point(row, column))
+  cell = was.rows[at.row][at.column]
+  has_shifted = (respaced.speeds and at.column != column) or (respaced.loads and at.row != row)
+  is_same_override = cell.origin is :overridden(_) and cell.value == own.rows[row][column]
+  if has_shifted and not is_same_override { return none }
+  cell
+}
 
 // A cell that the record doesn't have counts as tuned if it has neither the parent's value nor its
 // base. That base is remembered only in a newly listed variant.
@@ -239,7 +287,7 @@ pub proof fn no_ceiling_changes_a_tuned_cell(
   at: grids.Position,
 ) {
   require own.axes == parent.axes, own.axes.has(at)
-  require record.get(own.axes.point(at.row, at.column)) is some(was)
+  require known_cell(record, own, at.row, at.column) is some(was)
     and (was.origin is :overridden(_) or was.value != own.rows[at.row][at.column])
 
   claim follow(record, own, parent, ceiling) is some(next)
@@ -247,7 +295,7 @@ pub proof fn no_ceiling_changes_a_tuned_cell(
 }
 
 // Each axis is as it was, or has both lost and gained a breakpoint. No sheet repeats one.
-spec fn is_respacing(was: grids.Axes, now: grids.Axes) -> Bool {
+spec fn is_respacing(was: Axes, now: Axes) -> Bool {
   is_same_or_respaced(was.speeds, now.speeds) and is_same_or_respaced(was.loads, now.loads)
 }
 
@@ -256,7 +304,7 @@ spec fn is_same_or_respaced(was: [Value], now: [Value]) -> Bool {
     return every at, value in was { was.find(value) == at }
   }
 
-  (any value in was { not now.has(value) }) and any value in now { not was.has(value) }
+  has_lost_and_gained(was, now)
 }
 
 // Whatever the new headings are, a tuned value that differs from the parent's stays in its cell.

@@ -64,3 +64,22 @@ test "a new cell follows if it has the parent's value or the one that it would i
   expect after([pass], ceiling: "30") == "30 30 32/30 30/28 28"
   expect after([(",0\n9,1", ",0\n9,1"), pass], ceiling: "30") == "30 30 32/new 30/new 28"
 }
+
+// Gives speeds to a variant that has tuned 6 to 7 at speed 2, and follows at 1 and 3.
+fn with_speeds(speeds: Str, own: Str, parent: Str) -> Text {
+  tuned = (",1,2,3\n9,5,7,8", ",1,2,3\n9,5,6,8")
+  after([tuned, (",{speeds}\n9,{own}", ",{speeds}\n9,{parent}")])
+}
+
+test with_speeds {
+  // A breakpoint in another column is a new one, if the axis has both lost and gained.
+  "2,3,4", "5,7,8", "5,6,8"       => "5 7/new 8"
+  "0,1,2", "5,7,8", "5,6,8"       => "5 7/new 8"
+  "2,3,4", "7,8,9", "6,1,9"       => "7/6 8/new 9"
+  "2,3,4", "4,8,9", "6,8,9"       => "4/new 8 9"
+  "4,2,1", "8,4,5", "8,6,1"       => "8 4/6 5/new"
+  // It isn't after only adding, only dropping or reversing.
+  "0,1,2,3", "1,5,4,8", "1,2,6,3" => "1 2 4/6 3"
+  "2,3", "4,8", "6,3"             => "4/6 3"
+  "3,2,1", "8,4,5", "3,6,2"       => "3 4/6 2"
+}

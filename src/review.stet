@@ -61,7 +61,7 @@ pub proof fn a_new_override_is_listed(
   at: Position,
 ) {
   require own.axes == parent.axes, own.axes == later.axes, own.axes.has(at)
-  require was.get(own.axes.point(at.row, at.column)) is none
+  require flow.known_cell(was, own, at.row, at.column) is none
   require own.rows[at.row][at.column] != parent.rows[at.row][at.column]
   require own.rows[at.row][at.column] != flow.bases(parent, ceiling).rows[at.row][at.column]
 
