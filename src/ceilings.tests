@@ -46,6 +46,37 @@ test "nothing is updated while a ceiling isn't a number" {
   })
 }
 
+test "a misspelled heading doesn't turn the ceilings off unnoticed" {
+  scenarios.run(main.main, autostart: false, () => {
+    heading = each("Ceiling", "celing", "")
+    rows = "base.csv,,50,\ncity.csv,base.csv,,30\n"
+    write_file("cal/calflow.csv", "table,parent,max_step,{heading}\n{rows}")
+    for name in ["base", "city"] {
+      write_file("cal/{name}.csv", "load/rpm,1000,2000,3000\n20,20,28,34\n")
+    }
+
+    problem = "calflow.csv: column 4 has a number, but no column is headed ceiling"
+    expect run_command("sync cal") == CommandResult { exit_code: 1, stderr: "calflow: {problem}\n" }
+    expect review_rows() == ["calflow.csv,held,,,no table is updated: {problem}"]
+
+    write_file(
+      "cal/calflow.csv",
+      """
+        table,parent,max_step,year,ceiling
+        a_van.csv,city.csv,,2026,
+        city.csv,base.csv,,2025,30
+        base.csv,,50,2024,
+
+        """,
+    )
+    write_file("cal/a_van.csv", "load/rpm,1000,2000,3000\n20,20,28,25\n")
+    expect run_command("keep cal a_van.csv all all").stdout.lines() == [
+      "a_van.csv keeps 25 at speed 3000 and load 20, where city.csv has 30",
+      "nothing to review",
+    ]
+  })
+}
+
 test "a variant is lowered to its ceiling, and rises again when that's raised or removed" {
   with_family(() => {
     save(:base, "28.0,30.0,34.0")
