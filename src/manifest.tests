@@ -33,8 +33,52 @@ test ceilings {
 }
 
 test "a list with no column for ceilings has none" {
-  text = each("table,parent,max_step\na,,1", "table,parent,max_step,notes\na,,1,30")
+  text = each("table,parent,max_step\na,,1", "table,parent,max_step,notes\na,,1,30 or so")
   expect Manifest.read(text).tables[0].ceiling is none
+}
+
+// A column that a person adds to a list of two tables, whose names are numbers.
+data Column { heading: Str, cells: [Str; 2] }
+
+test "wherever it is, no number is passed over unless there's a column for ceilings" {
+  var columns: List<Column> = [
+    Column { heading: "table", cells: ["1", "2"] },
+    Column { heading: " parent", cells: ["", "1"] },
+    Column { heading: "max_step ", cells: ["5", ""] },
+  ]
+
+  first = Column {
+    heading: each("ceiling", " ceiling\t", "Ceiling", "\"ceiling\n\"", "", "7"),
+    cells: ["", "30"],
+  }
+
+  second = Column {
+    heading: each("year", ""),
+    cells: each(["", " "], ["new", "3 of 4"], [" -.5e1 ", ""], ["new", "0"]),
+  }
+
+  columns.insert(each(0..=3), first)
+  columns.insert(each(0..=4), second)
+  var text = each("", "\u{feff}") + columns.map(column => column.heading).join(",")
+  for row in 0..2 {
+    text.add("\r\n{columns.map(column => column.cells[row]).join(",")}")
+  }
+
+  if first.heading.trim() == "ceiling" {
+    expect Manifest.read(text).tables.map(entry => entry.ceiling) == [none, Value.read("30")]
+    return
+  }
+
+  has_two = second.cells.has(" -.5e1 ") or second.cells.has("0")
+  at = columns.find_where(column => column == first or (has_two and column == second))
+    else panic("it was inserted")
+  reason = Manifest.read(text).tables[0].name catch e { e.reason }
+  expect reason == "column {at + 1} has a number, but no column is headed ceiling"
+}
+
+test "a number counts in a row that names no table, and a heading isn't one" {
+  expect Manifest.read("table,parent,max_step,\na,,1,\n,,,30") fails Invalid { .. }
+  expect Manifest.read("table,parent,max_step,2026\na,,1,").tables.size == 1
 }
 
 test "a table can't be outside the folder, or be one of calflow's files" {
