@@ -51,7 +51,8 @@ None.
 - A held table that can be read still passes its own values on to its variants. Its cells aren't lowered to its ceiling
   until the hold ends, and are listed as `over ceiling` meanwhile.
 - A ceiling is a number like those in a table. Anything else but an empty cell makes calflow.csv invalid. Only a column
-  that's headed exactly `ceiling` counts, since other columns are ignored.
+  that's headed exactly `ceiling` counts. With no such column, just a cell that could be a ceiling makes the file invalid,
+  so a heading, `3 of 4` or a 16-digit serial number doesn't. That's reported only if nothing else is wrong.
 - What a cell would inherit is its base value, for a new override as for a moved base. `keep` prints the parent's own.
 - Cells that are over a table's ceiling are listed row by row, after its abrupt steps. They don't change the exit code,
   and neither `accept` nor `keep` takes one off the list.

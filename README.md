@@ -96,6 +96,9 @@ What a cell would inherit is its *base value* on the review list. So a new ceili
 here a parent's move from 34 to 36 doesn't. A base table may have a ceiling, but is never written. Its cells above it
 are listed, as are those of a held variant. That doesn't change the exit code, and `accept` doesn't apply to it.
 
+Other columns of calflow.csv are ignored. But if none is headed `ceiling`, a number in one of them makes the file invalid,
+so that a misspelled heading can't turn the ceilings off. To keep a column of years, add an empty `ceiling` column.
+
 ## Commands
 | Command | What it does |
 |-|-|
@@ -191,7 +194,8 @@ Of decisions:
 Of calflow.csv, once it has been read and found valid:
 
 - Each row gives one table, with the parent that it names, its own step limit or else that parent's, and its own
-  ceiling or none. Parents are dealt with before their variants. That a valid file is accepted is only tested.
+  ceiling or none. Parents are dealt with before their variants. That a valid file is accepted is only tested, and
+  so is refusing a number under a misspelled heading.
 
 Of what's written:
 

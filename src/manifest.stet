@@ -24,11 +24,28 @@ pub Invalid is Shown {
 data Row { name: Text, parent: Text?, max_step: Text?, ceiling: Text? }
 Row is csv.Csv { name as "table" }
 
+const heading_padding = ascii_set(" \t")  // what `trim_cells` removes
+
 pub fn Manifest.read(text: Str) -> Manifest {
   options = csv.RecordOptions { allow_missing: ["ceiling"], trim_cells: true }
   var rows = csv.decode<Row>(text, ',', options) catch e { fail Invalid { reason: "{e}" } }
   rows.retain(row => row != Row { name: "", parent: none, max_step: none, ceiling: none })
-  Manifest.of(rows)
+  manifest = Manifest.of(rows)
+  check_ignored_columns(csv.rows(text, ',') catch e { fail Invalid { reason: "{e}" } })
+  manifest
+}
+
+// The column for ceilings is optional, so a slip in its heading would turn them all off unnoticed.
+// `lines` have been decoded, so there's a row of headings, and the others are as long.
+fn check_ignored_columns(lines: [List<Text>]) {
+  headings = lines[0].map(heading => Text(heading.trim_chars(heading_padding)))
+  if headings.has("ceiling") { return }
+  for column, heading in headings {
+    if csv.column_names<Row>().has(heading) { continue }
+    if lines[1..].any(cells => Value.read(cells[column]) is not none) {
+      fail Invalid { reason: "column {column + 1} has a number, but no column is headed ceiling" }
+    }
+  }
 }
 
 fn Manifest.of(rows: [Row]) -> Manifest {
