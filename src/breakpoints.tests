@@ -150,6 +150,29 @@ test "respacing onto a speed that the table had keeps tuned cells, and the rest 
   })
 }
 
+test "after respacing, a change can be undone in every table, and a load dropped and another added" {
+  after_shifting_the_speeds(() => {
+    save("base", "1000,3000,4000/20,10,12,15/50,10,12,14/80,10,11,11")
+    expect output_of("keep cal sport.csv all all").ends_with("nothing to review\n")
+
+    save("base", "1000,3000,4000/20,10,12,14/50,10,12,14/80,10,11,11")
+    save("sport", "1000,3000,4000/20,10,14,14/50,10,12,14/80,10,13,11")
+    save("track", "1000,3000,4000/20,11,14,14/50,10,12,14/80,10,13,11")
+    expect output_of("keep cal track.csv all all").lines() == [
+      "track.csv keeps 11 at speed 1000 and load 20, where sport.csv has 10",
+      "nothing to review",
+    ]
+
+    save("base", "1000,3000,4000/20,10,12,16/80,9,11,11/110,8,8,8")
+    save("sport", "1000,3000,4000/20,10,14,14/80,10,13,11/110,8,8,8")
+    save("track", "1000,3000,4000/20,11,14,14/80,10,13,11/110,8,8,8")
+    expect output_of("inherit cal sport.csv 1000 all").lines() == [
+      "sport.csv gives up 10 at speed 1000 and load 80, and inherits 9 from base.csv",
+      "nothing to review",
+    ]
+  })
+}
+
 // A build in which every override had a base saved this for 4,9,8. The 4 had replaced a 1, and the
 // others were tuned against 2 and 3.
 const older_record = "81fc01828e4baf9982339dfcba634431303030443230303044333030306142323061"
