@@ -98,6 +98,7 @@ data Model {
   review: List<Text> = [],
   left_off: List<Text> = [],
   has_ceiling_column: Bool = false,
+  history: List<List<ModelTable>> = [],  // the tables as each run left them
 }
 
 fn Model.new() -> Model {
@@ -218,7 +219,13 @@ fn ModelTable.follow(edit self, above: ModelTable, parent: Str) -> List<Text> {
     edit cell = cells.get(place) else panic("it's on the axes")
     (number, now) = (@number(place), @would_inherit(above, place))
     if number != cell.number and cell.base is none {
-      cell.base = if cell.replaced.last_items(16).has(number) { number } else { cell.number }
+      is_put_back = cell.replaced.last_items(16).has(number)
+      if is_put_back and number == now {
+        cell = SeenCell { number, replaced: cell.replaced + [cell.number] }
+        if @condition != :open { @seen[place] = cell }  // An undo counts even if the table is held.
+      } else {
+        cell.base = if is_put_back { number } else { cell.number }
+      }
     }
 
     cell.number = if cell.base is none { now } else { number }
@@ -436,10 +443,22 @@ fn Model.reshape(edit self, member: Member, shape: Shape, only_headings: Bool) {
   @save(member)
 }
 
+// Puts most of the tables back as a recent run left them, as version control would.
+fn Model.check_out(edit self, edit rng: Rng) {
+  if @history.is_empty() { return }
+  earlier = pick(edit rng, @history.last_items(4))
+  for member in Member.all {
+    if rng.below(6) == 0 { continue }
+    edit own = @tables[Int(member)]
+    (own.shape, own.numbers) = (earlier[Int(member)].shape, earlier[Int(member)].numbers)
+    @save(member)
+  }
+}
+
 fn Model.change_something(edit self, edit rng: Rng) {
   member = pick(edit rng, Member.all)
   only_headings = rng.below(2) == 0
-  match rng.below(16) {
+  match rng.below(18) {
     0 => {
       @listing = pick(edit rng, listings)
       @save_listing()
@@ -454,6 +473,7 @@ fn Model.change_something(edit self, edit rng: Rng) {
     }
     4 | 5 => @tables[Int(member)].condition = pick(edit rng, Condition.all)
     6 | 7 => for edit own in @tables { own.condition = :usual }
+    8 | 9 => @check_out(edit rng)
     else => {
       // With so few values, edits often match the parent or undo each other. 52 makes a step.
       edit own = @tables[Int(member)]
@@ -465,6 +485,7 @@ fn Model.change_something(edit self, edit rng: Rng) {
 
 fn Model.run_something(edit self, edit rng: Rng) {
   @pass()
+  @history.push(@tables)
   command =
     pick(edit rng, ["sync", "accepted", "keep", "inherit", "inherit", "accept", "accept", "reopen"])
   if command is "sync" | "accepted" {

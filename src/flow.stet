@@ -382,3 +382,19 @@ pub proof fn a_stale_save_is_noticed(was: Cell, due: Value) {
 
   claim next_cell(next_cell(was, was.value, due), was.value, due).origin == :overridden(was.value)
 }
+
+// Putting a cell and its base back as they were is just like putting back only the base.
+pub proof fn an_update_can_be_undone(was: Cell, due: Value) {
+  require was.origin is :inherited(_)
+
+  claim next_cell(next_cell(was, was.value, due), was.value, was.value)
+    == next_cell(next_cell(was, was.value, due), due, was.value)
+}
+
+// So it is for any value that's remembered, however many updates ago it was replaced.
+pub proof fn an_undone_cell_follows(was: Cell, undone: Value, due_later: Value) {
+  require was.origin is :inherited(earlier) and earlier.has(undone)
+
+  claim next_cell(was, undone, undone) == next_cell(was, was.value, undone)
+  claim next_cell(next_cell(was, undone, undone), undone, due_later).value == due_later
+}

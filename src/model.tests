@@ -35,25 +35,27 @@ fn Model.save_edits(edit self, edits: [Edit]) {
   for member in Member.all {
     save(member, numbers[Int(member)].map(number => "{number}").join(","))
     for column, number in numbers[Int(member)] {
+      above = @tables[max(Int(member) - 1, 0)][column].number
       edit cell = @tables[Int(member)][column]
       if number != cell.number and member != :base and cell.base is none {
+        if cell.replaced.has(number) and number == above { continue }  // It's left to `flow_into`.
         cell.base = if cell.replaced.has(number) { number } else { cell.number }
       }
 
       cell.number = number
     }
+
+    if member != :base { @flow_into(Int(member)) }
   }
 }
 
-fn Model.flow_down(edit self) {
-  for level in 1..3 {
-    for column in 0..3 {
-      above = @tables[level - 1][column].number
-      edit cell = @tables[level][column]
-      if cell.base is none and cell.number != above {
-        cell.replaced.push(cell.number)
-        cell.number = above
-      }
+fn Model.flow_into(edit self, level: Int) {
+  for column in 0..3 {
+    above = @tables[level - 1][column].number
+    edit cell = @tables[level][column]
+    if cell.base is none and cell.number != above {
+      cell.replaced.push(cell.number)
+      cell.number = above
     }
   }
 }
@@ -107,7 +109,7 @@ test "the tables and the review list match a plain model" (steps: Steps) {
         :inherit(member, column) => model.decide("inherit", member, column)
       }
 
-      model.flow_down()
+      for level in 1..3 { model.flow_into(level) }
       expect review_rows() == model.review()
       for member in Member.all {
         expect values_in(member) == model.tables[Int(member)].map(cell => "{cell.number}").join(",")

@@ -1,8 +1,11 @@
 // Tables that are put back as they were, as from version control.
+import unix { FakeProcess }
 import server/scenarios
 import ./family { Member, all_values, review_rows, save, sync, with_family }
+import ./fleet
+import ./owners { set_owner, with_owners }
 
-with scenarios
+with scenarios, Process = FakeProcess {}
 
 // The base's 2 has become 21 in every table.
 fn after_a_change(scene: fn()) {
@@ -38,5 +41,39 @@ test "a variant that's put back in an earlier pass than its parent has an overri
     expect all_values() == "1,22,3 | 1,2,3 | 1,2,3"
     expect review_rows()
       == ["cars/sport.csv,base moved,2000,20,kept 2 while the base went from 2 to 22"]
+  })
+}
+
+test "an undo counts while the table's update waits, and a stale value beside it isn't one" {
+  is_foreign = each(true, false)
+  with_owners(:ann, :ann, () => {
+    fleet.save(:base, "1,21,31/4,5,6")
+    sync()
+    fleet.save(:base, "7,2,31/4,5,6")
+    fleet.save(:sport, "1,2,3/4,5,6")
+    if is_foreign { set_owner(:sport, :bob) } else { fleet.set_mode(:sport, 0o444) }
+    sync(exit_code: 3)
+
+    if is_foreign { set_owner(:sport, :ann) } else { fleet.set_mode(:sport, 0o644) }
+    fleet.save(:base, "7,22,32/4,5,6")
+    sync()
+    expect fleet.values_in(:sport) == "7,22,3/4,5,6"
+  })
+}
+
+test "an undo is recognized for up to 16 updates of the cell" {
+  with_family(() => {
+    updates = each(16, 17)
+    for count in 1..=updates {
+      save(:base, "1,{2 + count},3")
+      sync()
+    }
+
+    for member in Member.all { save(member, "1,2,3") }
+    sync()
+    save(:base, "1,40,3")
+    sync()
+    followed = if updates == 16 { "1,40,3" } else { "1,2,3" }
+    expect all_values() == "1,40,3 | {followed} | {followed}"
   })
 }
