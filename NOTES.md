@@ -5,8 +5,8 @@ None.
 
 ## Rules that must always hold
 1. A cell that I tuned is never changed automatically, not even by a ceiling.
-2. A cell that I left alone gets its parent's value, or its table's ceiling if that's smaller, through any number of
-   variants.
+2. A cell that I left alone, or only undid, gets its parent's value, or its table's ceiling if that's smaller, through
+   any number of variants.
 3. A value that the watcher wrote never counts as my override.
 4. A table whose axes differ from its parent's isn't changed, and is listed for review.
 5. After a crash, the update finishes, and nothing is applied twice.
@@ -21,12 +21,15 @@ None.
 13. Respacing the headings keeps every tuned value that differs from its parent's.
 
 ## Other rules
-- An edit is a difference from what calflow last saw, so one that's undone between two passes, or while the
+- An edit is a difference from what calflow last saw, so one that's taken back between two passes, or while the
   table is held (other than as another user's), leaves no override. Writing 12.50 for 12.5 isn't an edit.
-- An edit that matches the parent's value is an override too, and only `inherit` makes the cell follow again. That
-  includes variants that arrive already updated, as by a pull from another clone.
+- An edit that matches the parent's value is an override too, unless it's an undo, and only `inherit` makes the cell
+  follow again. That includes variants that arrive already updated, as by a pull from another clone.
 - A stale copy that's saved over an update makes overrides. An edit that puts back one of the last 16 values that
-  calflow replaced in an inherited cell is listed at once, as a moved base.
+  calflow replaced in an inherited cell, and isn't an undo, is listed at once, as a moved base.
+- The value that an undo takes away counts as one that calflow replaced, so an undo can be undone too.
+- An undo counts at once, even if the table's update waits or fails. But in a table that's open for writing, or held for
+  its axes or its parent, it's judged when that ends, against what the cell would inherit by then.
 - In a newly listed variant, and at a new breakpoint, a cell is an override unless it has the parent's value or the
   value that it would inherit. So let calflow see a listed copy before you edit its parent, and give a new row or column
   the parent's values. Both come from the parent's file as it was before that pass updated it, or lowered it.

@@ -34,6 +34,11 @@ lost and gained one, each of its breakpoints that's now in another column or row
 becomes 1000,3000,4000, that includes 3000. But an override that still has the value which was recorded at its speed and
 load stays as it was, listed or not. Only adding, only dropping or reversing makes no old breakpoint new.
 
+To undo a change, put the base back, with or without its variants, as `git checkout .` does. An inherited cell goes on
+following if it's put back to one of the last 16 values that calflow replaced there, and that's also what it would
+inherit in that pass. Any other edit is an override. **So is a variant that's put back in an earlier pass than its
+parent.** Put the parent back first, or both at once, or use `inherit` afterward.
+
 ## Work the list down
 Now lower the base's idle column on purpose. That leaves two abrupt steps in each table, and the moved base.
 
@@ -162,7 +167,8 @@ Of the cells:
   cell to a value above the ceiling.
 - A table gets no new values while its axes differ from its parent's. If they match, its values are always worked out.
 - Working a cell out a second time changes nothing. So a value that calflow wrote, and remembered, isn't taken for an edit.
-- When you edit an inherited cell, the value that you replaced is remembered as its base. If you put back one of the
+- An undo leaves its cell just as if calflow had made that update, so it takes its parent's next value.
+- When you tune an inherited cell, the value that you replaced is remembered as its base. If you put back one of the
   last 16 values that calflow replaced there, that one is, so a stale save shows up as a moved base.
 - In a newly listed variant, an override's base is what it would inherit. At a new breakpoint, it has none.
 - No pass changes an override's remembered base, or gives it one, while its speed and load stay on the axes, unless

@@ -2,7 +2,8 @@
 //
 // A variant's record holds each cell as the watcher last saw or wrote it. So a cell that differs
 // from the record was edited by a person, and an inherited cell that differs from its base is
-// due a change. Both compare states and not events, which makes a second pass harmless.
+// due a change. Both compare states and not events, which makes a second pass harmless. An edit
+// makes an override, unless it only undoes an update that the cell's base has undone too.
 //
 // A cell's base is what it would inherit: its parent's value, or its table's ceiling if that's
 // smaller.
@@ -18,7 +19,7 @@ pub type Origin =
 pub data Cell { value: Value, origin: Origin }
 pub type Record = Grid<Cell>
 
-// How many updates of one cell an editor can miss, and still have its stale save recognized.
+// How many updates of one cell can be undone, or missed by an editor, and still be recognized.
 const remembered_values = 16
 
 fn base_of(parent: Value, ceiling: Value?) -> Value {
@@ -97,6 +98,47 @@ pub fn adopt(record: Record?, own: Grid<Value>, parent: Grid<Value>, ceiling: Va
   Record { axes: own.axes, rows }
 }
 
+// Returns the record with the undos that the file has, and `with_tuning`, its other edits too. It's
+// for a table whose update may have to wait, so no cell gets a value that the file doesn't hold.
+pub fn take_in(record: Record, own: Grid<Value>, bases: Grid<Value>, with_tuning: Bool) -> Record {
+  require record.axes == own.axes, bases.axes == own.axes
+  claim is_taken_in(record, own, bases, with_tuning, result)
+
+  rows = List.filled_by(own.axes.loads.size, row => {
+    List.filled_by(own.axes.speeds.size, column => {
+      cell = record.rows[row][column]
+      (value, due) = (own.rows[row][column], bases.rows[row][column])
+      is_taken = value != cell.value and (with_tuning or is_undo(cell, value, due))
+      if is_taken { next_cell(cell, value, due) } else { cell }
+    })
+  })
+
+  Record { axes: own.axes, rows }
+}
+
+pub spec fn is_taken_in(
+  was: Record,
+  own: Grid<Value>,
+  bases: Grid<Value>,
+  with_tuning: Bool,
+  now: Record,
+) -> Bool {
+  now.axes == own.axes
+    and was.axes == own.axes
+    and bases.axes == own.axes
+    and every row in 0..own.axes.loads.size {
+      every column in 0..own.axes.speeds.size {
+        (cell, next) = (was.rows[row][column], now.rows[row][column])
+        (value, due) = (own.rows[row][column], bases.rows[row][column])
+        if value != cell.value and (with_tuning or not is_tuned(cell, value, due)) {
+          next.value == value and obeys_rules(cell, value, due, next)
+        } else {
+          next == cell
+        }
+      }
+    }
+}
+
 // A cell is known by its speed and load. But if its breakpoint has shifted, the record may be of
 // another cell, so that's only believed of an override that still has its value.
 pub spec fn known_cell(record: Record?, own: Grid<Value>, row: Size, column: Size) -> Cell? {
@@ -149,8 +191,8 @@ fn recorded(
 // A cell that the record doesn't have counts as tuned if it has neither the parent's value nor its
 // base. That base is remembered only in a newly listed variant.
 spec fn first_seen(record: Record?, own: Value, parent: Value, ceiling: Value?) -> Cell {
-  is_tuned = own != parent and own != base_of(parent, ceiling)
-  origin: Origin = match (is_tuned, record) {
+  differs = own != parent and own != base_of(parent, ceiling)
+  origin: Origin = match (differs, record) {
     (false, _) => :inherited([])
     (true, none) => :overridden(base_of(parent, ceiling))
     (true, some(_)) => :overridden(none)
@@ -169,11 +211,16 @@ fn new_cell(record: Record?, own: Value, parent: Value, ceiling: Value?) -> Cell
 
 // `due` is the cell's base today.
 spec fn obeys_rules(was: Cell, own: Value, due: Value, next: Cell) -> Bool {
-  if was.origin is :overridden(_) or was.value != own {
+  if is_tuned(was, own, due) {
     next.value == own and next.origin is :overridden(base) and base == tuned_against(was, own)
   } else {
     next.value == due and next.origin is :inherited(earlier) and earlier == replaced(was, due)
   }
+}
+
+spec fn is_tuned(was: Cell, own: Value, due: Value) -> Bool {
+  :inherited(earlier) = was.origin else return true
+  own != was.value and not (own == due and earlier.has(own))
 }
 
 // An override's base stays put until someone reviews it, so no move is forgotten. A new one's base
@@ -199,16 +246,21 @@ fn next_cell(cell: Cell, own: Value, due: Value) -> Cell {
 
   match cell.origin {
     :overridden(base) => Cell { value: own, origin: :overridden(base) }
-    :inherited(earlier) if own != cell.value => {
+    :inherited(earlier) if own != cell.value and not is_undo(cell, own, due) => {
       // An editor that was open during an update puts an earlier value back. Its user never saw the
       // base move, so the base is the one that they did see, and the cell comes up for review.
       Cell { value: own, origin: :overridden(if earlier.has(own) { own } else { cell.value }) }
     }
-    :inherited(earlier) if own != due => {
-      Cell { value: due, origin: :inherited(earlier.last_items(remembered_values - 1) + [own]) }
+    :inherited(earlier) if cell.value != due => {
+      history = earlier.last_items(remembered_values - 1) + [cell.value]
+      Cell { value: due, origin: :inherited(history) }
     }
     :inherited(_) => cell
   }
+}
+
+fn is_undo(cell: Cell, own: Value, due: Value) -> Bool {
+  own == due and cell.origin is :inherited(earlier) and earlier.has(own)
 }
 
 pub type Decision = keep | inherit
@@ -355,16 +407,19 @@ pub proof fn respacing_makes_no_override(
   }
 }
 
-// A table whose update waits can follow itself, to record its edits. The record then matches the
-// file, and the update comes out as it would have.
+// An edit can be recorded while its table's update waits. The record then matches the file, and the
+// update comes out as it would have.
 pub proof fn edits_can_be_recorded_first(was: Cell, own: Value, due: Value) {
-  claim next_cell(was, own, own).value == own
-  claim next_cell(next_cell(was, own, own), own, due) == next_cell(was, own, due)
+  require own != was.value
+
+  claim next_cell(was, own, due).value == own
+  claim next_cell(next_cell(was, own, due), own, due) == next_cell(was, own, due)
 }
 
-// A person's edit outlasts whatever its base does, at the time and afterward.
+// A person's edit outlasts whatever its base does, at the time and afterward, unless it's an undo.
 pub proof fn an_edit_lasts(was: Cell, edited: Value, due: Value, due_later: Value) {
   require edited != was.value
+  require edited != due or not (was.origin is :inherited(earlier) and earlier.has(edited))
 
   claim next_cell(next_cell(was, edited, due), edited, due_later).value == edited
 }

@@ -199,15 +199,14 @@ fn Visit.follow(edit self, files: Store, parent: Visit, ceiling: Value?) {
 
   claim before Store.save_record(_, name, next) {
     is_next_record(old self, parent, ceiling, name, next)
-      or (last Store.is_foreign(_, name) returned true
-        and is_next_record(old self, old self, none, name, next)
-        and last Store.record(_, name) returned some(was)
-        and was.axes == next.axes)
+      or is_waiting_record(old self, parent, ceiling, name, next)
   }
 
   // A record that ran ahead of its file would make the cells that missed an update look tuned.
-  claim before Store.save_record(_, _, next) {
-    io.Folder.swap returned _ or ((old @sheet) is some(own) and flow.values_of(next) == own.grid)
+  claim before Store.save_record(_, name, next) {
+    io.Folder.swap returned _
+      or ((old @sheet) is some(own) and flow.values_of(next) == own.grid)
+      or is_waiting_record(old self, parent, ceiling, name, next)
   }
 
   own = @sheet else return
@@ -216,21 +215,23 @@ fn Visit.follow(edit self, files: Store, parent: Visit, ceiling: Value?) {
   next = flow.follow(record, own.grid, source.grid, ceiling)
     else fail Held { reason: "its axes differ from those of {parent.name}" }
 
-  @findings.append(review.moved_bases(next, flow.bases(source.grid, ceiling)))
+  bases = flow.bases(source.grid, ceiling)
+  @findings.append(review.moved_bases(next, bases))
   wanted = flow.values_of(next)
   if wanted != own.grid {
     if @is_open {
       fail Held { reason: "its update waits until another program closes it" }
     }
 
-    if files.is_foreign(@name) {
-      // People go on tuning it while it waits. Following itself takes in their edits, and no more.
-      if record?.axes == own.grid.axes
-          and flow.follow(record, own.grid, own.grid, none) is some(edited)
-          and record != edited {
-        files.save_record(@name, edited)
-      }
+    // An undo can't wait with the update, since it would look tuned once the base moved again. And
+    // people go on tuning another user's table while it waits.
+    is_foreign = files.is_foreign(@name)
+    if record is some(was) and was.axes == own.grid.axes {
+      edited = flow.take_in(was, own.grid, bases, with_tuning: is_foreign)
+      if edited != was { files.save_record(@name, edited) }
+    }
 
+    if is_foreign {
       fail Held { reason: "its update waits because it belongs to another user" }
     }
 
@@ -268,6 +269,24 @@ spec fn is_next_record(
     and parent.sheet is some(source)
     and last Store.record(_, name) returned was
     and flow.follow(was, own.grid, source.grid, ceiling) == next
+}
+
+// The table isn't open, and `next` is its record with no change but the file's undos, or all of its
+// edits if it's another user's.
+spec fn is_waiting_record(
+  visit: Visit,
+  parent: Visit,
+  ceiling: Value?,
+  name: Str,
+  next: flow.Record,
+) -> Bool {
+  name == visit.name
+    and not visit.is_open
+    and visit.sheet is some(own)
+    and parent.sheet is some(source)
+    and last Store.record(_, name) returned some(was)
+    and last Store.is_foreign(_, name) returned is_foreign
+    and flow.is_taken_in(was, own.grid, flow.bases(source.grid, ceiling), is_foreign, next)
 }
 
 // Returns the table's part of the review list, and the steps that are left off it.
