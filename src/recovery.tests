@@ -1,11 +1,12 @@
 // What people do to the folder between a crash and the next run.
 import file_details
+import io
 import sim
 import server/scenarios { main_host, read_file, remove_file, run_command, write_file }
 import ./family { review_rows, sync }
 import ./fleet {
   Member, all_values, expect_no_new_override, in_folder, listing, open_editor, save, set_mode,
-  values_in, with_update_due,
+  table_text, values_in, with_update_due,
 }
 import ./store { draft_file }
 
@@ -187,7 +188,12 @@ test "after a crash, a subfolder can be away for a while" {
 fn crash_after_displacing(values: Str) {
   crash_before_the_swap()
   save(:sport, values)
-  expect in_folder(folder => folder.swap(draft_file("cars/sport.csv"), "cars/sport.csv"))
+  swap_sport()
+}
+
+// The table comes first, since a swap looks at whether its second file is open.
+fn swap_sport() {
+  expect in_folder(folder => folder.swap("cars/sport.csv", draft_file("cars/sport.csv")))
 }
 
 test "a displaced save that waits for its table outlasts an update of the table beside it" {
@@ -237,5 +243,75 @@ test "a second save at any moment doesn't cost the one that the crash left displ
     expect kept.contains(",30,")
     expect kept.contains(",20\n") or saved_over.ends_with(",20")
     expect review_rows().any(row => row.contains(",rescued,")) == (rescued is not none)
+  })
+}
+
+type SecondTouch = opens | saves_in_place | saves_by_rename
+
+// A save sets sport's fifth cell to 30, and leaves the others as it finds them.
+fn touch_sport(touch: SecondTouch) -> io.File? {
+  (start, last) = values_in(:sport).cut_last(',')
+  tuned = "{start.cut_last(',').0},30,{last else panic("it has six cells")}"
+  match touch {
+    :opens => return open_editor(:sport)
+    :saves_in_place => save(:sport, tuned)
+    :saves_by_rename => in_folder(folder => folder.save(Member.sport.file, table_text(tuned)))
+  }
+
+  none
+}
+
+// Whichever copy of sport has ended up in place, its overrides are just the cells that were tuned
+// in it. The displaced save's 20 is there, or else it has been rescued.
+fn expect_only_tuned_overrides() {
+  sync()
+  (has_30, has_20) = (values_in(:sport).contains(",30,"), values_in(:sport).ends_with(",20"))
+  expect has_20 or read_file("cal/cars/sport.csv.rescued-1") == table_text("1,9,3/4,5,20")
+
+  save(:base, "7,8,0/1,2,3")
+  sync()
+  expect values_in(:sport) == "7,9,0/1,{if has_30 { 30 } else { 2 }},{if has_20 { 20 } else { 3 }}"
+}
+
+test "whenever an editor touches a table whose save is being put back, only its edits are overrides" {
+  set_time_limit(120s)
+  with_update_due(() => {
+    crash_after_displacing("1,9,3/4,5,20")
+    touch = each(SecondTouch.all)
+    operation = each(1..=last_operation)
+    {
+      (_, editor) = sim.pause_at_file_operation(
+        operation,
+        1m,
+        () => run_command("sync cal"),
+        _ => touch_sport(touch),
+      )
+
+      if operation == last_operation { expect editor is none }  // So no operation was left out.
+    }
+
+    expect_only_tuned_overrides()
+  })
+}
+
+test "so it is after a crash on either side of putting it back, and another in the recovery" {
+  set_time_limit(120s)
+  with_update_due(() => {
+    simulate(replay: "crash(FileControl.swap_in, 1), crash(FileControl.swap_in, 3)", () => {
+      _ = run_command("sync cal")
+      save(:sport, "1,9,3/4,5,20")
+      swap_sport()
+      _ = run_command("sync cal")
+    })
+
+    {
+      _editor = touch_sport(each(SecondTouch.all))
+      if each(true, false) { swap_sport() }
+      in_folder(folder => folder.sync_tree())
+      crash_during("sync cal")
+    }
+
+    if each(true, false) { _ = touch_sport(:saves_by_rename) }
+    expect_only_tuned_overrides()
   })
 }
