@@ -73,6 +73,9 @@ None.
 - If a save lands in the instant of an update, it's put back. If the table has been saved yet again by then, one
   of the two, nearly always the earlier, is kept as NAME.rescued-N, and listed until it's deleted. Any file with such a
   name beside a table is listed, unless calflow.csv has it as a table.
+- Once a save is put back, the update counts as not done, and the table is held until the next pass makes it. If the save
+  is rescued instead, the update stands. After a crash in between, which it was is told by inode, so if the folder has been
+  copied and the table saved since, it counts as put back.
 - If an update of another user's table is interrupted after the swap, and settled by a run that can't tell what's open,
   the old table is kept as NAME.rescued-N too, since an editor may still save to it.
 - Each table has its own hidden draft beside it, .calflow-draft-KEY. One that a crash leaves goes at that table's

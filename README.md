@@ -212,11 +212,12 @@ Of what's written:
   it's open. That check itself is only tested, as is keeping an old copy that may be open.
 - Before an update replaces a table, the new copy and a note of the update are saved, and the table is seen to be
   unchanged. Recovery runs at the start of each run, and between an update that fails and the next.
+- Before a save is put back, the note of the update is saved again. Whether the update stands is decided and recorded
+  before any save is set aside.
 - A pass goes on to write the review list, unless it fails at calflow.csv, at recording new cells or at recovery.
 
 **It isn't proved that an update comes out right on disk.** It's only tested that one which is due does happen, that no
 save is lost, and that the right copy ends up in place and remembered, after a crash or a save in the middle of it.
-REVIEWS.md has a rare case where the wrong one is remembered, so that a cell you left alone becomes an override.
 
 Reading the command line, numbers, files and records is only tested too, and so is watching. The tests
 compare the whole program with plain models, through edits, decisions, acceptances, holds, new axes, ceilings and

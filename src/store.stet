@@ -16,7 +16,9 @@
 // while access to either is denied.
 //
 // Editors take no lock, so a save can land just before step 3. A rename would destroy it. The swap
-// leaves it under the draft's name, where `settle` finds it and puts it back.
+// leaves it under the draft's name, where `settle` finds it and puts it back. That undoes step 3,
+// and may displace a second save. No text can then say which file is which, so the intent first
+// notes the inode of the one that's being put back.
 import bytes { Bytes }
 import codec
 import file_details
@@ -55,6 +57,7 @@ data Intent {
   modified: FileTime? = none,  // when the table was last saved before the update
   draft: Text? = none,
   ended: Set<Step> = Set(),  // the acceptances of the steps that the update changes
+  displaced: Int? = none,    // the inode of the save that's being put back
 }
 
 Intent is Bytes { is_saved = true }
@@ -225,25 +228,19 @@ fn Store.can_find(self, path: Str) -> Bool {
 }
 
 // Returns whether the update stands.
-fn Store.settle_intent(self, intent: Intent) -> Bool {
+fn Store.settle_intent(self, found: Intent) -> Bool {
   claim before io.Folder.remove(_, path) {
-    Store.sync_table(_, intent.name) returned _
+    Store.sync_table(_, found.name) returned _
       and (path == intent_file or io.Folder.remove(_, intent_file) returned _)
   }
 
-  claim before io.Folder.swap(_, _, name) { last Store.is_foreign(_, name) returned false }
-
-  draft = intent.draft_file()
-  if @has_displaced_save(intent)
-      and @holds(intent.name, intent.after)
-      and not @is_foreign(intent.name) {
-    _ = @folder.swap(draft, intent.name) catch io.Error { reason: :busy, .. } { false }
+  // The draft says whether the update stands, so it stays where it is until that's recorded.
+  claim before Store.is_applied { Store.rescue never called }
+  claim before Store.rescue {
+    Store.is_applied returned false or Store.save_record(_, found.name) returned _
   }
 
-  // If one is still displaced, the table was saved again meanwhile or may yet be, and a person has
-  // to merge them.
-  if @has_displaced_save(intent) { @rescue(intent.name, draft) }
-
+  intent = @put_back(found)
   is_applied = @is_applied(intent)
   if is_applied {
     @save_record(intent.name, intent.record)
@@ -252,10 +249,40 @@ fn Store.settle_intent(self, intent: Intent) -> Bool {
     @sync_table(intent.name)
   }
 
+  // If a save is still displaced, the table was saved again meanwhile or may yet be, and a person
+  // has to merge them.
+  draft = intent.draft_file()
+  if @has_displaced_save(intent) { @rescue(intent.name, draft) }
+
   // The intent has to go first, since without the draft it's harder to tell what happened.
   @folder.remove(intent_file)
   @folder.remove(draft)
   is_applied
+}
+
+// Puts a displaced save back if it can, and returns the intent as it's now saved.
+fn Store.put_back(self, intent: Intent) -> Intent {
+  claim if succeeds { result.name == intent.name }
+  claim before io.Folder.swap(_, _, name) {
+    io.Folder.save(_, intent_file) returned _ and last Store.is_foreign(_, name) returned false
+  }
+
+  if not @can_put_back(intent) { return intent }
+  noted = Intent { ..intent, displaced: @inode(intent.draft_file()) }
+  @folder.save(intent_file, bytes.encode(noted))
+
+  // Saving that takes long enough for the table to be saved again.
+  if @can_put_back(intent) {
+    _ = @folder.swap(intent.draft_file(), intent.name) catch io.Error { reason: :busy, .. } {
+      false
+    }
+  }
+
+  noted
+}
+
+fn Store.can_put_back(self, intent: Intent) -> Bool {
+  @has_displaced_save(intent) and @holds(intent.name, intent.after) and not @is_foreign(intent.name)
 }
 
 fn Store.end_acceptances(self, intent: Intent) {
@@ -274,6 +301,13 @@ fn Store.end_acceptances(self, intent: Intent) {
 
 fn Store.is_applied(self, intent: Intent) -> Bool {
   draft = intent.draft_file()
+
+  // The update stands if the save never got back. The text is for a folder that has been copied, or
+  // whose draft has been deleted.
+  if intent.displaced is some(inode) {
+    return @inode(draft) == inode or @holds(intent.name, intent.after)
+  }
+
   if @folder.exists(draft) { return not @holds(draft, intent.after) }
 
   // The draft was renamed, or else someone deleted it. The time tells a table that was never
@@ -282,6 +316,8 @@ fn Store.is_applied(self, intent: Intent) -> Bool {
 }
 
 fn Store.modified(self, name: Str) -> FileTime? { @folder.stat(name)?.modified }
+
+fn Store.inode(self, path: Str) -> Int? { @folder.stat(path)?.inode }
 
 fn Store.has_displaced_save(self, intent: Intent) -> Bool {
   draft = intent.draft_file()
