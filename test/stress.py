@@ -1,6 +1,7 @@
 #!/usr/bin/env python3
 # Runs the built program, $PROGRAM, on a large family of tables, with real kills and real races.
 import os
+import resource
 import subprocess
 import time
 from pathlib import Path
@@ -143,8 +144,32 @@ def ceilings(size=200):
         assert (folder / "calflow-review.csv").read_text().count(",over ceiling,") == listed
 
 
+def timed_sync(folder, rows):
+    """Lists `rows` in calflow.csv, and returns a run's exit code and the processor time it took."""
+    (folder / "calflow.csv").write_text("table,parent,max_step\n" + "".join(rows))
+    before = resource.getrusage(resource.RUSAGE_CHILDREN).ru_utime
+    exit_code = start_sync(folder).wait()
+    return exit_code, resource.getrusage(resource.RUSAGE_CHILDREN).ru_utime - before
+
+
+def sorted_by_name(bases=200, cars=25):
+    """Sorting puts each car's variants before their bases in stock/."""
+    folder = Path("sorted")
+    rows = [f"stock/{n:03}.csv,,5\n" for n in range(bases)]
+    rows += [f"car{car:02}/{n:03}.csv,stock/{n:03}.csv,\n" for car in range(cars) for n in range(bases)]
+    for row in rows:
+        path = folder / row.split(",")[0]
+        path.parent.mkdir(parents=True, exist_ok=True)
+        path.write_text(table(16, 0))
+    assert timed_sync(folder, rows)[0] == 0
+
+    (_, bases_first), (exit_code, bases_last) = timed_sync(folder, rows), timed_sync(folder, sorted(rows))
+    assert exit_code == 0 and bases_last < 2 * bases_first + 1, (bases_first, bases_last)
+
+
 kills()
 races()
 nested()
 blocks()
 ceilings()
+sorted_by_name()
