@@ -130,3 +130,30 @@ test "every list of three tables is read as it's written, unless it has a circle
   expect by_name.map(entry => entry.parent.map(index => tables[index].name)) == parent_names
   expect by_name.map(entry => "{entry.max_step}".to_int()) == limits
 }
+
+// A parent that's past the end of the list stands for none.
+type Parent = Int where 0 <= it <= 11
+type Parents = List<Parent> where it.size <= 9
+
+// The review list has this order too.
+test "the next table is always the first row whose parent has had its turn" (parents: Parents) {
+  var rows = ""
+  for number, parent in parents {
+    rows.add("t{number},{if parent < parents.size { "t{parent}" } else { "" }},1\n")
+  }
+
+  var order = List<Int>(), waiting = List.filled_by(parents.size, number => number)
+  while waiting.first() is some(first) {
+    ready = waiting.find_where(
+      number => parents[number] >= parents.size or order.has(parents[number])
+    ) else {
+      expect summary(rows) == "the parents of t{first} go around in a circle"
+      return
+    }
+
+    order.push(waiting.remove(ready))
+  }
+
+  expect summary(rows)
+    == order.map(number => "t{number} {order.find(parents[number]) else -1} 1").join("; ")
+}

@@ -1,6 +1,7 @@
 #!/usr/bin/env python3
 # Runs the built program, $PROGRAM, on a large family of tables, with real kills and real races.
 import os
+import random
 import resource
 import subprocess
 import time
@@ -148,7 +149,7 @@ def timed_sync(folder, rows):
     """Lists `rows` in calflow.csv, and returns a run's exit code and the processor time it took."""
     (folder / "calflow.csv").write_text("table,parent,max_step\n" + "".join(rows))
     before = resource.getrusage(resource.RUSAGE_CHILDREN).ru_utime
-    exit_code = start_sync(folder).wait()
+    exit_code = subprocess.run([PROGRAM, "sync", folder], capture_output=True, timeout=120).returncode
     return exit_code, resource.getrusage(resource.RUSAGE_CHILDREN).ru_utime - before
 
 
@@ -167,9 +168,32 @@ def sorted_by_name(bases=200, cars=25):
     assert exit_code == 0 and bases_last < 2 * bases_first + 1, (bases_first, bases_last)
 
 
+def any_order(count=20_000):
+    """Whatever its shape and order, a list takes about as long as one with no variants.
+
+    The tables are all missing, so that reading the list is most of the work."""
+    folder = Path("orders")
+    folder.mkdir()
+    draw = random.Random(1)
+    bases = [f"{n}.csv,,5\n" for n in range(count)]
+    _, plain = timed_sync(folder, bases)
+    shapes = {
+        "chain": lambda n: n - 1,
+        "star": lambda n: 0,
+        "tree": lambda n: (n - 1) // 2,
+        "drawn": draw.randrange,
+    }
+    for shape, parent_of in shapes.items():
+        rows = bases[:1] + [f"{n}.csv,{parent_of(n)}.csv,\n" for n in range(1, count)]
+        for order in rows, rows[::-1], sorted(rows), draw.sample(rows, count):
+            exit_code, taken = timed_sync(folder, order)
+            assert exit_code == 3 and taken < 2 * plain + 1, (shape, order[0], plain, taken)
+
+
 kills()
 races()
 nested()
 blocks()
 ceilings()
 sorted_by_name()
+any_order()
