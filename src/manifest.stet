@@ -9,7 +9,9 @@ pub const state_folder = ".calflow"
 // `name` is a path inside the folder, and `parent` is an index into the manifest's tables.
 pub data Table { name: Text, parent: Size?, max_step: Value, ceiling: Value? }
 
-pub type Manifest { pub readonly tables: List<Table> }
+pub type Manifest { pub readonly tables: List<Table>, indexes: Map<Text, Size> }
+  claim every name, index in @indexes { index < @tables.size and @tables[index].name == name }
+
   // Parents come first, so one pass carries a change all the way down, and there are no cycles.
   claim every index, entry in @tables {
     if entry.parent is some(parent) { parent < index }
@@ -57,18 +59,45 @@ fn Manifest.of(rows: [Row]) -> Manifest {
   claim if succeeds { has_no_repeat(rows) }
 
   check_names(rows)
-  var manifest = Manifest { tables: [] }, waiting = copy rows
-  while waiting.first() is some(first) {
-    invariant every row in rows { waiting.has(row) or has_row(manifest.tables, row) }
+  turns = turns_of(rows)
+  ordered = rows.sorted_by(row => turns.get(row.name) else rows.size)
+  var manifest = Manifest { tables: [], indexes: Map() }
+  for at, row in ordered {
+    invariant manifest.tables.size == at
+      and every earlier in 0..at { has_row(manifest.tables, ordered[earlier]) }
 
-    ready = waiting.find_where(row => manifest.has_parent_of(row))
-      else fail Invalid { reason: "the parents of {first.name} go around in a circle" }
+    if not manifest.has_parent_of(row) {
+      fail Invalid { reason: "the parents of {row.name} go around in a circle" }
+    }
 
-    manifest.add(waiting.remove(ready))
+    manifest.add(row)
   }
 
   manifest
 }
+
+// Numbers the tables, so that the next is always the first row whose parent has had its turn. One
+// whose parents go around in a circle gets none.
+fn turns_of(rows: [Row]) -> Map<Text, Int> {
+  var ready = Heap<Int>(), variants = Map<Text, List<Int>>()
+  for at, row in rows {
+    if row.parent is some(parent) {
+      variants.get_or_insert(parent, []).push(at)
+    } else {
+      ready.push(at, is_earlier)
+    }
+  }
+
+  var turns = Map<Text, Int>()
+  while ready.pop(is_earlier) is some(at) {
+    turns[rows[at].name] = turns.size
+    for variant in variants.get(rows[at].name) else continue { ready.push(variant, is_earlier) }
+  }
+
+  turns
+}
+
+fn is_earlier(a: Int, b: Int) -> Bool { a < b }
 
 spec fn has_no_repeat(rows: [Row]) -> Bool {
   every at, row in rows {
@@ -99,7 +128,7 @@ spec fn has_ceiling_of(entry: Table, row: Row) -> Bool {
   entry.ceiling is not none and entry.ceiling == Value.read(text)
 }
 
-pub fn Manifest.find(self, name: Str) -> Size? { @tables.find_where(entry => entry.name == name) }
+pub fn Manifest.find(self, name: Str) -> Size? { @indexes.get(name) }
 
 fn Manifest.has_parent_of(self, row: Row) -> Bool {
   if row.parent is some(name) { @find(name) is not none } else { true }
@@ -129,6 +158,7 @@ fn Manifest.add(edit self, row: Row) {
     Value.read(text) else fail Invalid { reason: "the ceiling of {row.name} isn't a number" }
   })
 
+  @indexes[row.name] = @tables.size
   @tables.push(Table { name: row.name, parent, max_step, ceiling })
 }
 
