@@ -1,7 +1,9 @@
 # Notes
 
 ## Open questions
-None.
+- **Should respacing keep an override that's exactly at its table's ceiling?** Say it's 30, under a parent's 34. At a
+  breakpoint that counts as new, that's what it would inherit, so it follows, like any new cell. It stays 30, as rule 13
+  asks, but only until the ceiling moves or the parent goes below it, which can be in the same pass.
 
 ## Rules that must always hold
 1. A cell that I tuned is never changed automatically, not even by a ceiling.
@@ -57,6 +59,7 @@ None.
   that's headed exactly `ceiling` counts. With no such column, just a cell that could be a ceiling makes the file invalid,
   so a heading, `3 of 4` or a 16-digit serial number doesn't. That's reported only if nothing else is wrong.
 - What a cell would inherit is its base value, for a new override as for a moved base. `keep` prints the parent's own.
+- An override that's above its table's ceiling flows as it is to the table's own variants.
 - Cells that are over a table's ceiling are listed row by row, after its abrupt steps. They don't change the exit code,
   and neither `accept` nor `keep` takes one off the list.
 - Each base table has to state its step limit.

@@ -173,9 +173,10 @@ Of the cells:
 - In a newly listed variant, an override's base is what it would inherit. At a new breakpoint, it has none.
 - No pass changes an override's remembered base, or gives it one, while its speed and load stay on the axes, unless
   they count as new after a respacing and it has another value.
-- Respacing keeps each override's value that differs from its parent's. An untouched cell that's up to date goes on
-  following, unless an override had that value at its new speed and load. Both are for axes that are respaced or
-  unchanged, so respacing one while you reverse or extend the other is only tested.
+- After respacing, an override that has neither its parent's value nor what it would inherit is still an override, with
+  its value. An untouched cell that's up to date goes on following, unless an override had that value at its new speed
+  and load. Both are for axes that are respaced or unchanged, so respacing one while you reverse or extend the other is
+  only tested.
 
 Of what's found for review, each with the right place and values:
 
@@ -220,8 +221,8 @@ Of what's written:
 save is lost, and that the right copy ends up in place and remembered, after a crash or a save in the middle of it.
 
 Reading the command line, numbers, files and records is only tested too, and so is watching. The tests
-compare the whole program with plain models, through edits, decisions, acceptances, holds, new axes, ceilings and
-changes to calflow.csv. They try a kill, a power cut, a failing disk and an editor's save at each file operation of an
+compare the whole program with plain models, through edits, undos, decisions, acceptances, holds, new and respaced axes,
+ceilings and changes to calflow.csv. They try a kill, a power cut, a failing disk and an editor's save at each file operation of an
 update, interrupt each kind of decision, and move, delete, open or unlist files between a crash and the next run.
 They also run one folder inside another, and as root and as ordinary users on each other's tables. The scripts in
-test/ use real files, signals and kills, but only one user.
+test/ use real files, signals and kills, but only one user. They also time long lists of tables in several orders.

@@ -1,4 +1,6 @@
 # Reviews
+The three bugs below are fixed, as are the misspelled `ceiling` heading and undoing a change in every table. The owner has
+kept the program's answers to the other points. README.md and NOTES.md say what holds today.
 
 ## 2027-01-07, of d50145b
 Two bugs. Neither loses a save, and neither is in the ceilings.

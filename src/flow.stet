@@ -172,6 +172,7 @@ fn is_respaced(was: [Value], now: [Value]) -> Bool {
   was != now and was.any(value => not now.has(value)) and now.any(value => not was.has(value))
 }
 
+// Returns none for a cell that counts as new.
 fn recorded(
   record: Record?,
   own: Grid<Value>,
