@@ -3,9 +3,9 @@ import codec
 import sha256
 import tasks
 import server/scenarios { CommandResult, power_loss, remove_file, run_command, write_file }
-import ./family { review_rows, sync }
-import ./fleet {
-  Member, all_values, in_folder, listing, open_editor, save, set_mode, values_in, with_fleet,
+import ./helpers {
+  Member, all_values, fleet_listing, in_folder, open_editor, review_rows, save, set_mode, sync,
+  values_in, with_fleet,
 }
 
 with scenarios
@@ -88,12 +88,13 @@ test "an acceptance outlasts other limits and parents, and its table being away"
       1 => save(:track, "nonsense")
       2 => write_file("cal/calflow.csv", "table,parent,max_step\n")
       3 => write_file("cal/calflow.csv", "table,parent,max_step\ntrack.csv,,100\n")
-      else => write_file("cal/calflow.csv", listing.replace(",cars/sport.csv,", ",base.csv,20"))
+      else =>
+        write_file("cal/calflow.csv", fleet_listing.replace(",cars/sport.csv,", ",base.csv,20"))
     }
 
     _ = run_command("sync cal")
     expect listed(:track) == ""
-    write_file("cal/calflow.csv", listing)
+    write_file("cal/calflow.csv", fleet_listing)
     save(:track, stepped)
     sync()
     expect listed(:track) == ""
@@ -252,7 +253,7 @@ test "an acceptance flows to the variants that have the same step, for as long a
 test "an acceptance stops at a smaller limit, whatever the limits below it" {
   with_steps(() => {
     (limit, left) = each(("49.9", "60 to 2, 70 to 5"), ("50", ""), ("55", ""))
-    text = listing.replace("sport.csv,base.csv,", "sport.csv,base.csv,{limit}")
+    text = fleet_listing.replace("sport.csv,base.csv,", "sport.csv,base.csv,{limit}")
     write_file("cal/calflow.csv", text.replace(",cars/sport.csv,", ",cars/sport.csv,55"))
     accept(:base)
     expect Member.all.map(member => listed(member)) == ["", left, "", left]
@@ -275,13 +276,13 @@ test "an acceptance flows past differing axes, but not past a parent that can't 
 test "reopen ends the acceptances with a cell in the block, even of a step within today's limit" {
   with_steps(() => {
     accept(:base)
-    write_file("cal/calflow.csv", listing.replace("50", each("50", "100")))
+    write_file("cal/calflow.csv", fleet_listing.replace("50", each("50", "100")))
     lines = run_command("reopen cal base.csv 2000 50..90").stdout.lines().map(line => Text(line))
     expect lines[..lines.size - 1] == [
       "base.csv reopens the step from 70 at speed 1000 and load 80 to 5 at speed 2000 and load 80",
     ]
 
-    write_file("cal/calflow.csv", listing)
+    write_file("cal/calflow.csv", fleet_listing)
     sync()
     expect Member.all.all(member => listed(member) == "70 to 5")
   })

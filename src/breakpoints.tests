@@ -2,8 +2,7 @@
 import codec
 import sha256
 import server/scenarios { read_file, remove_file, run_command, write_file }
-import ./family { review_rows, sync }
-import ./fleet { in_folder }
+import ./helpers { in_folder, review_rows, sync }
 import ./main
 
 with scenarios

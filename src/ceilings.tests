@@ -1,7 +1,6 @@
 // Tables that have a ceiling.
 import server/scenarios { CommandResult, read_file, run_command, write_file }
-import ./family { all_values, review_rows, save, sync, values_in, with_family }
-import ./fleet { in_folder }
+import ./helpers { all_values, in_folder, review_rows, save, sync, values_in, with_family }
 import ./main
 
 with scenarios

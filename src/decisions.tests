@@ -1,6 +1,7 @@
 import server/scenarios { CommandResult, remove_file, run_command, write_file }
-import ./family { review_rows, sync }
-import ./fleet { all_values, in_folder, listing, open_editor, save, values_in, with_fleet }
+import ./helpers {
+  all_values, fleet_listing, in_folder, open_editor, review_rows, save, sync, values_in, with_fleet,
+}
 
 with scenarios
 
@@ -46,7 +47,7 @@ test "a decision needs a record of the table, and a parent that can be read" {
   with_fleet(() => {
     save(:eco, "1,2,3/4,8,6")
     write_file("cal/rally.csv", ",2000\n80,8\n")
-    write_file("cal/calflow.csv", "{listing}rally.csv,base.csv,\n")
+    write_file("cal/calflow.csv", "{fleet_listing}rally.csv,base.csv,\n")
     sync(exit_code: 3)
     expect run_command("keep cal rally.csv 2000 80") == refusal("rally.csv")
 

@@ -2,8 +2,9 @@
 import sim
 import tasks
 import server/scenarios { run_command, wait, wait_for, write_file }
-import ./family { review_rows, sync }
-import ./fleet { Member, all_values, open_editor, save, table_text, values_in, with_fleet }
+import ./helpers {
+  Member, all_values, open_editor, review_rows, save, sync, table_text, values_in, with_fleet,
+}
 
 with scenarios
 

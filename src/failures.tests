@@ -2,10 +2,9 @@
 import sim
 import tasks
 import server/scenarios { main_host, power_loss, run_command, write_file }
-import ./family { review_rows, sync }
-import ./fleet {
-  Member, all_values, expect_no_new_override, in_folder, save, table_text, values_in,
-  with_update_due,
+import ./helpers {
+  Member, all_values, expect_no_new_override, in_folder, review_rows, save, sync, table_text,
+  values_in, with_update_due,
 }
 
 with scenarios

@@ -5,9 +5,8 @@ import io
 import random { Rng }
 import unix { FakeProcess }
 import server/scenarios { read_file, run_command, write_file }
-import ./family { review_rows }
-import ./fleet { Member, in_folder, open_editor, set_mode }
-import ./owners { set_owner, with_owners }
+import ./helpers { Member, in_folder, open_editor, review_rows, set_mode }
+import ./users { set_owner, with_owners }
 
 with scenarios, Process = FakeProcess {}
 

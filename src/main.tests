@@ -4,7 +4,9 @@ import file_details
 import io
 import sha256
 import server/scenarios { CommandResult, read_file, remove_file, run_command, write_file }
-import ./family { all_values, listing, review_rows, save, sync, table_text, values_in, with_family }
+import ./helpers {
+  all_values, family_listing, review_rows, save, sync, table_text, values_in, with_family,
+}
 
 with scenarios
 
@@ -92,7 +94,7 @@ test "a table that's missing or broken holds its variants, and keeps its overrid
 test "a table in a folder that can't be listed doesn't stop the review list" {
   with_family(() => {
     place = "x".repeat(300)
-    write_file("cal/calflow.csv", "{listing}{place}/rally.csv,base.csv,\n")
+    write_file("cal/calflow.csv", "{family_listing}{place}/rally.csv,base.csv,\n")
     save(:track, "1,2,4")
     save(:base, "1,2,5")
     sync(exit_code: 3)
@@ -172,7 +174,7 @@ test "a variant that anyone may write to isn't read-only, and keeps its mode" {
 test "a copy that's listed while its parent is due an update inherits that update" {
   with_family(() => {
     write_file("cal/rally.csv", table_text("1,2,7"))
-    write_file("cal/calflow.csv", "{listing}rally.csv,cars/sport.csv,\n")
+    write_file("cal/calflow.csv", "{family_listing}rally.csv,cars/sport.csv,\n")
     save(:base, "4,5,6")
     expect run_command("sync cal").stderr.starts_with("found rally.csv with overrides: 1\n")
     expect read_file("cal/rally.csv") == table_text("4,5,7")
@@ -237,7 +239,7 @@ test "a rescued save is listed until it's deleted" {
 test "a variant that's named like a rescued save isn't listed for deletion" {
   with_family(() => {
     write_file("cal/mule.rescued-2019.csv", table_text("1,2,7"))
-    write_file("cal/calflow.csv", "{listing}mule.rescued-2019.csv,base.csv,\n")
+    write_file("cal/calflow.csv", "{family_listing}mule.rescued-2019.csv,base.csv,\n")
     sync()
     expect review_rows().is_empty()
   })
@@ -251,7 +253,10 @@ test "a file is listed as a rescued save only if calflow could have made it, and
     is_table = each(false, true)
     file = "{place}{original}.rescued-{number}"
     write_file("cal/{file}", table_text("1,2,3"))
-    if is_table { write_file("cal/calflow.csv", "{listing}{file},base.csv,\n") }
+    if is_table {
+      write_file("cal/calflow.csv", "{family_listing}{file},base.csv,\n")
+    }
+
     sync()
 
     is_rescued = original != "" and number is "1" | "12" and not is_table

@@ -1,9 +1,11 @@
 // Runs generated edits through the whole program, and through a plain model of the spec.
 import server/scenarios { run_command }
-import ./family { Member, review_rows, save, sync, values_in, with_family }
+import ./helpers { family, review_rows, save, sync, values_in, with_family }
 
 with scenarios
 
+// A place in the family, in which each table is a variant of the one before it.
+type Level = Int where 0 <= it <= 2
 type Column = Int where 0 <= it <= 2
 
 // With so few values, edits often match the parent or undo each other. The largest makes a step.
@@ -13,30 +15,27 @@ table Setting | number: Int {
   spike       | 52
 }
 
-data Edit { member: Member, column: Column, setting: Setting }
+data Edit { level: Level, column: Column, setting: Setting }
 type Edits = List<Edit> where it.size <= 4
 
 // `saves` is all that's saved between two passes.
-type Step = saves(Edits) | keep(Member, Column) | inherit(Member, Column)
+type Step = saves(Edits) | keep(Level, Column) | inherit(Level, Column)
 type Steps = List<Step> where it.size <= 8
 
 // `base` is none unless the cell is an override. `replaced` has what the watcher overwrote.
 data ModelCell { number: Int, base: Int? = none, replaced: List<Int> = [] }
 
-// Each table is a variant of the one before it.
 data Model { tables: List<List<ModelCell>> }
 
 fn Model.save_edits(edit self, edits: [Edit]) {
   var numbers = @tables.map(cells => cells.map(cell => cell.number))
-  for change in edits {
-    numbers[Int(change.member)][change.column] = change.setting.number
-  }
+  for change in edits { numbers[change.level][change.column] = change.setting.number }
 
-  for member in Member.all {
-    save(member, numbers[Int(member)].map(number => "{number}").join(","))
-    for column, number in numbers[Int(member)] {
-      above = @tables[max(Int(member) - 1, 0)][column].number
-      edit cell = @tables[Int(member)][column]
+  for level, member in family {
+    save(member, numbers[level].map(number => "{number}").join(","))
+    for column, number in numbers[level] {
+      above = @tables[max(level - 1, 0)][column].number
+      edit cell = @tables[level][column]
       if number != cell.number and member != :base and cell.base is none {
         if cell.replaced.has(number) and number == above { continue }  // It's left to `flow_into`.
         cell.base = if cell.replaced.has(number) { number } else { cell.number }
@@ -45,7 +44,7 @@ fn Model.save_edits(edit self, edits: [Edit]) {
       cell.number = number
     }
 
-    if member != :base { @flow_into(Int(member)) }
+    if member != :base { @flow_into(level) }
   }
 }
 
@@ -60,14 +59,14 @@ fn Model.flow_into(edit self, level: Int) {
   }
 }
 
-fn Model.decide(edit self, command: Str, member: Member, column: Column) {
-  name = member.path.trim_prefix("cal/")
+fn Model.decide(edit self, command: Str, level: Level, column: Column) {
+  name = family[level].file
   result = run_command("{command} cal {name} {speed(column)} 20")
-  cell = @tables[Int(member)][column]
+  cell = @tables[level][column]
   expect result.exit_code == if cell.base is none { 1 } else { 0 }
   if cell.base is none { return }
-  base = if command == "keep" { some(@tables[Int(member) - 1][column].number) } else { none }
-  @tables[Int(member)][column] = ModelCell { number: cell.number, base }
+  base = if command == "keep" { some(@tables[level - 1][column].number) } else { none }
+  @tables[level][column] = ModelCell { number: cell.number, base }
 }
 
 fn speed(column: Int) -> Int { (column + 1) * 1000 }
@@ -75,7 +74,7 @@ fn speed(column: Int) -> Int { (column + 1) * 1000 }
 fn Model.review(self) -> List<Text> {
   var rows = List<Text>()
   for level, cells in @tables {
-    name = Member.all[level].path.trim_prefix("cal/")
+    name = family[level].file
     for column, cell in cells {
       was = cell.base else continue
       now = @tables[level - 1][column].number
@@ -105,14 +104,14 @@ test "the tables and the review list match a plain model" (steps: Steps) {
           model.save_edits(edits)
           sync()
         }
-        :keep(member, column) => model.decide("keep", member, column)
-        :inherit(member, column) => model.decide("inherit", member, column)
+        :keep(level, column) => model.decide("keep", level, column)
+        :inherit(level, column) => model.decide("inherit", level, column)
       }
 
       for level in 1..3 { model.flow_into(level) }
       expect review_rows() == model.review()
-      for member in Member.all {
-        expect values_in(member) == model.tables[Int(member)].map(cell => "{cell.number}").join(",")
+      for level, member in family {
+        expect values_in(member) == model.tables[level].map(cell => "{cell.number}").join(",")
       }
     }
   })

@@ -2,8 +2,7 @@
 // their files keeps their runs apart.
 import tasks
 import server/scenarios { check_concurrent, main_host, read_file, run_command, write_file }
-import ./family { sync }
-import ./fleet { expect_no_new_override, in_folder, table_text, with_update_due }
+import ./helpers { expect_no_new_override, in_folder, sync, table_text, with_update_due }
 
 with scenarios
 

@@ -4,48 +4,17 @@ import io
 import sim
 import unix { FakeProcess }
 import server/scenarios { main_host, read_file, run_command }
-import ./family { review_rows, sync }
-import ./fleet {
-  Member, all_values, in_folder, open_editor, save, set_mode, table_text, values_in, with_fleet,
+import ./helpers {
+  Member, all_values, in_folder, open_editor, review_rows, save, set_mode, sync, table_text,
+  values_in,
 }
 import ./store { draft_file }
+import ./users { User, run_as, with_owners }
 
 with scenarios, Process = FakeProcess {}
 
-pub table User | id: Int {
-  root         | 0
-  ann          | 1000
-  bob          | 1001
-}
-
-fn run_as(user: User) {
-  Process.own_user = user.id
-  main_host().edit_disk(disk => disk.user = user.id)
-}
-
 fn owner_of(member: Member) -> Int? {
   in_folder(folder => file_details.metadata_in(folder, member.file))?.user
-}
-
-// Only root can give a file away.
-pub fn set_owner(member: Member, owner: User) {
-  runner = main_host().edit_disk(disk => replace(edit disk.user, User.root.id))
-  in_folder(folder => file_details.set_metadata(folder, member.file, user: owner.id))
-  main_host().edit_disk(disk => disk.user = runner)
-}
-
-// Anyone may write to the tables. sport is `owner`'s, and the others are `runner`'s, who runs
-// calflow.
-pub fn with_owners(runner: User, owner: User, scene: fn()) {
-  with_fleet(() => {
-    for member in Member.all {
-      set_mode(member, 0o666)
-      set_owner(member, if member == :sport { owner } else { runner })
-    }
-
-    run_as(runner)
-    scene()
-  })
 }
 
 const held_row = "cars/sport.csv,held,,,its update waits because it belongs to another user"

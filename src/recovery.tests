@@ -3,10 +3,9 @@ import file_details
 import io
 import sim
 import server/scenarios { main_host, read_file, remove_file, run_command, write_file }
-import ./family { review_rows, sync }
-import ./fleet {
-  Member, all_values, expect_no_new_override, in_folder, listing, open_editor, save, set_mode,
-  table_text, values_in, with_update_due,
+import ./helpers {
+  Member, expect_no_new_override, fleet_listing, in_folder, open_editor, review_rows, save,
+  set_mode, sync, table_text, values_in, with_update_due,
 }
 import ./store { draft_file }
 
@@ -46,7 +45,7 @@ test "after a crash, the tables can be unlisted for a while, or the manifest bro
     (text, exit_code) = each(("table,parent,max_step\n", 0), ("nonsense", 1))
     write_file("cal/calflow.csv", text)
     sync(exit_code)
-    write_file("cal/calflow.csv", listing)
+    write_file("cal/calflow.csv", fleet_listing)
   })
 }
 
@@ -125,12 +124,15 @@ test "after a crash, whatever access is denied around a table, the others carry 
     (name, mode) = each(("cars/sport.csv", 0), (draft_file("cars/sport.csv"), 0), ("cars", 0o555))
     chmod(name, mode)
 
-    write_file("cal/calflow.csv", listing.replace("track.csv,cars/sport.csv", "track.csv,base.csv"))
+    write_file(
+      "cal/calflow.csv",
+      fleet_listing.replace("track.csv,cars/sport.csv", "track.csv,base.csv"),
+    )
     exit_code = run_command("sync cal").exit_code
     expect values_in(:track) == "4,5,6/7,8,0"
     expect exit_code == if review_rows().any(row => row.contains(",held,")) { 3 } else { 0 }
 
-    write_file("cal/calflow.csv", listing)
+    write_file("cal/calflow.csv", fleet_listing)
     chmod(name, 0o755)
     expect_no_new_override()
   })
@@ -174,11 +176,14 @@ test "after a crash, a subfolder can be away for a while" {
     }
 
     // Another table is updated meanwhile, with an intent of its own.
-    write_file("cal/calflow.csv", listing.replace("track.csv,cars/sport.csv", "track.csv,base.csv"))
+    write_file(
+      "cal/calflow.csv",
+      fleet_listing.replace("track.csv,cars/sport.csv", "track.csv,base.csv"),
+    )
     sync(exit_code: 3)
     expect values_in(:track) == "4,5,6/7,8,0"
 
-    write_file("cal/calflow.csv", listing)
+    write_file("cal/calflow.csv", fleet_listing)
     in_folder(folder => folder.remove("cars"))
     move("aside", "cars")
   })

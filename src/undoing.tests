@@ -1,9 +1,10 @@
 // Tables that are put back as they were, as from version control.
 import unix { FakeProcess }
 import server/scenarios
-import ./family { Member, all_values, review_rows, save, sync, with_family }
-import ./fleet
-import ./owners { set_owner, with_owners }
+import ./helpers {
+  Member, all_values, family, review_rows, save, set_mode, sync, values_in, with_family,
+}
+import ./users { set_owner, with_owners }
 
 with scenarios, Process = FakeProcess {}
 
@@ -18,7 +19,7 @@ fn after_a_change(scene: fn()) {
 
 test "a change that's undone in the base, and in any of its variants, leaves them all following" {
   after_a_change(() => {
-    for member in Member.all {
+    for member in family {
       if member == :base or each(true, false) { save(member, "1,2,3") }
     }
 
@@ -47,17 +48,17 @@ test "a variant that's put back in an earlier pass than its parent has an overri
 test "an undo counts while the table's update waits, and a stale value beside it isn't one" {
   is_foreign = each(true, false)
   with_owners(:ann, :ann, () => {
-    fleet.save(:base, "1,21,31/4,5,6")
+    save(:base, "1,21,31/4,5,6")
     sync()
-    fleet.save(:base, "7,2,31/4,5,6")
-    fleet.save(:sport, "1,2,3/4,5,6")
-    if is_foreign { set_owner(:sport, :bob) } else { fleet.set_mode(:sport, 0o444) }
+    save(:base, "7,2,31/4,5,6")
+    save(:sport, "1,2,3/4,5,6")
+    if is_foreign { set_owner(:sport, :bob) } else { set_mode(:sport, 0o444) }
     sync(exit_code: 3)
 
-    if is_foreign { set_owner(:sport, :ann) } else { fleet.set_mode(:sport, 0o644) }
-    fleet.save(:base, "7,22,32/4,5,6")
+    if is_foreign { set_owner(:sport, :ann) } else { set_mode(:sport, 0o644) }
+    save(:base, "7,22,32/4,5,6")
     sync()
-    expect fleet.values_in(:sport) == "7,22,3/4,5,6"
+    expect values_in(:sport) == "7,22,3/4,5,6"
   })
 }
 
@@ -69,7 +70,7 @@ test "an undo is recognized for up to 16 updates of the cell" {
       sync()
     }
 
-    for member in Member.all { save(member, "1,2,3") }
+    for member in family { save(member, "1,2,3") }
     sync()
     save(:base, "1,40,3")
     sync()

@@ -6,7 +6,7 @@ import server/scenarios {
   HostProcess, becomes_true, main_host, run_command, set_disk_fault, start_command, wait,
   write_file,
 }
-import ./family { all_values, listing, review_rows, save, sync, with_family }
+import ./helpers { all_values, family_listing, review_rows, save, with_family }
 
 with scenarios
 
@@ -56,7 +56,7 @@ test "the watcher outlasts a broken manifest, and complains once" {
     save(:base, "4,5,6")
     wait(2m)
     expect watcher.stderr().count("calflow.csv: ") == 1 and values_are_held()
-    write_file("cal/calflow.csv", listing)
+    write_file("cal/calflow.csv", family_listing)
     expect soon("4,5,6 | 4,5,6 | 4,5,6")
   })
 }

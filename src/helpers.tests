@@ -1,0 +1,130 @@
+// What the tests that run the whole program share. They run it on the folder cal/, which has one
+// of two sets of tables:
+//
+// - The family is base, its variant sport, and sport's variant track. Each has one load.
+// - The fleet is for what such a chain can't show. It also has eco, a variant of base in sport's
+//   subfolder, and each table has two loads.
+//
+// A table's values are written with a slash between its rows, as in 1,2,3/4,5,6.
+import csv
+import file_details
+import io
+import server/scenarios { read_file, run_command, write_file }
+import ./main
+
+pub table Member | file: Str {
+  base           | "base.csv"
+  sport          | "cars/sport.csv"
+  eco            | "cars/eco.csv"
+  track          | "track.csv"
+}
+
+pub fn Member.path(self) -> Text { "cal/{@file}" }
+
+pub const family: List<Member> = [:base, :sport, :track]
+
+pub const family_listing = """
+  table,parent,max_step
+  base.csv,,50
+  cars/sport.csv,base.csv,
+  track.csv,cars/sport.csv,
+
+  """
+
+pub const fleet_listing = """
+  table,parent,max_step
+  base.csv,,50
+  cars/sport.csv,base.csv,
+  cars/eco.csv,base.csv,
+  track.csv,cars/sport.csv,
+
+  """
+
+// The folder has only its calflow.csv, and calflow hasn't run.
+pub fn with_listing(listing: Str, scene: fn()) {
+  scenarios.run(main.main, autostart: false, () => {
+    write_file("cal/calflow.csv", listing)
+    scene()
+  })
+}
+
+// Every table starts as 1,2,3, and calflow has seen them.
+pub fn with_family(scene: fn()) {
+  with_listing(family_listing, () => {
+    for member in family { save(member, "1,2,3") }
+    sync()
+    scene()
+  })
+}
+
+// Every table starts as 1,2,3/4,5,6, and calflow has seen them.
+pub fn with_fleet(scene: fn()) {
+  with_listing(fleet_listing, () => {
+    for member in Member.all { save(member, "1,2,3/4,5,6") }
+    sync()
+    scene()
+  })
+}
+
+// In the fleet, sport has tuned its second cell, and an edit of the whole base is waiting to flow
+// down.
+pub fn with_update_due(scene: fn()) {
+  with_fleet(() => {
+    save(:sport, "1,9,3/4,5,6")
+    sync()
+    save(:base, "4,5,6/7,8,0")
+    in_folder(folder => folder.sync_tree())
+    scene()
+  })
+}
+
+// After `with_update_due`, a write that had become an override would miss this edit of the base.
+pub fn expect_no_new_override() {
+  save(:base, "7,8,0/1,2,3")
+  sync()
+  expect all_values() == "7,8,0/1,2,3 | 7,9,0/1,2,3 | 7,8,0/1,2,3 | 7,9,0/1,2,3"
+  expect review_rows()
+    == ["cars/sport.csv,base moved,2000,20,kept 9 while the base went from 2 to 8"]
+}
+
+const heading = "load/rpm,1000,2000,3000\n20,"
+const second_load = "\n80,"
+
+pub fn table_text(values: Str) -> Text { "{heading}{values.replace("/", second_load)}\n" }
+
+pub fn save(member: Member, values: Str) { write_file(member.path(), table_text(values)) }
+
+pub fn values_in(member: Member) -> Text {
+  (read_file(member.path()) else "missing").trim_prefix(heading).trim().replace(second_load, "/")
+}
+
+// The values of each member that the folder has.
+pub fn all_values() -> Text {
+  present = Member.all.filter(member => read_file(member.path()) is not none)
+  present.map(member => values_in(member)).join(" | ")
+}
+
+// Does something in the folder, as one of its users.
+pub fn in_folder<T: Owned>(action: fn(io.Folder) -> T fails io.Error) -> T {
+  action(io.Folder.open_to_edit("cal")) catch e { panic("{e}") }
+}
+
+pub fn set_mode(member: Member, mode: Int) {
+  folder: Path = "cal"
+  path = folder.inside(member.file) else panic("it's in the folder")
+  file_details.chmod(path, mode) catch e { panic("{e}") }
+}
+
+// An editor has the table open for writing until the result is dropped.
+pub fn open_editor(member: Member) -> io.File {
+  in_folder(folder => folder.open_to_write(member.file))
+}
+
+pub fn sync(exit_code: Int = 0) { expect run_command("sync cal").exit_code == exit_code }
+
+// The review list's rows, without its header and without the quotes that its writer may add.
+pub fn review_rows() -> List<Text> {
+  text = read_file("cal/calflow-review.csv") else panic("every pass leaves a review list")
+  rows = csv.rows(text, ',') catch e { panic("{e}") }
+  rows[1..].map(cells => cells.join(","))
+}
