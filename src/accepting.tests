@@ -2,10 +2,10 @@
 import codec
 import sha256
 import tasks
-import server/scenarios { CommandResult, power_loss, remove_file, run_command, write_file }
+import server/scenarios { power_loss, remove_file, run_command, write_file }
 import ./helpers {
-  Member, all_values, fleet_listing, in_folder, open_editor, review_rows, save, set_mode, sync,
-  values_in, with_fleet,
+  Member, all_values, fleet_listing, in_folder, open_editor, refusal, review_rows, save, set_mode,
+  sync, values_in, with_fleet,
 }
 
 with scenarios
@@ -32,10 +32,6 @@ fn listed(member: Member) -> Text {
 }
 
 fn state_file(member: Member) -> Text { ".calflow/{codec.hex(sha256.sha256(member.file))}" }
-
-fn refusal(reason: Str) -> CommandResult {
-  CommandResult { exit_code: 1, stderr: "calflow: {reason}\n" }
-}
 
 test "accept takes each step with a cell in the block off the list, and changes no cell" {
   with_fleet(() => {

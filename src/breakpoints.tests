@@ -2,85 +2,71 @@
 import codec
 import sha256
 import server/scenarios { read_file, remove_file, run_command, write_file }
-import ./helpers { in_folder, review_rows, sync }
-import ./main
-
-with scenarios
-
-const listing = "table,parent,max_step\nbase.csv,,50\nsport.csv,base.csv,\ntrack.csv,sport.csv,\n"
-
-// `text` is the speeds and then each load's row, with slashes between them.
-fn table_text(text: Str) -> Text { "load/rpm,{text.replace("/", "\n")}\n" }
-
-fn save(name: Str, text: Str) { write_file("cal/{name}.csv", table_text(text)) }
-
-fn output_of(command: Str) -> Text {
-  result = run_command(command)
-  expect result.exit_code == 0
-  result.stdout
+import ./helpers {
+  Member, expect_output, family, family_listing, in_folder, review_rows, save, sync, table_text,
+  to_review, with_listing,
 }
 
-const two_items = "2 items to review in calflow-review.csv\n"
+with scenarios
 
 // sport's 13 was listed at speed 2000. That has become 2100, in the save that took the base's 9
 // to 7.
 fn after_respacing(scene: fn()) {
-  scenarios.run(main.main, autostart: false, () => {
-    write_file("cal/calflow.csv", listing)
-    save("base", "1000,2000/20,10,12/80,8,9")
-    for name in ["sport", "track"] { save(name, "1000,2000/20,10,13/80,8,9") }
-    expect output_of("sync cal") == "nothing to review\n"
-    save("base", "1000,2000/20,10,11/80,8,9")
-    expect output_of("sync cal") == "1 item to review in calflow-review.csv\n"
+  with_listing(family_listing, () => {
+    save(:base, "10,12/8,9", speeds: "1000,2000")
+    for member in [Member.sport, :track] { save(member, "10,13/8,9", speeds: "1000,2000") }
+    expect_output("sync cal", [to_review(0)])
+    save(:base, "10,11/8,9", speeds: "1000,2000")
+    expect_output("sync cal", [to_review(1)])
 
-    save("base", "1000,2100/20,10,11/80,8,7")
-    for name in ["sport", "track"] { save(name, "1000,2100/20,10,13/80,8,9") }
+    save(:base, "10,11/8,7", speeds: "1000,2100")
+    for member in [Member.sport, :track] { save(member, "10,13/8,9", speeds: "1000,2100") }
     scene()
   })
 }
 
-fn new_override(name: Str, load: Int, tuned: Int, base: Int) -> Text {
+fn new_override(member: Member, load: Int, tuned: Int, base: Int) -> Text {
   detail = "kept {tuned} at a new breakpoint where the base has {base}"
-  "{name}.csv,new override,2100,{load},{detail}"
+  "{member.file},new override,2100,{load},{detail}"
 }
 
 test "an override at a new breakpoint is listed until it's decided about" {
   after_respacing(() => {
-    expect output_of("sync cal") == two_items
+    expect_output("sync cal", [to_review(2)])
     expect review_rows() == [
-      "sport.csv,new override,2100,20,kept 13 at a new breakpoint where the base has 11",
-      "sport.csv,new override,2100,80,kept 9 at a new breakpoint where the base has 7",
+      "cars/sport.csv,new override,2100,20,kept 13 at a new breakpoint where the base has 11",
+      "cars/sport.csv,new override,2100,80,kept 9 at a new breakpoint where the base has 7",
     ]
 
-    save("base", "1000,2100/20,10,13/80,8,7")
-    save("sport", "1000,2100/20,10,13/80,8,6")
-    expect output_of("sync cal") == two_items
-    expect review_rows() == [new_override("sport", 20, 13, 13), new_override("sport", 80, 6, 7)]
+    save(:base, "10,13/8,7", speeds: "1000,2100")
+    save(:sport, "10,13/8,6", speeds: "1000,2100")
+    expect_output("sync cal", [to_review(2)])
+    expect review_rows() == [new_override(:sport, 20, 13, 13), new_override(:sport, 80, 6, 7)]
 
-    expect output_of("keep cal sport.csv 2100 20").lines() == [
-      "sport.csv keeps 13 at speed 2100 and load 20, where base.csv has 13",
-      "1 item to review in calflow-review.csv",
-    ]
-    expect output_of("inherit cal sport.csv 2100 80").lines() == [
-      "sport.csv gives up 6 at speed 2100 and load 80, and inherits 7 from base.csv",
-      "nothing to review",
-    ]
-    expect read_file("cal/track.csv") == table_text("1000,2100/20,10,13/80,8,7")
+    expect_output("keep cal cars/sport.csv 2100 20", [
+      "cars/sport.csv keeps 13 at speed 2100 and load 20, where base.csv has 13",
+      to_review(1),
+    ])
+    expect_output("inherit cal cars/sport.csv 2100 80", [
+      "cars/sport.csv gives up 6 at speed 2100 and load 80, and inherits 7 from base.csv",
+      to_review(0),
+    ])
+    expect read_file("cal/track.csv") == table_text("10,13/8,7", speeds: "1000,2100")
 
-    save("base", "1000,2100/20,10,14/50,9,10/80,8,7")
-    save("sport", "1000,2100/20,10,13/50,9,10/80,8,7")
-    save("track", "1000,2100/20,10,13/50,9,12/80,8,7")
-    expect output_of("sync cal") == two_items
+    save(:base, "10,14/9,10/8,7", speeds: "1000,2100", loads: "20,50,80")
+    save(:sport, "10,13/9,10/8,7", speeds: "1000,2100", loads: "20,50,80")
+    save(:track, "10,13/9,12/8,7", speeds: "1000,2100", loads: "20,50,80")
+    expect_output("sync cal", [to_review(2)])
     rows = [
-      "sport.csv,base moved,2100,20,kept 13 while the base went from 13 to 14",
-      new_override("track", 50, 12, 10),
+      "cars/sport.csv,base moved,2100,20,kept 13 while the base went from 13 to 14",
+      new_override(:track, 50, 12, 10),
     ]
     expect review_rows() == rows
 
     // A newly listed variant's overrides aren't listed.
-    write_file("cal/calflow.csv", "{listing}eco.csv,base.csv,\n")
-    save("eco", "1000,2100/20,9,14/50,9,8/80,8,7")
-    expect output_of("sync cal") == two_items
+    write_file("cal/calflow.csv", "{family_listing}cars/eco.csv,base.csv,\n")
+    save(:eco, "9,14/9,8/8,7", speeds: "1000,2100", loads: "20,50,80")
+    expect_output("sync cal", [to_review(2)])
     expect review_rows() == rows
   })
 }
@@ -88,45 +74,54 @@ test "an override at a new breakpoint is listed until it's decided about" {
 test "a new override outlasts a hold, and goes with its breakpoint" {
   after_respacing(() => {
     sync()
-    if each(true, false) { remove_file("cal/base.csv") } else { save("base", "1000/20,10/80,8") }
+    if each(true, false) {
+      remove_file("cal/base.csv")
+    } else {
+      save(:base, "10/8", speeds: "1000")
+    }
+
     sync(exit_code: 3)
 
-    save("base", "1000,2100/20,10,13/80,8,9")
+    save(:base, "10,13/8,9", speeds: "1000,2100")
     sync()
-    expect review_rows() == [new_override("sport", 20, 13, 13), new_override("sport", 80, 9, 9)]
+    expect review_rows() == [new_override(:sport, 20, 13, 13), new_override(:sport, 80, 9, 9)]
 
-    for name in ["base", "sport", "track"] { save(name, "1000,2100/80,8,9") }
+    for member in family { save(member, "8,9", speeds: "1000,2100", loads: "80") }
     sync()
-    expect review_rows() == [new_override("sport", 80, 9, 9)]
+    expect review_rows() == [new_override(:sport, 80, 9, 9)]
   })
 }
 
 test "whatever fails, a new override is listed, even beside a cell that's updated" {
   after_respacing(() => {
-    save("base", "1000,2100/20,12,11/80,8,7")
+    save(:base, "12,11/8,7", speeds: "1000,2100")
     in_folder(folder => folder.sync_tree())
     _ = simulate(() => run_command("sync cal"))
 
     sync()
-    expect review_rows() == [new_override("sport", 20, 13, 11), new_override("sport", 80, 9, 7)]
-    expect read_file("cal/track.csv") == table_text("1000,2100/20,12,13/80,8,9")
+    expect review_rows() == [new_override(:sport, 20, 13, 11), new_override(:sport, 80, 9, 7)]
+    expect read_file("cal/track.csv") == table_text("12,13/8,9", speeds: "1000,2100")
   })
 }
 
 // sport's 14 is tuned, and its 13 is listed. Then 2000 becomes 3000, and 3000 becomes 4000.
 fn after_shifting_the_speeds(scene: fn()) {
-  scenarios.run(main.main, autostart: false, () => {
-    write_file("cal/calflow.csv", listing)
-    tuned = "20,10,14,14/50,10,12,14/80,10,13,11"
-    save("base", "1000,2000,3000/20,10,12,14/50,10,12,14/80,10,12,11")
-    for name in ["sport", "track"] { save(name, "1000,2000,3000/{tuned}") }
-    expect output_of("sync cal") == "nothing to review\n"
-    save("base", "1000,2000,3000/20,10,12,14/50,10,12,14/80,10,11,11")
-    expect output_of("sync cal") == "1 item to review in calflow-review.csv\n"
+  with_listing(family_listing, () => {
+    save(:base, "10,12,14/10,12,14/10,12,11", loads: "20,50,80")
+    for member in [Member.sport, :track] {
+      save(member, "10,14,14/10,12,14/10,13,11", loads: "20,50,80")
+    }
 
-    save("base", "1000,3000,4000/20,10,12,14/50,10,12,14/80,10,11,11")
-    for name in ["sport", "track"] { save(name, "1000,3000,4000/{tuned}") }
-    expect output_of("sync cal") == two_items
+    expect_output("sync cal", [to_review(0)])
+    save(:base, "10,12,14/10,12,14/10,11,11", loads: "20,50,80")
+    expect_output("sync cal", [to_review(1)])
+
+    save(:base, "10,12,14/10,12,14/10,11,11", speeds: "1000,3000,4000", loads: "20,50,80")
+    for member in [Member.sport, :track] {
+      save(member, "10,14,14/10,12,14/10,13,11", speeds: "1000,3000,4000", loads: "20,50,80")
+    }
+
+    expect_output("sync cal", [to_review(2)])
     scene()
   })
 }
@@ -134,41 +129,45 @@ fn after_shifting_the_speeds(scene: fn()) {
 test "respacing onto a speed that the table had keeps tuned cells, and the rest go on following" {
   after_shifting_the_speeds(() => {
     expect review_rows() == [
-      "sport.csv,new override,3000,20,kept 14 at a new breakpoint where the base has 12",
-      "sport.csv,new override,3000,80,kept 13 at a new breakpoint where the base has 11",
+      "cars/sport.csv,new override,3000,20,kept 14 at a new breakpoint where the base has 12",
+      "cars/sport.csv,new override,3000,80,kept 13 at a new breakpoint where the base has 11",
     ]
 
-    save("base", "1000,3000,4000/20,10,12,15/50,10,13,14/80,10,11,11")
-    expect output_of("keep cal sport.csv all all").lines() == [
-      "sport.csv keeps 14 at speed 3000 and load 20, where base.csv has 12",
-      "sport.csv keeps 13 at speed 3000 and load 80, where base.csv has 11",
-      "nothing to review",
-    ]
+    save(:base, "10,12,15/10,13,14/10,11,11", speeds: "1000,3000,4000", loads: "20,50,80")
+    expect_output("keep cal cars/sport.csv all all", [
+      "cars/sport.csv keeps 14 at speed 3000 and load 20, where base.csv has 12",
+      "cars/sport.csv keeps 13 at speed 3000 and load 80, where base.csv has 11",
+      to_review(0),
+    ])
     expect read_file("cal/track.csv")
-      == table_text("1000,3000,4000/20,10,14,15/50,10,13,14/80,10,13,11")
+      == table_text("10,14,15/10,13,14/10,13,11", speeds: "1000,3000,4000", loads: "20,50,80")
   })
 }
 
 test "after respacing, a change can be undone in every table, and a load dropped and another added" {
   after_shifting_the_speeds(() => {
-    save("base", "1000,3000,4000/20,10,12,15/50,10,12,14/80,10,11,11")
-    expect output_of("keep cal sport.csv all all").ends_with("nothing to review\n")
+    save(:base, "10,12,15/10,12,14/10,11,11", speeds: "1000,3000,4000", loads: "20,50,80")
+    expect_output("keep cal cars/sport.csv all all", [
+      "cars/sport.csv keeps 14 at speed 3000 and load 20, where base.csv has 12",
+      "cars/sport.csv keeps 13 at speed 3000 and load 80, where base.csv has 11",
+      to_review(0),
+    ])
 
-    save("base", "1000,3000,4000/20,10,12,14/50,10,12,14/80,10,11,11")
-    save("sport", "1000,3000,4000/20,10,14,14/50,10,12,14/80,10,13,11")
-    save("track", "1000,3000,4000/20,11,14,14/50,10,12,14/80,10,13,11")
-    expect output_of("keep cal track.csv all all").lines() == [
-      "track.csv keeps 11 at speed 1000 and load 20, where sport.csv has 10",
-      "nothing to review",
-    ]
+    save(:base, "10,12,14/10,12,14/10,11,11", speeds: "1000,3000,4000", loads: "20,50,80")
+    save(:sport, "10,14,14/10,12,14/10,13,11", speeds: "1000,3000,4000", loads: "20,50,80")
+    save(:track, "11,14,14/10,12,14/10,13,11", speeds: "1000,3000,4000", loads: "20,50,80")
+    expect_output("keep cal track.csv all all", [
+      "track.csv keeps 11 at speed 1000 and load 20, where cars/sport.csv has 10",
+      to_review(0),
+    ])
 
-    save("base", "1000,3000,4000/20,10,12,16/80,9,11,11/110,8,8,8")
-    save("sport", "1000,3000,4000/20,10,14,14/80,10,13,11/110,8,8,8")
-    save("track", "1000,3000,4000/20,11,14,14/80,10,13,11/110,8,8,8")
-    expect output_of("inherit cal sport.csv 1000 all").lines() == [
-      "sport.csv gives up 10 at speed 1000 and load 80, and inherits 9 from base.csv",
-      "nothing to review",
-    ]
+    save(:base, "10,12,16/9,11,11/8,8,8", speeds: "1000,3000,4000", loads: "20,80,110")
+    save(:sport, "10,14,14/10,13,11/8,8,8", speeds: "1000,3000,4000", loads: "20,80,110")
+    save(:track, "11,14,14/10,13,11/8,8,8", speeds: "1000,3000,4000", loads: "20,80,110")
+    expect_output("inherit cal cars/sport.csv 1000 all", [
+      "cars/sport.csv gives up 10 at speed 1000 and load 80, and inherits 9 from base.csv",
+      to_review(0),
+    ])
   })
 }
 
@@ -178,14 +177,14 @@ const older_record = "81fc01828e4baf9982339dfcba63443130303044323030304433303030
   + "a30230439491c1d4c96141314134c1234341324139c1234341334138"
 
 test "an older build's record keeps its overrides and review items, and gains none" {
-  scenarios.run(main.main, autostart: false, () => {
-    write_file("cal/calflow.csv", listing)
+  with_listing(family_listing, () => {
     record = codec.from_hex(older_record) else panic("that's hex")
-    write_file("cal/.calflow/{codec.hex(sha256.sha256("sport.csv"))}", record)
-    save("base", "1000,2000,3000/20,6,5,3")
-    for name in ["sport", "track"] { save(name, "1000,2000,3000/20,4,9,8") }
+    write_file("cal/.calflow/{codec.hex(sha256.sha256("cars/sport.csv"))}", record)
+    save(:base, "6,5,3")
+    for member in [Member.sport, :track] { save(member, "4,9,8") }
     sync()
-    expect read_file("cal/sport.csv") == table_text("1000,2000,3000/20,6,9,8")
-    expect review_rows() == ["sport.csv,base moved,2000,20,kept 9 while the base went from 2 to 5"]
+    expect read_file("cal/cars/sport.csv") == table_text("6,9,8")
+    expect review_rows()
+      == ["cars/sport.csv,base moved,2000,20,kept 9 while the base went from 2 to 5"]
   })
 }

@@ -1,7 +1,9 @@
 // Tables that have a ceiling.
 import server/scenarios { CommandResult, read_file, run_command, write_file }
-import ./helpers { all_values, in_folder, review_rows, save, sync, values_in, with_family }
-import ./main
+import ./helpers {
+  all_values, expect_output, in_folder, refusal, review_rows, save, sync, table_text, to_review,
+  values_in, with_family, with_listing,
+}
 
 with scenarios
 
@@ -27,10 +29,8 @@ test "a base's cells above its ceiling are listed after its steps, and flow down
 
     expect run_command("accept cal base.csv all all").exit_code == 0
     expect review_rows() == over
-    expect run_command("accept cal base.csv all all") == CommandResult {
-      exit_code: 1,
-      stderr: "calflow: base.csv has no listed step at speed all and load all\n",
-    }
+    expect run_command("accept cal base.csv all all")
+      == refusal("base.csv has no listed step at speed all and load all")
   })
 }
 
@@ -39,23 +39,19 @@ test "nothing is updated while a ceiling isn't a number" {
     set_ceilings(track: "high")
     save(:base, "4,5,6")
     problem = "calflow.csv: the ceiling of track.csv isn't a number"
-    expect run_command("sync cal") == CommandResult { exit_code: 1, stderr: "calflow: {problem}\n" }
+    expect run_command("sync cal") == refusal(problem)
     expect all_values() == "4,5,6 | 1,2,3 | 1,2,3"
     expect review_rows() == ["calflow.csv,held,,,no table is updated: {problem}"]
   })
 }
 
 test "a misspelled heading doesn't turn the ceilings off unnoticed" {
-  scenarios.run(main.main, autostart: false, () => {
-    heading = each("Ceiling", "celing", "")
-    rows = "base.csv,,50,\ncity.csv,base.csv,,30\n"
-    write_file("cal/calflow.csv", "table,parent,max_step,{heading}\n{rows}")
-    for name in ["base", "city"] {
-      write_file("cal/{name}.csv", "load/rpm,1000,2000,3000\n20,20,28,34\n")
-    }
+  heading = each("Ceiling", "celing", "")
+  with_listing("table,parent,max_step,{heading}\nbase.csv,,50,\ncity.csv,base.csv,,30\n", () => {
+    for name in ["base", "city"] { write_file("cal/{name}.csv", table_text("20,28,34")) }
 
     problem = "calflow.csv: column 4 has a number, but no column is headed ceiling"
-    expect run_command("sync cal") == CommandResult { exit_code: 1, stderr: "calflow: {problem}\n" }
+    expect run_command("sync cal") == refusal(problem)
     expect review_rows() == ["calflow.csv,held,,,no table is updated: {problem}"]
 
     write_file(
@@ -68,7 +64,7 @@ test "a misspelled heading doesn't turn the ceilings off unnoticed" {
 
         """,
     )
-    write_file("cal/a_van.csv", "load/rpm,1000,2000,3000\n20,20,28,25\n")
+    write_file("cal/a_van.csv", table_text("20,28,25"))
     expect run_command("keep cal a_van.csv all all").stdout.lines() == [
       "a_van.csv keeps 25 at speed 3000 and load 20, where city.csv has 30",
       "nothing to review",
@@ -170,14 +166,6 @@ test "whatever fails, a lowered cell doesn't become an override" {
   })
 }
 
-fn expect_output(command: Str, lines: [Str]) {
-  result = run_command(command)
-  expect result.stdout.lines() == lines and result.exit_code == 0
-}
-
-const nothing = "nothing to review"
-const one_item = "1 item to review in calflow-review.csv"
-
 test "keep leaves an override above the ceiling on the list, and inherit lowers it" {
   with_family(() => {
     save(:sport, "1,35,3")
@@ -186,79 +174,72 @@ test "keep leaves an override above the ceiling on the list, and inherit lowers 
     save(:base, "1,40,3")
     expect_output("keep cal cars/sport.csv all all", [
       "cars/sport.csv keeps 35 at speed 2000 and load 20, where base.csv has 40",
-      one_item,
+      to_review(1),
     ])
     expect review_rows() == ["cars/sport.csv,over ceiling,2000,20,35 is more than 30"]
 
     expect_output("inherit cal cars/sport.csv all all", [
       "cars/sport.csv gives up 35 at speed 2000 and load 20, and inherits 30 from base.csv",
-      nothing,
+      to_review(0),
     ])
     expect all_values() == "1,40,3 | 1,30,3 | 1,30,3"
   })
 }
 
-fn list_city(base: Str, city: Str) {
+fn city_listing(base: Str, city: Str) -> Text {
   rows = "base.csv,,50,{base}\ncity.csv,base.csv,,{city}\nvan.csv,city.csv,,\n"
-  write_file("cal/calflow.csv", "table,parent,max_step,ceiling\n{rows}")
+  "table,parent,max_step,ceiling\n{rows}"
 }
 
-fn two_loads(light: Str, heavy: Str) -> Text { "load/rpm,1000,2000,3000\n20,{light}\n80,{heavy}\n" }
-
 test "a city variant's ceiling is set, raised and removed, with decisions along the way" {
-  scenarios.run(main.main, autostart: false, () => {
-    list_city("", "30")
+  with_listing(city_listing("", "30"), () => {
     for name in ["base", "city"] {
-      write_file("cal/{name}.csv", two_loads("20,28,34", "10,30,32"))
+      write_file("cal/{name}.csv", table_text("20,28,34/10,30,32"))
     }
 
-    write_file("cal/van.csv", two_loads("20,28,25", "10,30,32"))
-    expect_output("sync cal", [one_item])
+    write_file("cal/van.csv", table_text("20,28,25/10,30,32"))
+    expect_output("sync cal", [to_review(1)])
     expect_output("keep cal van.csv all all", [
       "van.csv keeps 25 at speed 3000 and load 20, where city.csv has 30",
-      nothing,
+      to_review(0),
     ])
 
-    write_file("cal/base.csv", two_loads("20,28,36", "10,30,33"))
-    write_file("cal/city.csv", two_loads("20,28,30", "10,30,27"))
-    expect_output("sync cal", [nothing])
+    save(:base, "20,28,36/10,30,33")
+    write_file("cal/city.csv", table_text("20,28,30/10,30,27"))
+    expect_output("sync cal", [to_review(0)])
     expect_output("keep cal city.csv all all", [
       "city.csv keeps 27 at speed 3000 and load 80, where base.csv has 33",
-      nothing,
+      to_review(0),
     ])
 
-    list_city("", "31.50")
+    write_file("cal/calflow.csv", city_listing("", "31.50"))
     expect_output("inherit cal city.csv all all", [
       "city.csv gives up 27 at speed 3000 and load 80, and inherits 31.5 from base.csv",
-      one_item,
+      to_review(1),
     ])
-    expect read_file("cal/van.csv") == two_loads("20,28,25", "10,30,31.5")
+    expect read_file("cal/van.csv") == table_text("20,28,25/10,30,31.5")
 
-    list_city("33", "")
+    write_file("cal/calflow.csv", city_listing("33", ""))
     expect_output("keep cal van.csv all all", [
       "van.csv keeps 25 at speed 3000 and load 20, where city.csv has 36",
-      one_item,
+      to_review(1),
     ])
     expect review_rows() == ["base.csv,over ceiling,3000,20,36 is more than 33"]
 
-    list_city("", "high")
-    expect run_command("sync cal") == CommandResult {
-      exit_code: 1,
-      stderr: "calflow: calflow.csv: the ceiling of city.csv isn't a number\n",
-    }
+    write_file("cal/calflow.csv", city_listing("", "high"))
+    expect run_command("sync cal") == refusal("calflow.csv: the ceiling of city.csv isn't a number")
   })
 }
 
 test "a new variant under a negative ceiling has only the overrides that were tuned" {
-  scenarios.run(main.main, autostart: false, () => {
-    listing = "table,parent,max_step,ceiling\nbase.csv,,5,\ncold.csv,base.csv,,-2\n"
-    write_file("cal/calflow.csv", listing)
-    write_file("cal/base.csv", "load/rpm,1000,2000,3000,4000\n20,-4,0,8,9\n")
-    write_file("cal/cold.csv", "load/rpm,1000,2000,3000,4000\n20,-4,-2,8,-3\n")
+  with_listing("table,parent,max_step,ceiling\nbase.csv,,5,\ncold.csv,base.csv,,-2\n", () => {
+    speeds = "1000,2000,3000,4000"
+    save(:base, "-4,0,8,9", speeds)
+    write_file("cal/cold.csv", table_text("-4,-2,8,-3", speeds))
     expect_output("inherit cal cold.csv all all", [
       "cold.csv gives up -3 at speed 4000 and load 20, and inherits -2 from base.csv",
-      one_item,
+      to_review(1),
     ])
-    expect read_file("cal/cold.csv") == "load/rpm,1000,2000,3000,4000\n20,-4,-2,-2,-2\n"
+    expect read_file("cal/cold.csv") == table_text("-4,-2,-2,-2", speeds)
   })
 }

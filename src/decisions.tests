@@ -1,13 +1,10 @@
-import server/scenarios { CommandResult, remove_file, run_command, write_file }
+import server/scenarios { remove_file, run_command, write_file }
 import ./helpers {
-  all_values, fleet_listing, in_folder, open_editor, review_rows, save, sync, values_in, with_fleet,
+  all_values, fleet_listing, in_folder, open_editor, refusal, review_rows, save, sync, values_in,
+  with_fleet,
 }
 
 with scenarios
-
-fn refusal(name: Str) -> CommandResult {
-  CommandResult { exit_code: 1, stderr: "calflow: {name} is held, open or being saved\n" }
-}
 
 test "a decision is about the cell at its own load, and the parent's value there" {
   with_fleet(() => {
@@ -33,7 +30,7 @@ test "a decision waits while the table has an edit that isn't recorded yet" {
       _editor = open_editor(:eco)
       save(:eco, "1,2,3/4,7,6")
       expect run_command("{each("keep", "inherit")} cal cars/eco.csv 2000 80")
-        == refusal("cars/eco.csv")
+        == refusal("cars/eco.csv is held, open or being saved")
     }
 
     sync()
@@ -49,10 +46,12 @@ test "a decision needs a record of the table, and a parent that can be read" {
     write_file("cal/rally.csv", ",2000\n80,8\n")
     write_file("cal/calflow.csv", "{fleet_listing}rally.csv,base.csv,\n")
     sync(exit_code: 3)
-    expect run_command("keep cal rally.csv 2000 80") == refusal("rally.csv")
+    expect run_command("keep cal rally.csv 2000 80")
+      == refusal("rally.csv is held, open or being saved")
 
     remove_file("cal/base.csv")
-    expect run_command("keep cal cars/eco.csv 2000 80") == refusal("base.csv")
+    expect run_command("keep cal cars/eco.csv 2000 80")
+      == refusal("base.csv is held, open or being saved")
   })
 }
 
@@ -100,8 +99,7 @@ test "a block has to be well formed, and have an override" {
       ("all 0..79", "override at speed all and load 0..79"),
       ("1..5 80", "cell at speed 1..5 and load 80"),
     )
-    expect run_command("{command} {block}")
-      == CommandResult { exit_code: 1, stderr: "calflow: track.csv has no {lack}\n" }
+    expect run_command("{command} {block}") == refusal("track.csv has no {lack}")
   })
 }
 

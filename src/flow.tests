@@ -1,6 +1,4 @@
-import ./sheets { Sheet }
-
-fn grid(text: Str) -> Grid<Value> { Sheet.read(text).grid }
+import ./samples { grid }
 
 // Follows each (variant, parent) in turn, and describes the last record. An override is shown with
 // its base, as in 7/5, or as 7/new if it has none.

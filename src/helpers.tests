@@ -9,7 +9,7 @@
 import csv
 import file_details
 import io
-import server/scenarios { read_file, run_command, write_file }
+import server/scenarios { CommandResult, read_file, run_command, write_file }
 import ./main
 
 pub table Member | file: Str {
@@ -87,15 +87,25 @@ pub fn expect_no_new_override() {
     == ["cars/sport.csv,base moved,2000,20,kept 9 while the base went from 2 to 8"]
 }
 
-const heading = "load/rpm,1000,2000,3000\n20,"
-const second_load = "\n80,"
+const usual_speeds = "1000,2000,3000"
+const usual_loads = "20,80"
 
-pub fn table_text(values: Str) -> Text { "{heading}{values.replace("/", second_load)}\n" }
+// A table with one row has only the first of the loads.
+pub fn table_text(values: Str, speeds: Str = usual_speeds, loads: Str = usual_loads) -> Text {
+  row_headings = loads.split(',').list()
+  var text = "load/rpm,{speeds}\n"
+  for at, row in values.split('/').list() { text.add("{row_headings[at]},{row}\n") }
+  text
+}
 
-pub fn save(member: Member, values: Str) { write_file(member.path(), table_text(values)) }
+pub fn save(member: Member, values: Str, speeds: Str = usual_speeds, loads: Str = usual_loads) {
+  write_file(member.path(), table_text(values, speeds, loads))
+}
 
+// This is for a table with the usual axes.
 pub fn values_in(member: Member) -> Text {
-  (read_file(member.path()) else "missing").trim_prefix(heading).trim().replace(second_load, "/")
+  text = read_file(member.path()) else return "missing"
+  text.trim_prefix("load/rpm,{usual_speeds}\n20,").trim().replace("\n80,", "/")
 }
 
 // The values of each member that the folder has.
@@ -121,6 +131,25 @@ pub fn open_editor(member: Member) -> io.File {
 }
 
 pub fn sync(exit_code: Int = 0) { expect run_command("sync cal").exit_code == exit_code }
+
+pub fn expect_output(command: Str, lines: [Text], exit_code: Int = 0) {
+  result = run_command(command)
+  expect result.stdout == lines.map(line => "{line}\n").join("")
+  expect result.exit_code == exit_code
+}
+
+// The last line that a command prints.
+pub fn to_review(count: Int) -> Text {
+  match count {
+    0 => "nothing to review"
+    1 => "1 item to review in calflow-review.csv"
+    else => "{count} items to review in calflow-review.csv"
+  }
+}
+
+pub fn refusal(reason: Str) -> CommandResult {
+  CommandResult { exit_code: 1, stderr: "calflow: {reason}\n" }
+}
 
 // The review list's rows, without its header and without the quotes that its writer may add.
 pub fn review_rows() -> List<Text> {

@@ -5,7 +5,7 @@ import io
 import sha256
 import server/scenarios { CommandResult, read_file, remove_file, run_command, write_file }
 import ./helpers {
-  all_values, family_listing, review_rows, save, sync, table_text, values_in, with_family,
+  all_values, family_listing, refusal, review_rows, save, sync, table_text, values_in, with_family,
 }
 
 with scenarios
@@ -301,24 +301,19 @@ test "a decision has to name an override of a variant that isn't held" {
       ("cars/sport.csv 2000 20", "cars/sport.csv has no override at speed 2000 and load 20"),
       ("track.csv 2000 20", "track.csv is held, open or being saved"),
     )
-    expect run_command("inherit cal {arguments}")
-      == CommandResult { exit_code: 1, stderr: "calflow: {message}\n" }
+    expect run_command("inherit cal {arguments}") == refusal(message)
   })
 }
 
 test "mistakes in the command or the manifest" {
   with_family(() => {
     expect run_command("").exit_code == 2
-    expect run_command("sync cal/cars") == CommandResult {
-      exit_code: 1,
-      stderr: "calflow: \"cal/cars/calflow.csv\": no such file or folder\n",
-    }
+    expect run_command("sync cal/cars")
+      == refusal("\"cal/cars/calflow.csv\": no such file or folder")
 
     write_file("cal/calflow.csv", "table,parent,max_step\nbase.csv,,\n")
-    expect run_command("sync cal") == CommandResult {
-      exit_code: 1,
-      stderr: "calflow: calflow.csv: the base table base.csv needs a max_step\n",
-    }
+    expect run_command("sync cal")
+      == refusal("calflow.csv: the base table base.csv needs a max_step")
 
     expect review_rows() == [
       "calflow.csv,held,,,no table is updated: calflow.csv: the base table base.csv needs a max_step",

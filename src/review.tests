@@ -1,6 +1,4 @@
-import ./sheets { Sheet }
-
-fn grid(text: Str) -> Grid<Value> { Sheet.read(text).grid }
+import ./samples { grid }
 
 fn listed(findings: [Finding]) -> List<Text> {
   to_csv(findings.map(finding => Item { name: "t", finding })).lines()[1..].map(line => Text(line))
