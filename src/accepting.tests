@@ -1,11 +1,9 @@
 // Accepting abrupt steps.
-import codec
-import sha256
 import tasks
 import server/scenarios { power_loss, remove_file, run_command, write_file }
 import ./helpers {
-  Member, all_values, fleet_listing, in_folder, open_editor, refusal, review_rows, save, set_mode,
-  sync, values_in, with_fleet,
+  Member, all_values, fleet_listing, in_folder, open_editor, record_file, refusal, review_rows,
+  save, set_mode, sync, values_in, with_fleet,
 }
 
 with scenarios
@@ -30,8 +28,6 @@ fn listed(member: Member) -> Text {
   rows = review_rows().filter(row => row.starts_with("{member.file},abrupt step,"))
   rows.map(row => Text(row.cut_last_text("from ").1?.cut_text(" at ").0 else "")).join(", ")
 }
-
-fn state_file(member: Member) -> Text { ".calflow/{codec.hex(sha256.sha256(member.file))}" }
 
 test "accept takes each step with a cell in the block off the list, and changes no cell" {
   with_fleet(() => {
@@ -135,9 +131,9 @@ test "accept and reopen work on a table that's held for any other reason" {
     match each(0..4) {
       0 => remove_file(Member.base.path())
       1 => save(:base, "1,2,3")
-      2 => write_file("cal/{state_file(:eco)}", "nonsense")
+      2 => write_file("cal/{record_file(:eco)}", "nonsense")
       else => {
-        set_mode(:eco, 0o444)
+        set_mode(Member.eco.file, 0o444)
         save(:base, "1,2,3/4,5,6")
       }
     }
@@ -171,11 +167,11 @@ test "an update ends the acceptance of a step that it changes, but not while it 
   with_steps(() => {
     accept(:eco)
     waits = each(false, true)
-    if waits { set_mode(:eco, 0o444) }
+    if waits { set_mode(Member.eco.file, 0o444) }
     save(:base, "59,2,3/70,5,6")
     sync(exit_code: if waits { 3 } else { 0 })
 
-    set_mode(:eco, 0o644)
+    set_mode(Member.eco.file, 0o644)
     for member in [Member.base, :eco] { save(member, stepped) }
     sync()
     expect listed(:eco) == if waits { "" } else { "60 to 2" }
@@ -201,7 +197,7 @@ test "damaged acceptances hold only their own table, until they're deleted" {
   with_steps(() => {
     save(:eco, "60,2,9/70,5,6")
     accept(:eco)
-    file = "{state_file(:eco)}.accepted"
+    file = "{record_file(:eco)}.accepted"
     write_file("cal/{file}", "nonsense")
     save(:base, "60,2,4/70,5,7")
     expect run_command("accept cal cars/eco.csv all all").stderr.ends_with("{file} is damaged\n")
@@ -221,7 +217,7 @@ test "acceptances that are damaged after a crash don't stop the recovery" {
     accept(:eco)
     save(:base, "59,2,3/70,5,6")
     _ = simulate(only: [:crash], () => run_command("sync cal"))
-    write_file("cal/{state_file(:eco)}.accepted", "nonsense")
+    write_file("cal/{record_file(:eco)}.accepted", "nonsense")
     sync(exit_code: 3)
     expect values_in(:track) == "59,2,3/70,5,6"
   })

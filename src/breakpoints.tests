@@ -1,10 +1,9 @@
 // Variants that gain a speed or a load, or whose breakpoints are respaced.
 import codec
-import sha256
 import server/scenarios { read_file, remove_file, run_command, write_file }
 import ./helpers {
-  Member, expect_output, family, family_listing, in_folder, review_rows, save, sync, table_text,
-  to_review, with_listing,
+  Member, expect_output, family, family_listing, in_folder, record_file, review_rows, save, sync,
+  table_text, to_review, with_listing,
 }
 
 with scenarios
@@ -179,7 +178,7 @@ const older_record = "81fc01828e4baf9982339dfcba63443130303044323030304433303030
 test "an older build's record keeps its overrides and review items, and gains none" {
   with_listing(family_listing, () => {
     record = codec.from_hex(older_record) else panic("that's hex")
-    write_file("cal/.calflow/{codec.hex(sha256.sha256("cars/sport.csv"))}", record)
+    write_file("cal/{record_file(:sport)}", record)
     save(:base, "6,5,3")
     for member in [Member.sport, :track] { save(member, "4,9,8") }
     sync()

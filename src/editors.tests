@@ -1,9 +1,9 @@
 // Editors that keep a table open, write it slowly, or save a stale copy of it.
-import sim
 import tasks
-import server/scenarios { run_command, wait, wait_for, write_file }
+import server/scenarios { wait, wait_for, write_file }
 import ./helpers {
-  Member, all_values, open_editor, review_rows, save, sync, table_text, values_in, with_fleet,
+  Member, all_values, interrupt_sync, open_editor, review_rows, save, sync, table_text, values_in,
+  with_fleet,
 }
 
 with scenarios
@@ -43,34 +43,26 @@ test "a row that's still to be written keeps its overrides" {
   })
 }
 
-const last_operation = 400
-
 test "half of a number isn't passed on, whenever its writer finishes" {
   with_fleet(() => {
     whole = "1,2,3/4,5,35"
     write_file(Member.base.path(), table_text(whole).trim_suffix("5\n"))
-    operation = each(1..=last_operation)
-    (_, (_, finished)) = tasks.all(
+    (_, finished_at) = tasks.all(
       () => {
         _editor = open_editor(:base)
         wait_for(10s, () => values_in(:base) == whole)
       },
       () => {
         wait(1s)
-        sim.pause_at_file_operation(
-          operation,
-          1m,
-          () => run_command("sync cal"),
-          _ => {
-            save(:base, whole)
-            wait(1s)  // The editor closes the table in this time.
-          },
-        )
+        interrupt_sync(operation => {
+          save(:base, whole)
+          wait(1s)  // The editor closes the table in this time.
+          operation
+        })
       },
     )
 
-    if operation == last_operation { expect finished is none }  // So no operation was left out.
-    if operation == 1 { expect values_in(:eco) == whole }
+    if finished_at == 1 { expect values_in(:eco) == whole }
     expect values_in(:eco) == whole or values_in(:eco) == "1,2,3/4,5,6"
   })
 }

@@ -366,7 +366,7 @@ fn Model.expect_same_after(self, command: Str, lines: [Text], exit_code: Int) {
     match @tables[Int(member)].condition {
       :usual => {}
       :open => editors.push(open_editor(member))
-      :read_only => set_mode(member, 0o444)
+      :read_only => set_mode(member.file, 0o444)
       :foreign => set_owner(member, :bob)
       :missing => in_folder(folder => folder.rename(member.file, member.name))
     }
@@ -383,7 +383,7 @@ fn Model.expect_same_after(self, command: Str, lines: [Text], exit_code: Int) {
       in_folder(folder => folder.rename_new(member.name, member.file))
     }
 
-    if own.condition == :read_only { set_mode(member, 0o644) }
+    if own.condition == :read_only { set_mode(member.file, 0o644) }
     if own.condition == :foreign { set_owner(member, :ann) }
     expect read_file(member.path()) == own.text()
   }

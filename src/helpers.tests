@@ -6,9 +6,12 @@
 //   subfolder, and each table has two loads.
 //
 // A table's values are written with a slash between its rows, as in 1,2,3/4,5,6.
+import codec
 import csv
 import file_details
 import io
+import sha256
+import sim
 import server/scenarios { CommandResult, read_file, run_command, write_file }
 import ./main
 
@@ -119,10 +122,28 @@ pub fn in_folder<T: Owned>(action: fn(io.Folder) -> T fails io.Error) -> T {
   action(io.Folder.open_to_edit("cal")) catch e { panic("{e}") }
 }
 
-pub fn set_mode(member: Member, mode: Int) {
+// `name` is inside the folder.
+pub fn set_mode(name: Str, mode: Int) {
   folder: Path = "cal"
-  path = folder.inside(member.file) else panic("it's in the folder")
+  path = folder.inside(name) else panic("it's in the folder")
   file_details.chmod(path, mode) catch e { panic("{e}") }
+}
+
+// This doesn't call the program's own function, so a change to the name, which would lose every
+// existing folder's records, fails a test.
+pub fn record_file(member: Member) -> Text { ".calflow/{codec.hex(sha256.sha256(member.file))}" }
+
+pub type SaveStyle = in_place | by_rename
+
+// Changes one cell, as an editor that has just loaded the table would.
+pub fn tune(member: Member, row: Int, column: Int, value: Int, style: SaveStyle) {
+  var rows = values_in(member).split('/').map(line => line.split(',').map(cell => Text(cell)))
+  rows[row][column] = "{value}"
+  text = table_text(rows.map(cells => cells.join(",")).join("/"))
+  match style {
+    :in_place => write_file(member.path(), text)
+    :by_rename => in_folder(folder => folder.save(member.file, text, durable: false))
+  }
 }
 
 // An editor has the table open for writing until the result is dropped.
@@ -131,6 +152,23 @@ pub fn open_editor(member: Member) -> io.File {
 }
 
 pub fn sync(exit_code: Int = 0) { expect run_command("sync cal").exit_code == exit_code }
+
+const last_operation = 500
+
+// Runs `sync`, and has the test try `interruption` before each of its file operations in turn,
+// numbered from 1. Returns none if the run was over by then.
+pub fn interrupt_sync<T>(interruption: concurrent fn(Int) -> T) -> T? {
+  operation = each(1..=last_operation)
+  (_, result) = sim.pause_at_file_operation(
+    operation,
+    1m,
+    () => run_command("sync cal"),
+    _ => interruption(operation),
+  )
+
+  if operation == last_operation { expect result is none }  // So no operation was left out.
+  result
+}
 
 pub fn expect_output(command: Str, lines: [Text], exit_code: Int = 0) {
   result = run_command(command)

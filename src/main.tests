@@ -1,11 +1,10 @@
 // These tests run the real main on a simulated machine.
-import codec
 import file_details
 import io
-import sha256
 import server/scenarios { CommandResult, read_file, remove_file, run_command, write_file }
 import ./helpers {
-  all_values, family_listing, refusal, review_rows, save, sync, table_text, values_in, with_family,
+  Member, all_values, family_listing, record_file, refusal, review_rows, save, set_mode, sync,
+  table_text, values_in, with_family,
 }
 
 with scenarios
@@ -151,7 +150,7 @@ test "a table that an editor keeps open passes its saves on, but is only updated
 
 test "a read-only variant is held" {
   with_family(() => {
-    file_details.chmod("cal/track.csv", 0o444) catch e { panic("{e}") }
+    set_mode(Member.track.file, 0o444)
     save(:base, "4,2,3")
     sync(exit_code: 3)
     expect all_values() == "4,2,3 | 4,2,3 | 1,2,3"
@@ -162,7 +161,7 @@ test "a read-only variant is held" {
 test "a variant that anyone may write to isn't read-only, and keeps its mode" {
   with_family(() => {
     mode = each(0o644, 0o464, 0o446)
-    file_details.chmod("cal/track.csv", mode) catch e { panic("{e}") }
+    set_mode(Member.track.file, mode)
     save(:base, "4,2,3")
     sync()
     expect values_in(:track) == "4,2,3"
@@ -213,7 +212,7 @@ test "a variant keeps its overrides while it's unlisted, and under a new parent"
 
 test "a variant whose record is damaged is held" {
   with_family(() => {
-    record = ".calflow/{codec.hex(sha256.sha256("track.csv"))}"
+    record = record_file(:track)
     write_file("cal/{record}", "nonsense")
     save(:base, "4,5,6")
     sync(exit_code: 3)

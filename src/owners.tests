@@ -1,12 +1,11 @@
 // A folder that several people save in. Linux only tells a file's owner, or root, that it's open.
 import file_details
 import io
-import sim
 import unix { FakeProcess }
 import server/scenarios { main_host, read_file, run_command }
 import ./helpers {
-  Member, all_values, in_folder, open_editor, review_rows, save, set_mode, sync, table_text,
-  values_in,
+  Member, all_values, in_folder, interrupt_sync, open_editor, review_rows, save, set_mode, sync,
+  table_text, values_in,
 }
 import ./store { draft_file }
 import ./users { User, run_as, with_owners }
@@ -45,7 +44,7 @@ test "another user's table is held only while an update is due, even if it's rea
   with_owners(:ann, :bob, () => {
     save(:sport, "1,9,3/4,5,6")
     run_as(:bob)
-    set_mode(:sport, each(0o666, 0o444))
+    set_mode(Member.sport.file, each(0o666, 0o444))
     run_as(:ann)
     save(:base, "1,8,3/4,5,6")
     sync()
@@ -104,32 +103,23 @@ fn expect_save_kept(editor: io.File) {
   expect values_in(:sport).ends_with(",15") or (rescued.ends_with(",15\n") and is_listed)
 }
 
-const last_operation = 400
-
 test "whoever owns a table, an editor that opens it at any moment of an update keeps its save" {
   set_time_limit(120s)
   (runner, owner) = each((User.ann, User.ann), (:ann, :bob), (:ann, :root), (:root, :bob))
   with_owners(runner, owner, () => {
     save(:base, "7,2,3/4,5,6")
     is_taken_over = runner == owner and each(false, true)
-    operation = each(1..=last_operation)
-    (_, editor) = sim.pause_at_file_operation(
-      operation,
-      1m,
-      () => run_command("sync cal"),
-      _ => {
-        // This is what a save by rename does, even one that changes no cell.
-        if is_taken_over {
-          run_as(:bob)
-          in_folder(folder => folder.save(Member.sport.file, table_text(values_in(:sport))))
-          run_as(runner)
-        }
+    editor = interrupt_sync(_ => {
+      // This is what a save by rename does, even one that changes no cell.
+      if is_taken_over {
+        run_as(:bob)
+        in_folder(folder => folder.save(Member.sport.file, table_text(values_in(:sport))))
+        run_as(runner)
+      }
 
-        open_editor(:sport)
-      },
-    )
+      open_editor(:sport)
+    })
 
-    if operation == last_operation { expect editor is none }  // So no operation was left out.
     expect_save_kept(editor else return)
     expect owner_of(:sport) == if is_taken_over { User.bob.id } else { owner.id }
   })

@@ -1,11 +1,10 @@
 // What people do to the folder between a crash and the next run.
 import file_details
 import io
-import sim
 import server/scenarios { main_host, read_file, remove_file, run_command, write_file }
 import ./helpers {
-  Member, expect_no_new_override, fleet_listing, in_folder, open_editor, review_rows, save,
-  set_mode, sync, table_text, values_in, with_update_due,
+  Member, SaveStyle, expect_no_new_override, fleet_listing, in_folder, interrupt_sync, open_editor,
+  review_rows, save, set_mode, sync, table_text, tune, values_in, with_update_due,
 }
 import ./store { draft_file }
 
@@ -28,6 +27,8 @@ fn after_a_crash(scene: fn()) {
 }
 
 fn move(from: Str, to: Str) { in_folder(folder => folder.rename(from, to)) }
+
+fn exists(name: Str) -> Bool { in_folder(folder => folder.exists(name)) }
 
 fn remove_draft(member: Member) { remove_file("cal/{draft_file(member.file)}") }
 
@@ -86,7 +87,7 @@ test "after a crash, a table that can't be opened holds up no other" {
       file_details.make_symlink("../aside", "cal/cars/sport.csv") catch e { panic("{e}") }
     } else {
       save(:sport, "")
-      set_mode(:sport, 0)
+      set_mode(Member.sport.file, 0)
     }
 
     sync(exit_code: 3)
@@ -99,20 +100,13 @@ test "after a crash, a table that can't be read and has no draft holds up no oth
   with_update_due(() => {
     crash_before_the_swap()
     remove_draft(:sport)
-    set_mode(:sport, 0)
+    set_mode(Member.sport.file, 0)
     sync(exit_code: 3)
     expect values_in(:eco) == "4,5,6/7,8,0"
 
-    set_mode(:sport, 0o644)
+    set_mode(Member.sport.file, 0o644)
     expect_no_new_override()
   })
-}
-
-// Does nothing if the file isn't there, as a draft often isn't.
-fn chmod(name: Str, mode: Int) {
-  folder: Path = "cal"
-  path = folder.inside(name) else panic("it's in the folder")
-  file_details.chmod(path, mode) catch e { expect e.reason is :missing }
 }
 
 test "after a crash, whatever access is denied around a table, the others carry on" {
@@ -122,7 +116,7 @@ test "after a crash, whatever access is denied around a table, the others carry 
     main_host().edit_disk(disk => disk.supports_swaps = supports_swaps)
     crash_during("sync cal")
     (name, mode) = each(("cars/sport.csv", 0), (draft_file("cars/sport.csv"), 0), ("cars", 0o555))
-    chmod(name, mode)
+    if exists(name) { set_mode(name, mode) }  // A draft often isn't there.
 
     write_file(
       "cal/calflow.csv",
@@ -133,7 +127,7 @@ test "after a crash, whatever access is denied around a table, the others carry 
     expect exit_code == if review_rows().any(row => row.contains(",held,")) { 3 } else { 0 }
 
     write_file("cal/calflow.csv", fleet_listing)
-    chmod(name, 0o755)
+    if exists(name) { set_mode(name, 0o755) }
     expect_no_new_override()
   })
 }
@@ -218,26 +212,17 @@ test "a displaced save that waits for its table outlasts an update of the table 
   })
 }
 
-const last_operation = 500
-
 test "a second save at any moment doesn't cost the one that the crash left displaced, or itself" {
   with_update_due(() => {
     (first, second) = ("1,9,3/4,5,20", "1,9,3/4,30,6")
     crash_after_displacing(first)
 
-    operation = each(1..=last_operation)
-    (_, overwritten) = sim.pause_at_file_operation(
-      operation,
-      1m,
-      () => run_command("sync cal"),
-      _ => {
-        seen = values_in(:sport)
-        save(:sport, second)
-        seen
-      },
-    )
+    overwritten = interrupt_sync(_ => {
+      seen = values_in(:sport)
+      save(:sport, second)
+      seen
+    })
 
-    if operation == last_operation { expect overwritten is none }  // So no operation was left out.
     saved_over = overwritten else return
     sync()
     rescued = read_file("cal/cars/sport.csv.rescued-1")
@@ -251,18 +236,14 @@ test "a second save at any moment doesn't cost the one that the crash left displ
   })
 }
 
-type SecondTouch = opens | saves_in_place | saves_by_rename
+// What an editor can do to sport. A save sets its fifth cell to 30.
+type Touch = opens | saves(SaveStyle)
 
-// A save sets sport's fifth cell to 30, and leaves the others as it finds them.
-fn touch_sport(touch: SecondTouch) -> io.File? {
-  (start, last) = values_in(:sport).cut_last(',')
-  tuned = "{start.cut_last(',').0},30,{last else panic("it has six cells")}"
-  match touch {
-    :opens => return open_editor(:sport)
-    :saves_in_place => save(:sport, tuned)
-    :saves_by_rename => in_folder(folder => folder.save(Member.sport.file, table_text(tuned)))
-  }
+const touches: List<Touch> = [:opens, :saves(:in_place), :saves(:by_rename)]
 
+fn Touch.make(self) -> io.File? {
+  :saves(style) = self else return open_editor(:sport)
+  tune(:sport, row: 1, column: 1, value: 30, style: style)
   none
 }
 
@@ -282,19 +263,8 @@ test "whenever an editor touches a table whose save is being put back, only its 
   set_time_limit(120s)
   with_update_due(() => {
     crash_after_displacing("1,9,3/4,5,20")
-    touch = each(SecondTouch.all)
-    operation = each(1..=last_operation)
-    {
-      (_, editor) = sim.pause_at_file_operation(
-        operation,
-        1m,
-        () => run_command("sync cal"),
-        _ => touch_sport(touch),
-      )
-
-      if operation == last_operation { expect editor is none }  // So no operation was left out.
-    }
-
+    touch = each(touches)
+    _ = interrupt_sync(_ => touch.make())  // An editor closes the table once the run is over.
     expect_only_tuned_overrides()
   })
 }
@@ -310,13 +280,13 @@ test "so it is after a crash on either side of putting it back, and another in t
     })
 
     {
-      _editor = touch_sport(each(SecondTouch.all))
+      _editor = each(touches).make()
       if each(true, false) { swap_sport() }
       in_folder(folder => folder.sync_tree())
       crash_during("sync cal")
     }
 
-    if each(true, false) { _ = touch_sport(:saves_by_rename) }
+    if each(true, false) { _ = Touch.saves(:by_rename).make() }
     expect_only_tuned_overrides()
   })
 }

@@ -52,10 +52,10 @@ test "an undo counts while the table's update waits, and a stale value beside it
     sync()
     save(:base, "7,2,31/4,5,6")
     save(:sport, "1,2,3/4,5,6")
-    if is_foreign { set_owner(:sport, :bob) } else { set_mode(:sport, 0o444) }
+    if is_foreign { set_owner(:sport, :bob) } else { set_mode(Member.sport.file, 0o444) }
     sync(exit_code: 3)
 
-    if is_foreign { set_owner(:sport, :ann) } else { set_mode(:sport, 0o644) }
+    if is_foreign { set_owner(:sport, :ann) } else { set_mode(Member.sport.file, 0o644) }
     save(:base, "7,22,32/4,5,6")
     sync()
     expect values_in(:sport) == "7,22,3/4,5,6"

@@ -30,7 +30,7 @@ pub fn set_owner(member: Member, owner: User) {
 pub fn with_owners(runner: User, owner: User, scene: fn()) {
   with_fleet(() => {
     for member in Member.all {
-      set_mode(member, 0o666)
+      set_mode(member.file, 0o666)
       set_owner(member, if member == :sport { owner } else { runner })
     }
 

@@ -6,7 +6,7 @@ import server/scenarios {
   HostProcess, becomes_true, main_host, run_command, set_disk_fault, start_command, wait,
   write_file,
 }
-import ./helpers { all_values, family_listing, review_rows, save, with_family }
+import ./helpers { all_values, family_listing, review_rows, save, set_mode, with_family }
 
 with scenarios
 
@@ -87,7 +87,7 @@ test "an update that met a full disk is tried again" {
 
 test "the draft of an update that keeps failing doesn't set off pass after pass" {
   with_watcher(_ => {
-    file_details.chmod("cal/.calflow", 0o555) catch e { panic("{e}") }
+    set_mode(".calflow", 0o555)
     save(:base, "4,5,6")
     wait(5s)
     expect values_are_held()
