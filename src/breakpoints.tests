@@ -3,7 +3,7 @@ import codec
 import server/scenarios { read_file, remove_file, run_command, write_file }
 import ./helpers {
   Member, expect_output, family, family_listing, in_folder, record_file, review_rows, save, sync,
-  table_text, to_review, with_listing,
+  table_text, to_review, with_family, with_listing,
 }
 
 with scenarios
@@ -100,6 +100,21 @@ test "whatever fails, a new override is listed, even beside a cell that's update
     sync()
     expect review_rows() == [new_override(:sport, 20, 13, 11), new_override(:sport, 80, 9, 7)]
     expect read_file("cal/track.csv") == table_text("12,13/8,9", speeds: "1000,2100")
+  })
+}
+
+test "a column that's copied from a parent that's due an update inherits that update" {
+  with_family(() => {
+    copied = ",1000,2000,3000,4000\n20,1,2,3,8\n"
+    write_file("cal/base.csv", copied)
+    write_file("cal/cars/sport.csv", copied)
+    sync(exit_code: 3)
+
+    edited = ",1000,2000,3000,4000\n20,1,2,3,9\n"
+    write_file("cal/track.csv", copied)
+    write_file("cal/base.csv", edited)
+    sync()
+    expect read_file("cal/track.csv") == edited
   })
 }
 

@@ -1,10 +1,50 @@
 import server/scenarios { remove_file, run_command, write_file }
 import ./helpers {
   all_values, fleet_listing, in_folder, open_editor, refusal, review_rows, save, sync, values_in,
-  with_fleet,
+  with_family, with_fleet,
 }
 
 with scenarios
+
+test "keep takes an override off the list until its base moves again" {
+  with_family(() => {
+    save(:sport, "1,9,3")
+    save(:base, "1,5,3")
+    expect run_command("keep cal cars/sport.csv 2e3 20").stdout
+      == "cars/sport.csv keeps 9 at speed 2000 and load 20, where base.csv has 5\nnothing to review\n"
+
+    save(:base, "1,6,3")
+    sync()
+    expect review_rows()
+      == ["cars/sport.csv,base moved,2000,20,kept 9 while the base went from 5 to 6"]
+  })
+}
+
+test "inherit gives up an override, and the parent's value flows down" {
+  with_family(() => {
+    save(:sport, "1,9,8")
+    expect run_command("inherit cal cars/sport.csv 2000 20").exit_code == 0
+    expect all_values() == "1,2,3 | 1,2,8 | 1,2,8"
+
+    save(:base, "4,5,6")
+    sync()
+    expect all_values() == "4,5,6 | 4,5,8 | 4,5,8"
+  })
+}
+
+test "a decision has to name an override of a variant that isn't held" {
+  with_family(() => {
+    write_file("cal/track.csv", ",2000\n20,7\n")
+    (arguments, message) = each(
+      ("other.csv 2000 20", "other.csv isn't a listed table"),
+      ("base.csv 2000 20", "base.csv is a base table"),
+      ("cars/sport.csv 2000 -20", "cars/sport.csv has no cell at speed 2000 and load -20"),
+      ("cars/sport.csv 2000 20", "cars/sport.csv has no override at speed 2000 and load 20"),
+      ("track.csv 2000 20", "track.csv is held, open or being saved"),
+    )
+    expect run_command("inherit cal {arguments}") == refusal(message)
+  })
+}
 
 test "a decision is about the cell at its own load, and the parent's value there" {
   with_fleet(() => {

@@ -1,12 +1,33 @@
 // Editors that keep a table open, write it slowly, or save a stale copy of it.
+import io
 import tasks
 import server/scenarios { wait, wait_for, write_file }
 import ./helpers {
   Member, all_values, interrupt_sync, open_editor, review_rows, save, sync, table_text, values_in,
-  with_fleet,
+  with_family, with_fleet,
 }
 
 with scenarios
+
+test "a table that an editor keeps open passes its saves on, but is only updated once it's closed" {
+  with_family(() => {
+    {
+      _editor = io.open_to_write("cal/cars/sport.csv")
+      save(:sport, "1,9,3")
+      sync()
+      save(:base, "4,2,3")
+      sync(exit_code: 3)
+      expect all_values() == "4,2,3 | 1,9,3 | 1,9,3"
+      expect review_rows()
+        == ["cars/sport.csv,held,,,its update waits until another program closes it"]
+    } catch e {
+      panic("{e}")
+    }
+
+    sync()
+    expect all_values() == "4,2,3 | 4,9,3 | 4,9,3"
+  })
+}
 
 test "what a table holds only while it's open never becomes an override" {
   with_fleet(() => {
@@ -40,6 +61,28 @@ test "a row that's still to be written keeps its overrides" {
     save(:base, "1,2,3/4,15,6")
     sync()
     expect values_in(:eco) == "1,2,3/4,8,6"
+  })
+}
+
+test "half of a number is neither passed on nor taken for an edit" {
+  with_family(() => {
+    save(:base, "1,2,35")
+    sync()
+    {
+      editor =
+        io.open_to_write(if each(true, false) { "cal/base.csv" } else { "cal/cars/sport.csv" })
+      editor.resize(table_text("1,2,3").size - 1)
+      sync(exit_code: 3)
+      expect review_rows()[0].ends_with("it can't be read: it's still being written")
+      expect values_in(:track) == "1,2,35"
+      editor.add("5\n")
+    } catch e {
+      panic("{e}")
+    }
+
+    save(:base, "1,2,4")
+    sync()
+    expect all_values() == "1,2,4 | 1,2,4 | 1,2,4"
   })
 }
 

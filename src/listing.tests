@@ -1,0 +1,30 @@
+// Changes to which tables calflow.csv lists, and under which parents.
+import server/scenarios { read_file, run_command, write_file }
+import ./helpers { all_values, family_listing, save, sync, table_text, with_family }
+
+with scenarios
+
+test "a copy that's listed while its parent is due an update inherits that update" {
+  with_family(() => {
+    write_file("cal/rally.csv", table_text("1,2,7"))
+    write_file("cal/calflow.csv", "{family_listing}rally.csv,cars/sport.csv,\n")
+    save(:base, "4,5,6")
+    expect run_command("sync cal").stderr.starts_with("found rally.csv with overrides: 1\n")
+    expect read_file("cal/rally.csv") == table_text("4,5,7")
+  })
+}
+
+test "a variant keeps its overrides while it's unlisted, and under a new parent" {
+  with_family(() => {
+    save(:sport, "1,9,3")
+    save(:track, "1,2,7")
+    sync()
+    write_file("cal/calflow.csv", "table,parent,max_step\nbase.csv,,50\n")
+    save(:base, "4,5,7")
+    sync()
+    write_file("cal/calflow.csv", "table,parent,max_step\nbase.csv,,50\ntrack.csv,base.csv,\n")
+    save(:base, "4,5,6")
+    sync()
+    expect all_values() == "4,5,6 | 1,9,3 | 4,5,7"
+  })
+}
