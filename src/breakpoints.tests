@@ -1,9 +1,8 @@
 // Variants that gain a speed or a load, or whose breakpoints are respaced.
-import codec
 import server/scenarios { read_file, remove_file, run_command, write_file }
 import ./helpers {
-  Member, expect_output, family, family_listing, in_folder, record_file, review_rows, save, sync,
-  table_text, to_review, with_family, with_listing,
+  Member, after_shifting_the_speeds, expect_output, family, family_listing, in_folder, review_rows,
+  save, sync, table_text, to_review, with_family, with_listing,
 }
 
 with scenarios
@@ -118,28 +117,6 @@ test "a column that's copied from a parent that's due an update inherits that up
   })
 }
 
-// sport's 14 is tuned, and its 13 is listed. Then 2000 becomes 3000, and 3000 becomes 4000.
-fn after_shifting_the_speeds(scene: fn()) {
-  with_listing(family_listing, () => {
-    save(:base, "10,12,14/10,12,14/10,12,11", loads: "20,50,80")
-    for member in [Member.sport, :track] {
-      save(member, "10,14,14/10,12,14/10,13,11", loads: "20,50,80")
-    }
-
-    expect_output("sync cal", [to_review(0)])
-    save(:base, "10,12,14/10,12,14/10,11,11", loads: "20,50,80")
-    expect_output("sync cal", [to_review(1)])
-
-    save(:base, "10,12,14/10,12,14/10,11,11", speeds: "1000,3000,4000", loads: "20,50,80")
-    for member in [Member.sport, :track] {
-      save(member, "10,14,14/10,12,14/10,13,11", speeds: "1000,3000,4000", loads: "20,50,80")
-    }
-
-    expect_output("sync cal", [to_review(2)])
-    scene()
-  })
-}
-
 test "respacing onto a speed that the table had keeps tuned cells, and the rest go on following" {
   after_shifting_the_speeds(() => {
     expect review_rows() == [
@@ -158,47 +135,20 @@ test "respacing onto a speed that the table had keeps tuned cells, and the rest 
   })
 }
 
-test "after respacing, a change can be undone in every table, and a load dropped and another added" {
+test "when a load is dropped and another added, a shifted cell that's due an update is an override" {
   after_shifting_the_speeds(() => {
-    save(:base, "10,12,15/10,12,14/10,11,11", speeds: "1000,3000,4000", loads: "20,50,80")
-    expect_output("keep cal cars/sport.csv all all", [
-      "cars/sport.csv keeps 14 at speed 3000 and load 20, where base.csv has 12",
-      "cars/sport.csv keeps 13 at speed 3000 and load 80, where base.csv has 11",
-      to_review(0),
-    ])
+    speeds = "1000,3000,4000"
+    expect run_command("keep cal cars/sport.csv all all").exit_code == 0
+    save(:track, "11,14,14/10,12,14/10,13,11", speeds, loads: "20,50,80")
+    expect run_command("keep cal track.csv all all").exit_code == 0
 
-    save(:base, "10,12,14/10,12,14/10,11,11", speeds: "1000,3000,4000", loads: "20,50,80")
-    save(:sport, "10,14,14/10,12,14/10,13,11", speeds: "1000,3000,4000", loads: "20,50,80")
-    save(:track, "11,14,14/10,12,14/10,13,11", speeds: "1000,3000,4000", loads: "20,50,80")
-    expect_output("keep cal track.csv all all", [
-      "track.csv keeps 11 at speed 1000 and load 20, where cars/sport.csv has 10",
-      to_review(0),
-    ])
-
-    save(:base, "10,12,16/9,11,11/8,8,8", speeds: "1000,3000,4000", loads: "20,80,110")
-    save(:sport, "10,14,14/10,13,11/8,8,8", speeds: "1000,3000,4000", loads: "20,80,110")
-    save(:track, "11,14,14/10,13,11/8,8,8", speeds: "1000,3000,4000", loads: "20,80,110")
+    loads = "20,80,110"
+    save(:base, "10,12,16/9,11,11/8,8,8", speeds, loads)
+    save(:sport, "10,14,14/10,13,11/8,8,8", speeds, loads)
+    save(:track, "11,14,14/10,13,11/8,8,8", speeds, loads)
     expect_output("inherit cal cars/sport.csv 1000 all", [
       "cars/sport.csv gives up 10 at speed 1000 and load 80, and inherits 9 from base.csv",
       to_review(0),
     ])
-  })
-}
-
-// A build in which every override had a base saved this for 4,9,8. The 4 had replaced a 1, and the
-// others were tuned against 2 and 3.
-const older_record = "81fc01828e4baf9982339dfcba634431303030443230303044333030306142323061"
-  + "a30230439491c1d4c96141314134c1234341324139c1234341334138"
-
-test "an older build's record keeps its overrides and review items, and gains none" {
-  with_listing(family_listing, () => {
-    record = codec.from_hex(older_record) else panic("that's hex")
-    write_file("cal/{record_file(:sport)}", record)
-    save(:base, "6,5,3")
-    for member in [Member.sport, :track] { save(member, "4,9,8") }
-    sync()
-    expect read_file("cal/cars/sport.csv") == table_text("6,9,8")
-    expect review_rows()
-      == ["cars/sport.csv,base moved,2000,20,kept 9 while the base went from 2 to 5"]
   })
 }

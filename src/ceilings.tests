@@ -53,22 +53,6 @@ test "a misspelled heading doesn't turn the ceilings off unnoticed" {
     problem = "calflow.csv: column 4 has a number, but no column is headed ceiling"
     expect run_command("sync cal") == refusal(problem)
     expect review_rows() == ["calflow.csv,held,,,no table is updated: {problem}"]
-
-    write_file(
-      "cal/calflow.csv",
-      """
-        table,parent,max_step,year,ceiling
-        a_van.csv,city.csv,,2026,
-        city.csv,base.csv,,2025,30
-        base.csv,,50,2024,
-
-        """,
-    )
-    write_file("cal/a_van.csv", table_text("20,28,25"))
-    expect run_command("keep cal a_van.csv all all").stdout.lines() == [
-      "a_van.csv keeps 25 at speed 3000 and load 20, where city.csv has 30",
-      "nothing to review",
-    ]
   })
 }
 

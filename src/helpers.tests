@@ -90,6 +90,29 @@ pub fn expect_no_new_override() {
     == ["cars/sport.csv,base moved,2000,20,kept 9 while the base went from 2 to 8"]
 }
 
+// The family has three loads. sport's 14 is tuned, and its 13 is listed. Then the speed 2000
+// becomes 3000, and 3000 becomes 4000.
+pub fn after_shifting_the_speeds(scene: fn()) {
+  with_listing(family_listing, () => {
+    save(:base, "10,12,14/10,12,14/10,12,11", loads: "20,50,80")
+    for member in [Member.sport, :track] {
+      save(member, "10,14,14/10,12,14/10,13,11", loads: "20,50,80")
+    }
+
+    expect_output("sync cal", [to_review(0)])
+    save(:base, "10,12,14/10,12,14/10,11,11", loads: "20,50,80")
+    expect_output("sync cal", [to_review(1)])
+
+    save(:base, "10,12,14/10,12,14/10,11,11", speeds: "1000,3000,4000", loads: "20,50,80")
+    for member in [Member.sport, :track] {
+      save(member, "10,14,14/10,12,14/10,13,11", speeds: "1000,3000,4000", loads: "20,50,80")
+    }
+
+    expect_output("sync cal", [to_review(2)])
+    scene()
+  })
+}
+
 const usual_speeds = "1000,2000,3000"
 const usual_loads = "20,80"
 

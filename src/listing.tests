@@ -1,6 +1,9 @@
-// Changes to which tables calflow.csv lists, and under which parents.
+// Which tables calflow.csv lists, in what order, and under which parents.
 import server/scenarios { read_file, run_command, write_file }
-import ./helpers { all_values, family_listing, save, sync, table_text, with_family }
+import ./helpers {
+  all_values, expect_output, family_listing, save, sync, table_text, to_review, with_family,
+  with_listing,
+}
 
 with scenarios
 
@@ -26,5 +29,24 @@ test "a variant keeps its overrides while it's unlisted, and under a new parent"
     save(:base, "4,5,6")
     sync()
     expect all_values() == "4,5,6 | 1,9,3 | 4,5,7"
+  })
+}
+
+test "variants may be listed before their parents, and other columns are ignored" {
+  listing = """
+    table,parent,max_step,year,ceiling
+    a_van.csv,city.csv,,2026,
+    city.csv,base.csv,,2025,30
+    base.csv,,50,2024,
+
+    """
+
+  with_listing(listing, () => {
+    for name in ["base", "city"] { write_file("cal/{name}.csv", table_text("20,28,34")) }
+    write_file("cal/a_van.csv", table_text("20,28,25"))
+    expect_output("keep cal a_van.csv all all", [
+      "a_van.csv keeps 25 at speed 3000 and load 20, where city.csv has 30",
+      to_review(0),
+    ])
   })
 }

@@ -269,7 +269,7 @@ test "whenever an editor touches a table whose save is being put back, only its 
   })
 }
 
-test "so it is after a crash on either side of putting it back, and another in the recovery" {
+test "after crashes while a save is put back and in the recovery, only an editor's edits are overrides" {
   set_time_limit(120s)
   with_update_due(() => {
     simulate(replay: "crash(FileControl.swap_in, 1), crash(FileControl.swap_in, 3)", () => {

@@ -1,8 +1,9 @@
 // Tables that are put back as they were, as from version control.
 import unix { FakeProcess }
-import server/scenarios
+import server/scenarios { read_file }
 import ./helpers {
-  Member, all_values, family, review_rows, save, set_mode, sync, values_in, with_family,
+  Member, after_shifting_the_speeds, all_values, expect_output, family, review_rows, save, set_mode,
+  sync, table_text, to_review, values_in, with_family,
 }
 import ./users { set_owner, with_owners }
 
@@ -76,5 +77,29 @@ test "an undo is recognized for up to 16 updates of the cell" {
     sync()
     followed = if updates == 16 { "1,40,3" } else { "1,2,3" }
     expect all_values() == "1,40,3 | {followed} | {followed}"
+  })
+}
+
+test "after respacing, a change can be undone in every table, beside a new edit" {
+  after_shifting_the_speeds(() => {
+    (speeds, loads) = ("1000,3000,4000", "20,50,80")
+    save(:base, "10,12,15/10,12,14/10,11,11", speeds, loads)
+    expect_output("keep cal cars/sport.csv all all", [
+      "cars/sport.csv keeps 14 at speed 3000 and load 20, where base.csv has 12",
+      "cars/sport.csv keeps 13 at speed 3000 and load 80, where base.csv has 11",
+      to_review(0),
+    ])
+
+    save(:base, "10,12,14/10,12,14/10,11,11", speeds, loads)
+    save(:sport, "10,14,14/10,12,14/10,13,11", speeds, loads)
+    save(:track, "11,14,14/10,12,14/10,13,11", speeds, loads)
+    expect_output("keep cal track.csv all all", [
+      "track.csv keeps 11 at speed 1000 and load 20, where cars/sport.csv has 10",
+      to_review(0),
+    ])
+
+    save(:base, "10,12,16/10,12,14/10,11,11", speeds, loads)
+    expect_output("sync cal", [to_review(0)])
+    expect read_file("cal/track.csv") == table_text("11,14,16/10,12,14/10,13,11", speeds, loads)
   })
 }
