@@ -152,3 +152,31 @@ test "when a load is dropped and another added, a shifted cell that's due an upd
     ])
   })
 }
+
+test "a stale save stays listed when the loads are reversed, and gives way to a hold" {
+  with_listing("table,parent,max_step\ncars/sport.csv,base.csv,\nbase.csv,,5\n", () => {
+    stale = "load/rpm,1e3,2000\r\n80,8.0,9\r\n20,10,13.50\r\n"
+    speeds = "1000,2000"
+    save(:base, "8,9/10,12.5", speeds, loads: "80,20")
+    write_file(Member.sport.path(), stale)
+    expect_output("keep cal cars/sport.csv 2e3 all", [
+      "cars/sport.csv keeps 13.5 at speed 2000 and load 20, where base.csv has 12.5",
+      to_review(0),
+    ])
+
+    save(:base, "7,9/10,12.5", speeds, loads: "80,20")
+    expect_output("sync cal", [to_review(0)])
+    write_file(Member.sport.path(), stale)
+    expect_output("sync cal", [to_review(1)])
+
+    save(:base, "10,12.5/7,9", speeds)
+    save(:sport, "10,13.5/8,9", speeds)
+    expect_output("sync cal", [to_review(1)])
+    expect review_rows()
+      == ["cars/sport.csv,base moved,1000,80,kept 8 while the base went from 8 to 7"]
+
+    write_file(Member.base.path(), "load/rpm,1000,2000\n20,10,n/a\n80,7,9\n")
+    write_file("{Member.sport.path()}.rescued-1", stale)
+    expect_output("sync cal", [to_review(3)], exit_code: 3)
+  })
+}

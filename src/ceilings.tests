@@ -227,3 +227,16 @@ test "a new variant under a negative ceiling has only the overrides that were tu
     expect read_file("cal/cold.csv") == table_text("-4,-2,-2,-2", speeds)
   })
 }
+
+test "keep leaves a new variant's cell over its ceiling listed, but not its own variant's copy" {
+  with_listing(city_listing("", "30"), () => {
+    save(:base, "28,32,34")
+    for name in ["city", "van"] { write_file("cal/{name}.csv", table_text("28,32,33")) }
+    expect_output("keep cal city.csv all all", [
+      "city.csv keeps 33 at speed 3000 and load 20, where base.csv has 34",
+      to_review(1),
+    ])
+    expect read_file("cal/van.csv") == table_text("28,30,33")
+    expect review_rows() == ["city.csv,over ceiling,3000,20,33 is more than 30"]
+  })
+}

@@ -1,7 +1,7 @@
 import server/scenarios { remove_file, run_command, write_file }
 import ./helpers {
-  all_values, fleet_listing, in_folder, open_editor, refusal, review_rows, save, sync, values_in,
-  with_family, with_fleet,
+  all_values, expect_output, fleet_listing, in_folder, open_editor, refusal, review_rows, save,
+  sync, values_in, with_family, with_fleet,
 }
 
 with scenarios
@@ -130,8 +130,8 @@ test "a block has to be well formed, and have an override" {
   with_fleet(() => {
     save(:track, "1,2,3/4,8,6")
     command = "{each("keep", "inherit")} cal track.csv"
-    for block in ["1.. all", "all 1...5", "all"] {
-      expect run_command("{command} {block}").exit_code == 2
+    for block in ["1.. all", "1...5 all", "all 1...5", "all"] {
+      expect_output("{command} {block}", [], exit_code: 2)
     }
 
     sync()

@@ -1,8 +1,8 @@
 // Which tables calflow.csv lists, in what order, and under which parents.
 import server/scenarios { read_file, run_command, write_file }
 import ./helpers {
-  all_values, expect_output, family_listing, save, sync, table_text, to_review, with_family,
-  with_listing,
+  all_values, expect_output, family_listing, refusal, save, sync, table_text, to_review,
+  with_family, with_listing,
 }
 
 with scenarios
@@ -48,5 +48,13 @@ test "variants may be listed before their parents, and other columns are ignored
       "a_van.csv keeps 25 at speed 3000 and load 20, where city.csv has 30",
       to_review(0),
     ])
+  })
+}
+
+test "parents that go around in a circle are refused" {
+  listing = "table,parent,max_step\nbase.csv,,50\ncity.csv,van.csv,\nvan.csv,city.csv,\n"
+  with_listing(listing, () => {
+    expect run_command("sync cal")
+      == refusal("calflow.csv: the parents of city.csv go around in a circle")
   })
 }
