@@ -6,7 +6,7 @@
 // makes an override, unless it only undoes an update that the cell's base has undone too.
 //
 // A cell's base is what it would inherit: its parent's value, or its table's ceiling if that's
-// smaller.
+// smaller. `base` is always today's, and `against` is the one that an override was tuned against.
 import ./grids { Axes, Grid }
 import ./values { Value }
 
@@ -107,9 +107,9 @@ pub fn take_in(record: Record, own: Grid<Value>, bases: Grid<Value>, with_tuning
   rows = List.filled_by(own.axes.loads.size, row => {
     List.filled_by(own.axes.speeds.size, column => {
       cell = record.rows[row][column]
-      (value, due) = (own.rows[row][column], bases.rows[row][column])
-      is_taken = value != cell.value and (with_tuning or is_undo(cell, value, due))
-      if is_taken { next_cell(cell, value, due) } else { cell }
+      (value, base) = (own.rows[row][column], bases.rows[row][column])
+      is_taken = value != cell.value and (with_tuning or is_undo(cell, value, base))
+      if is_taken { next_cell(cell, value, base) } else { cell }
     })
   })
 
@@ -129,9 +129,9 @@ pub spec fn is_taken_in(
     and every row in 0..own.axes.loads.size {
       every column in 0..own.axes.speeds.size {
         (cell, next) = (was.rows[row][column], now.rows[row][column])
-        (value, due) = (own.rows[row][column], bases.rows[row][column])
-        if value != cell.value and (with_tuning or not is_tuned(cell, value, due)) {
-          next.value == value and obeys_rules(cell, value, due, next)
+        (value, base) = (own.rows[row][column], bases.rows[row][column])
+        if value != cell.value and (with_tuning or not is_tuned(cell, value, base)) {
+          next.value == value and obeys_rules(cell, value, base, next)
         } else {
           next == cell
         }
@@ -210,58 +210,57 @@ fn new_cell(record: Record?, own: Value, parent: Value, ceiling: Value?) -> Cell
   Cell { value: own, origin: :overridden(if record is none { base } else { none }) }
 }
 
-// `due` is the cell's base today.
-spec fn obeys_rules(was: Cell, own: Value, due: Value, next: Cell) -> Bool {
-  if is_tuned(was, own, due) {
-    next.value == own and next.origin is :overridden(base) and base == tuned_against(was, own)
+spec fn obeys_rules(was: Cell, own: Value, base: Value, next: Cell) -> Bool {
+  if is_tuned(was, own, base) {
+    next.value == own and next.origin is :overridden(against) and against == tuned_against(was, own)
   } else {
-    next.value == due and next.origin is :inherited(earlier) and earlier == replaced(was, due)
+    next.value == base and next.origin is :inherited(earlier) and earlier == replaced(was, base)
   }
 }
 
-spec fn is_tuned(was: Cell, own: Value, due: Value) -> Bool {
+spec fn is_tuned(was: Cell, own: Value, base: Value) -> Bool {
   :inherited(earlier) = was.origin else return true
-  own != was.value and not (own == due and earlier.has(own))
+  own != was.value and not (own == base and earlier.has(own))
 }
 
 // An override's base stays put until someone reviews it, so no move is forgotten. A new one's base
 // is the value that its engineer saw.
 spec fn tuned_against(cell: Cell, own: Value) -> Value? {
   match cell.origin {
-    :overridden(base) => base
+    :overridden(against) => against
     :inherited(earlier) => if earlier.has(own) { own } else { cell.value }
   }
 }
 
 // What an inherited cell has to remember. The 16 is from NOTES.md, and is written out so that it
 // checks `remembered_values`.
-spec fn replaced(cell: Cell, due: Value) -> [Value] {
+spec fn replaced(cell: Cell, base: Value) -> [Value] {
   :inherited(earlier) = cell.origin else return []
-  if cell.value == due { return earlier }
+  if cell.value == base { return earlier }
   history = earlier + [cell.value]
   history[max(history.size - 16, 0)..]
 }
 
-fn next_cell(cell: Cell, own: Value, due: Value) -> Cell {
-  claim obeys_rules(cell, own, due, result)
+fn next_cell(cell: Cell, own: Value, base: Value) -> Cell {
+  claim obeys_rules(cell, own, base, result)
 
   match cell.origin {
-    :overridden(base) => Cell { value: own, origin: :overridden(base) }
-    :inherited(earlier) if own != cell.value and not is_undo(cell, own, due) => {
+    :overridden(against) => Cell { value: own, origin: :overridden(against) }
+    :inherited(earlier) if own != cell.value and not is_undo(cell, own, base) => {
       // An editor that was open during an update puts an earlier value back. Its user never saw the
       // base move, so the base is the one that they did see, and the cell comes up for review.
       Cell { value: own, origin: :overridden(if earlier.has(own) { own } else { cell.value }) }
     }
-    :inherited(earlier) if cell.value != due => {
+    :inherited(earlier) if cell.value != base => {
       history = earlier.last_items(remembered_values - 1) + [cell.value]
-      Cell { value: due, origin: :inherited(history) }
+      Cell { value: base, origin: :inherited(history) }
     }
     :inherited(_) => cell
   }
 }
 
-fn is_undo(cell: Cell, own: Value, due: Value) -> Bool {
-  own == due and cell.origin is :inherited(earlier) and earlier.has(own)
+fn is_undo(cell: Cell, own: Value, base: Value) -> Bool {
+  own == base and cell.origin is :inherited(earlier) and earlier.has(own)
 }
 
 pub type Decision = keep | inherit
@@ -274,8 +273,8 @@ pub fn decided(cell: Cell, base: Value, decision: Decision) -> Cell {
 
   // A kept override is listed again only when the base leaves the value that was reviewed.
   claim if decision is :keep {
-    every later: Value {
-      next_cell(result, cell.value, later).origin == :overridden(base)
+    every later_base: Value {
+      next_cell(result, cell.value, later_base).origin == :overridden(base)
     }
   }
 
@@ -296,21 +295,22 @@ pub fn override_count(record: Record) -> Int {
 }
 
 // Running an update again changes nothing, and doesn't take its own write for an edit.
-pub proof fn second_pass_changes_nothing(
+pub proof fn second_pass_changes_nothing(was: Cell, own: Value, base: Value) {
+  claim next_cell(next_cell(was, own, base), next_cell(was, own, base).value, base)
+    == next_cell(was, own, base)
+}
+
+// Only a new cell that has the parent's value, above the ceiling, is due a first update.
+pub proof fn a_new_cell_needs_no_update(
   record: Record?,
-  was: Cell,
   own: Value,
   parent: Value,
   ceiling: Value?,
 ) {
-  // Only a new cell that has the parent's value, above the ceiling, is due a first update.
-  claim if own != parent or own == base_of(parent, ceiling) {
-    next_cell(new_cell(record, own, parent, ceiling), own, base_of(parent, ceiling))
-      == new_cell(record, own, parent, ceiling)
-  }
+  require own != parent or own == base_of(parent, ceiling)
 
-  claim next_cell(next_cell(was, own, parent), next_cell(was, own, parent).value, parent)
-    == next_cell(was, own, parent)
+  claim next_cell(new_cell(record, own, parent, ceiling), own, base_of(parent, ceiling))
+    == new_cell(record, own, parent, ceiling)
 }
 
 // Whatever was remembered, a cell that's left above the ceiling is an override, and calflow didn't
@@ -410,47 +410,48 @@ pub proof fn respacing_makes_no_override(
 
 // An edit can be recorded while its table's update waits. The record then matches the file, and the
 // update comes out as it would have.
-pub proof fn edits_can_be_recorded_first(was: Cell, own: Value, due: Value) {
+pub proof fn edits_can_be_recorded_first(was: Cell, own: Value, base: Value) {
   require own != was.value
 
-  claim next_cell(was, own, due).value == own
-  claim next_cell(next_cell(was, own, due), own, due) == next_cell(was, own, due)
+  claim next_cell(was, own, base).value == own
+  claim next_cell(next_cell(was, own, base), own, base) == next_cell(was, own, base)
 }
 
 // A person's edit outlasts whatever its base does, at the time and afterward, unless it's an undo.
-pub proof fn an_edit_lasts(was: Cell, edited: Value, due: Value, due_later: Value) {
+pub proof fn an_edit_lasts(was: Cell, edited: Value, base: Value, later_base: Value) {
   require edited != was.value
-  require edited != due or not (was.origin is :inherited(earlier) and earlier.has(edited))
+  require edited != base or not (was.origin is :inherited(earlier) and earlier.has(edited))
 
-  claim next_cell(next_cell(was, edited, due), edited, due_later).value == edited
+  claim next_cell(next_cell(was, edited, base), edited, later_base).value == edited
 }
 
 // An edit doesn't hide a move of the base in the same pass, unless the cell ends up at that base.
-pub proof fn an_edit_hides_no_move(was: Cell, edited: Value, due: Value) {
-  require was.origin is :inherited(_), edited != was.value, due != was.value, edited != due
+pub proof fn an_edit_hides_no_move(was: Cell, edited: Value, base: Value) {
+  require was.origin is :inherited(_), edited != was.value, base != was.value, edited != base
 
-  claim next_cell(was, edited, due).origin is :overridden(base) and base != due
+  claim next_cell(was, edited, base).origin is :overridden(against) and against != base
 }
 
 // An editor that saves its stale copy over an update doesn't undo that update unnoticed.
-pub proof fn a_stale_save_is_noticed(was: Cell, due: Value) {
-  require was.origin is :inherited(_), due != was.value
+pub proof fn a_stale_save_is_noticed(was: Cell, base: Value) {
+  require was.origin is :inherited(_), base != was.value
 
-  claim next_cell(next_cell(was, was.value, due), was.value, due).origin == :overridden(was.value)
+  claim next_cell(next_cell(was, was.value, base), was.value, base).origin == :overridden(was.value)
 }
 
-// Putting a cell and its base back as they were is just like putting back only the base.
-pub proof fn an_update_can_be_undone(was: Cell, due: Value) {
+// An update can be undone, since the value that it replaces is remembered. Putting a cell and its
+// base back to any such value is just like putting back only the base, so the cell goes on
+// following.
+pub proof fn an_undone_cell_follows(was: Cell, base: Value, undone: Value, later_base: Value) {
   require was.origin is :inherited(_)
 
-  claim next_cell(next_cell(was, was.value, due), was.value, was.value)
-    == next_cell(next_cell(was, was.value, due), due, was.value)
+  claim if base != was.value { remembers(next_cell(was, was.value, base), was.value) }
+  claim if remembers(was, undone) {
+    next_cell(was, undone, undone) == next_cell(was, was.value, undone)
+      and next_cell(next_cell(was, undone, undone), undone, later_base).value == later_base
+  }
 }
 
-// So it is for any value that's remembered, however many updates ago it was replaced.
-pub proof fn an_undone_cell_follows(was: Cell, undone: Value, due_later: Value) {
-  require was.origin is :inherited(earlier) and earlier.has(undone)
-
-  claim next_cell(was, undone, undone) == next_cell(was, was.value, undone)
-  claim next_cell(next_cell(was, undone, undone), undone, due_later).value == due_later
+spec fn remembers(cell: Cell, value: Value) -> Bool {
+  cell.origin is :inherited(earlier) and earlier.has(value)
 }
