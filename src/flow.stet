@@ -55,18 +55,7 @@ pub fn follow(record: Record?, own: Grid<Value>, parent: Grid<Value>, ceiling: V
     }
   }
 
-  if own.axes != parent.axes { return none }
-  respaced = Respaced.since(record, own.axes)
-  rows = List.filled_by(own.axes.loads.size, row => {
-    List.filled_by(own.axes.speeds.size, column => {
-      (value, above) = (own.rows[row][column], parent.rows[row][column])
-      was = recorded(record, own, respaced, row, column)
-        else new_cell(record, value, above, ceiling)
-      next_cell(was, value, base_of(above, ceiling))
-    })
-  })
-
-  Record { axes: own.axes, rows }
+  map_cells(record, own, parent, ceiling, (was, value, base) => next_cell(was, value, base))
 }
 
 // Returns the record on the table's axes, with the cells that it lacked. It takes in no edit and
@@ -86,12 +75,26 @@ pub fn adopt(record: Record?, own: Grid<Value>, parent: Grid<Value>, ceiling: Va
     }
   }
 
+  map_cells(record, own, parent, ceiling, (was, _, _) => was)
+}
+
+// Returns a record on the table's axes, or none if they aren't the parent's. `make` is given what's
+// known of each cell, the value that the file has there, and its base.
+inline fn map_cells(
+  record: Record?,
+  own: Grid<Value>,
+  parent: Grid<Value>,
+  ceiling: Value?,
+  make: fn(Cell, Value, Value) -> Cell,
+) -> Record? {
   if own.axes != parent.axes { return none }
   respaced = Respaced.since(record, own.axes)
   rows = List.filled_by(own.axes.loads.size, row => {
     List.filled_by(own.axes.speeds.size, column => {
+      (value, above) = (own.rows[row][column], parent.rows[row][column])
       was = recorded(record, own, respaced, row, column)
-      was else new_cell(record, own.rows[row][column], parent.rows[row][column], ceiling)
+        else new_cell(record, value, above, ceiling)
+      make(was, value, base_of(above, ceiling))
     })
   })
 
@@ -180,6 +183,8 @@ fn recorded(
   row: Size,
   column: Size,
 ) -> read Cell? {
+  require row < own.axes.loads.size, column < own.axes.speeds.size
+
   was = try record
   at = try was.axes.find(own.axes.point(row, column))
   cell = was.rows[at.row][at.column]
