@@ -7,6 +7,8 @@
 //
 // A cell's base is what it would inherit: its parent's value, or its table's ceiling if that's
 // smaller. `base` is always today's, and `against` is the one that an override was tuned against.
+part flow/respacing
+
 import ./grids { Axes, Grid }
 import ./values { Value }
 
@@ -88,11 +90,11 @@ inline fn map_cells(
   make: fn(Cell, Value, Value) -> Cell,
 ) -> Record? {
   if own.axes != parent.axes { return none }
-  respaced = Respaced.since(record, own.axes)
+  respaced = RespacedAxes.since(record, own.axes)
   rows = List.filled_by(own.axes.loads.size, row => {
     List.filled_by(own.axes.speeds.size, column => {
       (value, above) = (own.rows[row][column], parent.rows[row][column])
-      was = recorded(record, own, respaced, row, column)
+      was = look_up_cell(record, own, respaced, row, column)
         else new_cell(record, value, above, ceiling)
       make(was, value, base_of(above, ceiling))
     })
@@ -140,58 +142,6 @@ pub spec fn is_taken_in(
         }
       }
     }
-}
-
-// A cell is known by its speed and load. But if its breakpoint has shifted, the record may be of
-// another cell, so that's only believed of an override that still has its value.
-pub spec fn known_cell(record: Record?, own: Grid<Value>, row: Size, column: Size) -> Cell? {
-  was = try record
-  at = try was.axes.find(own.axes.point(row, column))
-  cell = was.rows[at.row][at.column]
-  if cell.origin is :overridden(_) and cell.value == own.rows[row][column] { return cell }
-  if at.column != column and has_lost_and_gained(was.axes.speeds, own.axes.speeds) { return none }
-  if at.row != row and has_lost_and_gained(was.axes.loads, own.axes.loads) { return none }
-  cell
-}
-
-spec fn has_lost_and_gained(was: [Value], now: [Value]) -> Bool {
-  (any value in was { not now.has(value) }) and any value in now { not was.has(value) }
-}
-
-// Which axes may have been respaced. It takes too long to work out again for each cell.
-data Respaced { speeds: Bool, loads: Bool }
-
-fn Respaced.since(record: Record?, axes: Axes) -> Respaced {
-  was = record else return Respaced { speeds: false, loads: false }
-  Respaced {
-    speeds: is_respaced(was.axes.speeds, axes.speeds),
-    loads: is_respaced(was.axes.loads, axes.loads),
-  }
-}
-
-fn is_respaced(was: [Value], now: [Value]) -> Bool {
-  claim result == has_lost_and_gained(was, now)
-
-  was != now and was.any(value => not now.has(value)) and now.any(value => not was.has(value))
-}
-
-// Returns none for a cell that counts as new.
-fn recorded(
-  record: Record?,
-  own: Grid<Value>,
-  respaced: Respaced,
-  row: Size,
-  column: Size,
-) -> read Cell? {
-  require row < own.axes.loads.size, column < own.axes.speeds.size
-
-  was = try record
-  at = try was.axes.find(own.axes.point(row, column))
-  cell = was.rows[at.row][at.column]
-  has_shifted = (respaced.speeds and at.column != column) or (respaced.loads and at.row != row)
-  is_same_override = cell.origin is :overridden(_) and cell.value == own.rows[row][column]
-  if has_shifted and not is_same_override { return none }
-  cell
 }
 
 // A cell that the record doesn't have counts as tuned if it has neither the parent's value nor its
@@ -350,67 +300,6 @@ pub proof fn no_ceiling_changes_a_tuned_cell(
 
   claim follow(record, own, parent, ceiling) is some(next)
     and next.rows[at.row][at.column].value == own.rows[at.row][at.column]
-}
-
-// Each axis is as it was, or has both lost and gained a breakpoint. No sheet repeats one.
-spec fn is_respacing(was: Axes, now: Axes) -> Bool {
-  is_same_or_respaced(was.speeds, now.speeds) and is_same_or_respaced(was.loads, now.loads)
-}
-
-spec fn is_same_or_respaced(was: [Value], now: [Value]) -> Bool {
-  if was == now {
-    return every at, value in was { was.find(value) == at }
-  }
-
-  has_lost_and_gained(was, now)
-}
-
-// Whatever the new headings are, a tuned value that differs from the parent's stays in its cell.
-pub proof fn respacing_keeps_a_tuned_value(
-  was: Record,
-  own: Grid<Value>,
-  parent: Grid<Value>,
-  ceiling: Value?,
-  at: grids.Position,
-) {
-  require own.axes == parent.axes, own.axes.has(at), was.axes.has(at)
-  require is_respacing(was.axes, own.axes)
-  require was.rows[at.row][at.column].origin is :overridden(_)
-  require own.rows[at.row][at.column] != parent.rows[at.row][at.column]
-
-  claim follow(was, own, parent, ceiling) is some(next)
-    and next.rows[at.row][at.column].value == own.rows[at.row][at.column]
-
-  claim adopt(was, own, parent, ceiling) is some(next) and {
-    next.rows[at.row][at.column].origin is :overridden(_)
-      or own.rows[at.row][at.column] == base_of(parent.rows[at.row][at.column], ceiling)
-  }
-}
-
-// And an untouched cell goes on following, unless its value was tuned at its new speed and load.
-pub proof fn respacing_makes_no_override(
-  was: Record,
-  own: Grid<Value>,
-  parent: Grid<Value>,
-  ceiling: Value?,
-  at: grids.Position,
-) {
-  require own.axes == parent.axes, own.axes.has(at), was.axes.has(at)
-  require is_respacing(was.axes, own.axes)
-  require was.rows[at.row][at.column].origin is :inherited(_)
-  require was.rows[at.row][at.column].value == own.rows[at.row][at.column]
-  require own.rows[at.row][at.column] == base_of(parent.rows[at.row][at.column], ceiling)
-  require if was.get(own.axes.point(at.row, at.column)) is some(there) {
-    there.origin is :inherited(_) or there.value != own.rows[at.row][at.column]
-  }
-
-  claim follow(was, own, parent, ceiling) is some(next)
-    and next.rows[at.row][at.column].origin is :inherited(_)
-
-  claim adopt(was, own, parent, ceiling) is some(next) and {
-    cell = next.rows[at.row][at.column]
-    cell.origin is :inherited(_) and cell.value == own.rows[at.row][at.column]
-  }
 }
 
 // An edit can be recorded while its table's update waits. The record then matches the file, and the
