@@ -103,17 +103,35 @@ inline fn map_cells(
   Record { axes: own.axes, rows }
 }
 
-// Returns the record with the undos that the file has, and `with_tuning`, its other edits too. It's
-// for a table whose update may have to wait, so no cell gets a value that the file doesn't hold.
-pub fn take_in(record: Record, own: Grid<Value>, bases: Grid<Value>, with_tuning: Bool) -> Record {
+// Returns the record with every edit that the file has. This and `with_undos` are for a table whose
+// update may have to wait, so no cell gets a value that the file doesn't hold.
+pub fn with_edits(record: Record, own: Grid<Value>, bases: Grid<Value>) -> Record {
   require record.axes == own.axes, bases.axes == own.axes
-  claim is_taken_in(record, own, bases, with_tuning, result)
+  claim is_taken_in(record, own, bases, with_tuning: true, now: result)
 
+  take_in(record, own, bases, (_, _, _) => true)
+}
+
+// Returns the record with just those of the file's edits that are undos.
+pub fn with_undos(record: Record, own: Grid<Value>, bases: Grid<Value>) -> Record {
+  require record.axes == own.axes, bases.axes == own.axes
+  claim is_taken_in(record, own, bases, with_tuning: false, now: result)
+
+  take_in(record, own, bases, (cell, value, base) => is_undo(cell, value, base))
+}
+
+// `is_chosen` is given each edited cell, the value that the file has there, and its base.
+inline fn take_in(
+  record: Record,
+  own: Grid<Value>,
+  bases: Grid<Value>,
+  is_chosen: fn(Cell, Value, Value) -> Bool,
+) -> Record {
   rows = List.filled_by(own.axes.loads.size, row => {
     List.filled_by(own.axes.speeds.size, column => {
       cell = record.rows[row][column]
       (value, base) = (own.rows[row][column], bases.rows[row][column])
-      is_taken = value != cell.value and (with_tuning or is_undo(cell, value, base))
+      is_taken = value != cell.value and is_chosen(cell, value, base)
       if is_taken { next_cell(cell, value, base) } else { cell }
     })
   })

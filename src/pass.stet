@@ -1,7 +1,7 @@
 // One pass over a folder, which brings every variant up to date with its parent.
 import io
 import ./flow
-import ./grids { Position }
+import ./grids { Grid, Position }
 import ./manifest { Manifest }
 import ./review { Finding, Item }
 import ./sheets { Sheet }
@@ -10,20 +10,25 @@ import ./store { Store }
 import ./triage { Accepted }
 import ./values { Value }
 
-// Why one table is left as it is. The pass goes on with the others.
-data Held { reason: Text }
-
-Held is Shown {
-  fn text(self) -> Text { @reason }
-}
-
 // A table, and what the pass has found out about it so far.
 data Visit {
   name: Text,
   sheet: Sheet?,
   is_open: Bool = false,
-  acceptances: Set<Step>? = none,  // its own, unless they couldn't be brought up to date
+  acceptances: Set<Step> = Set(),  // its own, or empty if it's held because of them
   findings: List<Finding> = [],
+}
+
+// Lists the table as held, and so keeps it from being replaced. The pass goes on with the others.
+fn Visit.hold(edit self, reason: Str) { @findings.push(:held(reason)) }
+
+fn Visit.is_held(self) -> Bool { @findings.any(finding => finding is :held(_)) }
+
+// Why an update that's due can't be made yet.
+table Wait  | reason: Str {
+  open      | "its update waits until another program closes it"
+  foreign   | "its update waits because it belongs to another user"
+  read_only | "its update waits until it's writable"
 }
 
 // `items` is the review list, which the pass has also saved.
@@ -72,7 +77,7 @@ pub fn run(files: Store) -> Report {
         parent,
         (visit, above) => visit.follow(files, above, entry.ceiling),
       ) catch e {
-        visits[index].findings.push(:held("{e}"))
+        visits[index].hold("{e}")
         files.settle()
       }
     }
@@ -136,7 +141,9 @@ fn Visit.start(files: Store, name: Str) -> Visit {
       sheets.Malformed(malformed) => malformed.reason
     }
 
-    Visit { name, sheet: none, findings: [:held("it can't be read: {reason}")] }
+    var visit = Visit { name, sheet: none }
+    visit.hold("it can't be read: {reason}")
+    visit
   }
 }
 
@@ -160,7 +167,7 @@ fn Visit.check_acceptances(edit self, files: Store) {
     if standing.size < recorded.size and not @is_open { files.save_acceptances(@name, standing) }
     @acceptances = standing
   } catch e {
-    @findings.push(:held("{e}"))
+    @hold("{e}")
   }
 }
 
@@ -187,6 +194,7 @@ fn Visit.adopt(self, files: Store, parent: Visit, ceiling: Value?) {
   Log.line("found {@name} with overrides: {flow.override_count(record)}")
 }
 
+// Brings a variant and its record up to date with its parent, or holds it.
 fn Visit.follow(edit self, files: Store, parent: Visit, ceiling: Value?) {
   claim @name == old @name
   claim before Store.update(_, name, old_text, new_text, next) {
@@ -210,47 +218,82 @@ fn Visit.follow(edit self, files: Store, parent: Visit, ceiling: Value?) {
   }
 
   own = @sheet else return
-  source = parent.sheet else fail Held { reason: "its parent {parent.name} can't be read" }
+  source = parent.sheet else return @hold("its parent {parent.name} can't be read")
   record = files.record(@name)
   next = flow.follow(record, own.grid, source.grid, ceiling)
-    else fail Held { reason: "its axes differ from those of {parent.name}" }
+    else return @hold("its axes differ from those of {parent.name}")
 
   bases = flow.bases(source.grid, ceiling)
   @findings.append(review.moved_bases(next, bases))
+
   wanted = flow.values_of(next)
   if wanted != own.grid {
-    if @is_open {
-      fail Held { reason: "its update waits until another program closes it" }
-    }
-
-    // An undo can't wait with the update, since it would look tuned once the base moved again. And
-    // people go on tuning another user's table while it waits.
-    is_foreign = files.is_foreign(@name)
-    if record is some(was) and was.axes == own.grid.axes {
-      edited = flow.take_in(was, own.grid, bases, with_tuning: is_foreign)
-      if edited != was { files.save_record(@name, edited) }
-    }
-
-    if is_foreign {
-      fail Held { reason: "its update waits because it belongs to another user" }
-    }
-
-    if files.is_read_only(@name) { fail Held { reason: "its update waits until it's writable" } }
-    acceptances = @acceptances else return  // It's been listed as held for that.
-    ended = acceptances.filter(step => not step.is_in(wanted))
-    updated = own.rewritten(wanted, source)
-    files.update(@name, own.text, updated.text, next, ended)
+    wait = @reason_to_wait(files)
+    @record_edits_first(files, record, bases, wait)
+    if wait is some(until) { return @hold(until.reason) }
+    if @is_held() { return }
+    @sheet = @replace(files, own, source, next, wanted)
     Log.line("updated {@name} from {parent.name}")
-    @sheet = updated
   } else if @is_open {
     return  // Its edits are recorded once it's closed, and so known to be whole.
   } else if record != next {
     files.save_record(@name, next)
   }
 
-  overrides = flow.override_count(next)
-  if overrides != (record.map(was => flow.override_count(was)) else 0) {
-    Log.line("overrides in {@name}: {overrides}")
+  log_overrides(@name, record, next)
+}
+
+fn Visit.reason_to_wait(self, files: Store) -> Wait? {
+  if @is_open { return :open }
+  if files.is_foreign(@name) { return :foreign }
+  if files.is_read_only(@name) { return :read_only }
+  none
+}
+
+// Records the edits that can't be left to an update, which may wait or fail.
+fn Visit.record_edits_first(
+  self,
+  files: Store,
+  record: flow.Record?,
+  bases: Grid<Value>,
+  wait: Wait?,
+) {
+  own = @sheet else return
+  was = record else return
+  if was.axes != own.grid.axes { return }
+
+  edited = match wait {
+    // What it holds may not be final.
+    some(:open) => return
+    // People go on tuning another user's table while it waits.
+    some(:foreign) => flow.with_edits(was, own.grid, bases)
+    // An undo would look tuned once the base moved again.
+    some(:read_only) | none => flow.with_undos(was, own.grid, bases)
+  }
+
+  if edited != was { files.save_record(@name, edited) }
+}
+
+// Gives the table the `wanted` values, which are those of its `next` record, and ends the
+// acceptances of the steps that this changes. Returns the new sheet.
+fn Visit.replace(
+  self,
+  files: Store,
+  own: Sheet,
+  source: Sheet,
+  next: flow.Record,
+  wanted: Grid<Value>,
+) -> Sheet {
+  updated = own.rewritten(wanted, source)
+  ended = @acceptances.filter(step => not step.is_in(wanted))
+  files.update(@name, own.text, updated.text, next, ended)
+  updated
+}
+
+fn log_overrides(name: Str, was: flow.Record?, now: flow.Record) {
+  count = flow.override_count(now)
+  if count != (was.map(record => flow.override_count(record)) else 0) {
+    Log.line("overrides in {name}: {count}")
   }
 }
 
@@ -299,7 +342,7 @@ fn Visit.items(self, entry: manifest.Table, above: read Accepted?) -> (List<Item
   }
 
   abrupt = if @sheet is some(sheet) { review.abrupt_steps(sheet.grid, entry.max_step) } else { [] }
-  (listed, accepted) = triage.divide(entry, abrupt, @acceptances else Set(), above)
+  (listed, accepted) = triage.divide(entry, abrupt, @acceptances, above)
   var findings = @findings + listed.map(step => Finding.abrupt_step(step, entry.max_step))
   if @sheet is some(sheet) {
     findings.append(review.over_ceiling(sheet.grid, entry.ceiling))
