@@ -1,12 +1,14 @@
-// An engineer's decision about a block of one table.
+// An engineer's decision about a block of one table. There are four: `keep` and `inherit` are the
+// choices for its overrides, and `accept` and `reopen` are for its abrupt steps.
 import ./blocks { Block }
-import ./flow { Decision, Record }
+import ./flow { Choice, Record }
 import ./grids { Axes, Grid, Position }
+import ./manifest { Manifest }
 import ./pass
 import ./review { Item }
 import ./sheets { Sheet }
 import ./steps { Step }
-import ./store { Store }
+import ./store { Contents, Store }
 import ./values { Value }
 
 pub data Refused { reason: Text }
@@ -17,7 +19,7 @@ pub Refused is Shown {
 
 // This only changes the record. Run a pass before it, to notice any edits, and another after it, to
 // carry it out. Returns a line for each override, which says what was decided.
-pub fn apply(files: Store, name: Str, block: Block, decision: Decision) -> List<Text> {
+pub fn keep_or_inherit(files: Store, name: Str, block: Block, choice: Choice) -> List<Text> {
   claim if succeeds { Store.save_record(_, name) returned _ }
   claim Store.save_record.calls.size <= 1
   claim never uses Store.save_acceptances
@@ -31,13 +33,13 @@ pub fn apply(files: Store, name: Str, block: Block, decision: Decision) -> List<
       and any read_grid(_, above) returned grid {
         any ceiling: Value? {
           pass.inherits(name, above, ceiling)
-            and is_decided(was, flow.bases(grid, ceiling), block, decision, saved)
+            and is_choice_made(was, flow.bases(grid, ceiling), block, choice, saved)
         }
       }
   }
 
   listed = pass.read_manifest(files)
-  index = listed.find(name) else fail unlisted(name)
+  index = find_table(listed, name)
   parent_index = listed.tables[index].parent else fail Refused { reason: "{name} is a base table" }
   parent_name = listed.tables[parent_index].name
   (own, parent) = (read_grid(files, name), read_grid(files, parent_name))
@@ -50,12 +52,12 @@ pub fn apply(files: Store, name: Str, block: Block, decision: Decision) -> List<
   if overrides.is_empty() { fail nothing_in(name, own.axes, block, "override") }
 
   bases = flow.bases(parent, listed.tables[index].ceiling)
-  files.save_record(name, decided(record, bases, block, decision))
+  files.save_record(name, with_choice(record, bases, block, choice))
   overrides.map(at => {
     place = own.axes.point(at.row, at.column).in_words()
     tuned = own.rows[at.row][at.column]
     (above, base) = (parent.rows[at.row][at.column], bases.rows[at.row][at.column])
-    match decision {
+    match choice {
       :keep => "{name} keeps {tuned} at {place}, where {parent_name} has {above}"
       :inherit => "{name} gives up {tuned} at {place}, and inherits {base} from {parent_name}"
     }
@@ -77,15 +79,15 @@ spec fn is_selected(record: Record, block: Block, at: Position) -> Bool {
     and record.rows[at.row][at.column].origin is :overridden(_)
 }
 
-fn decided(record: Record, bases: Grid<Value>, block: Block, decision: Decision) -> Record {
+fn with_choice(record: Record, bases: Grid<Value>, block: Block, choice: Choice) -> Record {
   require record.axes == bases.axes
-  claim is_decided(record, bases, block, decision, result)
+  claim is_choice_made(record, bases, block, choice, result)
 
   rows = List.filled_by(record.axes.loads.size, row => {
     List.filled_by(record.axes.speeds.size, column => {
       cell = record.rows[row][column]
       if cell.origin is :overridden(_) and block.has(record.axes.point(row, column)) {
-        flow.decided(cell, bases.rows[row][column], decision)
+        flow.after_choice(cell, bases.rows[row][column], choice)
       } else {
         cell
       }
@@ -96,19 +98,19 @@ fn decided(record: Record, bases: Grid<Value>, block: Block, decision: Decision)
 }
 
 // Each override in the block keeps its value and is off the review list, and no other cell changes.
-spec fn is_decided(
+spec fn is_choice_made(
   was: Record,
   bases: Grid<Value>,
   block: Block,
-  decision: Decision,
+  choice: Choice,
   now: Record,
 ) -> Bool {
   now.axes == was.axes and bases.axes == was.axes and every at: Position {
     if is_selected(was, block, at) {
       cell = now.rows[at.row][at.column]
       cell.value == was.rows[at.row][at.column].value
-        and (cell.origin is :overridden(_)) == (decision is :keep)
-        and review.move_at(now, bases, at) is none
+        and (cell.origin is :overridden(_)) == (choice is :keep)
+        and review.override_finding_at(now, bases, at) is none
     } else {
       not was.axes.has(at) or now.rows[at.row][at.column] == was.rows[at.row][at.column]
     }
@@ -127,7 +129,7 @@ pub fn accept(files: Store, name: Str, block: Block, items: [Item]) -> List<Text
     }
   }
 
-  grid = read_closed_grid(files, name)
+  grid = grid_for_steps(files, name)
   chosen = listed_steps(items, name).filter(step => step.touches(block))
   if chosen.is_empty() { fail nothing_in(name, grid.axes, block, "listed step") }
   if not chosen.all(step => step.is_in(grid)) { fail not_ready(name) }
@@ -149,7 +151,7 @@ pub fn reopen(files: Store, name: Str, block: Block) -> List<Text> {
     }
   }
 
-  grid = read_closed_grid(files, name)
+  grid = grid_for_steps(files, name)
   acceptances = files.acceptances(name)
 
   // A limit of 0 gives the list's order, and includes the steps that today's limit allows.
@@ -187,17 +189,26 @@ fn nothing_in(name: Str, axes: Axes, block: Block, wanted: Str) -> Refused {
   Refused { reason: "{name} has no {if has_cell { wanted } else { "cell" }} at {block}" }
 }
 
-fn read_grid(files: Store, name: Str) -> Grid<Value> {
-  Sheet.read(files.read(name).text).grid catch _ { fail not_ready(name) }
+fn find_table(listed: Manifest, name: Str) -> Size {
+  listed.find(name) else fail Refused { reason: "{name} isn't a listed table" }
 }
 
-fn read_closed_grid(files: Store, name: Str) -> Grid<Value> {
-  if pass.read_manifest(files).find(name) is none { fail unlisted(name) }
-  contents = files.read(name) catch _ { fail not_ready(name) }
+fn read_grid(files: Store, name: Str) -> Grid<Value> { grid_in(contents_of(files, name), name) }
+
+// An open table's steps may not be final, so no decision is made about them.
+fn grid_for_steps(files: Store, name: Str) -> Grid<Value> {
+  _ = find_table(pass.read_manifest(files), name)
+  contents = contents_of(files, name)
   if contents.is_open { fail not_ready(name) }
+  grid_in(contents, name)
+}
+
+fn contents_of(files: Store, name: Str) -> Contents {
+  files.read(name) catch _ { fail not_ready(name) }
+}
+
+fn grid_in(contents: Contents, name: Str) -> Grid<Value> {
   Sheet.read(contents.text).grid catch _ { fail not_ready(name) }
 }
-
-fn unlisted(name: Str) -> Refused { Refused { reason: "{name} isn't a listed table" } }
 
 fn not_ready(name: Str) -> Refused { Refused { reason: "{name} is held, open or being saved" } }

@@ -236,22 +236,22 @@ fn is_undo(cell: Cell, own: Value, base: Value) -> Bool {
   own == base and cell.origin is :inherited(earlier) and earlier.has(own)
 }
 
-pub type Decision = keep | inherit
+// What an engineer can do with an override.
+pub type Choice = keep | inherit
 
-// Returns an override after an engineer has decided about it. Its value is still the one in the
+// Returns an override after an engineer has made a choice. Its value is still the one in the
 // file, and `follow` changes that if it's to be inherited.
-pub fn decided(cell: Cell, base: Value, decision: Decision) -> Cell {
-  claim next_cell(result, cell.value, base).value
-    == if decision is :keep { cell.value } else { base }
+pub fn after_choice(cell: Cell, base: Value, choice: Choice) -> Cell {
+  claim next_cell(result, cell.value, base).value == if choice is :keep { cell.value } else { base }
 
   // A kept override is listed again only when the base leaves the value that was reviewed.
-  claim if decision is :keep {
+  claim if choice is :keep {
     every later_base: Value {
       next_cell(result, cell.value, later_base).origin == :overridden(base)
     }
   }
 
-  Cell { ..cell, origin: if decision is :keep { :overridden(base) } else { :inherited([]) } }
+  Cell { ..cell, origin: if choice is :keep { :overridden(base) } else { :inherited([]) } }
 }
 
 pub fn values_of(record: Record) -> Grid<Value> {

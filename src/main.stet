@@ -5,7 +5,6 @@ import sockets
 import system
 import ./blocks { Block, Span }
 import ./decisions
-import ./flow { Decision }
 import ./pass
 import ./review { Item }
 import ./store { Store }
@@ -60,10 +59,10 @@ fn run(command: Command) -> u8 {
     :watch(folder) => watch(folder.path())
     :sync(folder) => summarize(sync_once(folder.path()).items)
     :keep(folder, variant, speeds, loads) => decide(folder.path(), (files, _) => {
-      decisions.apply(files, variant, Block { speeds, loads }, :keep)
+      decisions.keep_or_inherit(files, variant, Block { speeds, loads }, :keep)
     })
     :inherit(folder, variant, speeds, loads) => decide(folder.path(), (files, _) => {
-      decisions.apply(files, variant, Block { speeds, loads }, :inherit)
+      decisions.keep_or_inherit(files, variant, Block { speeds, loads }, :inherit)
     })
     :accept(folder, name, speeds, loads) => decide(folder.path(), (files, items) => {
       decisions.accept(files, name, Block { speeds, loads }, items)

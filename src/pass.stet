@@ -224,7 +224,7 @@ fn Visit.follow(edit self, files: Store, parent: Visit, ceiling: Value?) {
     else return @hold("its axes differ from those of {parent.name}")
 
   bases = flow.bases(source.grid, ceiling)
-  @findings.append(review.moved_bases(next, bases))
+  @findings.append(review.overrides_to_review(next, bases))
 
   wanted = flow.values_of(next)
   if wanted != own.grid {

@@ -19,17 +19,17 @@ pub data Item { name: Text, finding: Finding }
 
 // Returns the overrides whose base is no longer the value that they were tuned against, and those
 // at a new breakpoint, which have no such value yet.
-pub fn moved_bases(record: Record, bases: Grid<Value>) -> List<Finding> {
+pub fn overrides_to_review(record: Record, bases: Grid<Value>) -> List<Finding> {
   require record.axes == bases.axes
   claim every at: Position {
-    if move_at(record, bases, at) is some(finding) { result.has(finding) }
+    if override_finding_at(record, bases, at) is some(finding) { result.has(finding) }
   }
 
   claim every finding in result {
-    any at: Position { move_at(record, bases, at) == finding }
+    any at: Position { override_finding_at(record, bases, at) == finding }
   }
 
-  moved_positions(record, bases).map(at => {
+  positions_to_review(record, bases).map(at => {
     cell = record.rows[at.row][at.column]
     (point, now) = (record.axes.point(at.row, at.column), bases.rows[at.row][at.column])
     :overridden(base) = cell.origin else panic("only an override has a base")
@@ -38,7 +38,7 @@ pub fn moved_bases(record: Record, bases: Grid<Value>) -> List<Finding> {
   })
 }
 
-pub spec fn move_at(record: Record, bases: Grid<Value>, at: Position) -> Finding? {
+pub spec fn override_finding_at(record: Record, bases: Grid<Value>, at: Position) -> Finding? {
   if not (record.axes.has(at) and bases.axes.has(at)) { return none }
   (cell, now) = (record.rows[at.row][at.column], bases.rows[at.row][at.column])
   point = record.axes.point(at.row, at.column)
@@ -65,12 +65,13 @@ pub proof fn a_new_override_is_listed(
   require own.rows[at.row][at.column] != parent.rows[at.row][at.column]
   require own.rows[at.row][at.column] != flow.bases(parent, ceiling).rows[at.row][at.column]
 
-  claim flow.adopt(was, own, parent, ceiling) is some(next) and move_at(next, later, at) is not none
+  claim flow.adopt(was, own, parent, ceiling) is some(next)
+    and override_finding_at(next, later, at) is not none
   claim flow.follow(was, own, parent, ceiling) is some(next)
-    and move_at(next, later, at) is not none
+    and override_finding_at(next, later, at) is not none
 }
 
-fn moved_positions(record: Record, bases: Grid<Value>) -> List<Position> {
+fn positions_to_review(record: Record, bases: Grid<Value>) -> List<Position> {
   require record.axes == bases.axes
   claim every at: Position {
     result.has(at)

@@ -13,7 +13,7 @@ test "an override is listed only if its base has moved" {
   own = grid(",1000,2000,3000\n20,1,7,8")
   record =
     flow.follow(none, own, grid(",1000,2000,3000\n20,1,2,3"), none) else panic("the axes match")
-  expect listed(moved_bases(record, grid(",1000,2000,3000\n20,9,2,3.5")))
+  expect listed(overrides_to_review(record, grid(",1000,2000,3000\n20,9,2,3.5")))
     == ["t,base moved,3000,20,kept 8 while the base went from 3 to 3.5"]
 }
 
