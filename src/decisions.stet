@@ -155,7 +155,7 @@ pub fn reopen(files: Store, name: Str, block: Block) -> List<Text> {
   acceptances = files.acceptances(name)
 
   // A limit of 0 gives the list's order, and includes the steps that today's limit allows.
-  chosen = review.abrupt_steps(grid, Value { units: 0 })
+  chosen = steps.abrupt_steps(grid, Value { units: 0 })
     .filter(step => step.touches(block) and step.is_among(acceptances))
   if chosen.is_empty() {
     fail nothing_in(name, grid.axes, block, "acceptance of its own")

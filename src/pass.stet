@@ -341,7 +341,7 @@ fn Visit.items(self, entry: manifest.Table, above: read Accepted?) -> (List<Item
     }
   }
 
-  abrupt = if @sheet is some(sheet) { review.abrupt_steps(sheet.grid, entry.max_step) } else { [] }
+  abrupt = if @sheet is some(sheet) { steps.abrupt_steps(sheet.grid, entry.max_step) } else { [] }
   (listed, accepted) = triage.divide(entry, abrupt, @acceptances, above)
   var findings = @findings + listed.map(step => Finding.abrupt_step(step, entry.max_step))
   if @sheet is some(sheet) {

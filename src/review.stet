@@ -3,7 +3,7 @@ import csv
 import ./flow { Record }
 import ./grids { Grid, Point, Position }
 import ./manifest
-import ./steps { End, Step }
+import ./steps { Step }
 import ./values { Value }
 
 pub type Finding =
@@ -84,65 +84,6 @@ fn positions_to_review(record: Record, bases: Grid<Value>) -> List<Position> {
     origin = record.rows[at.row][at.column].origin
     origin is :overridden(base) and base != bases.rows[at.row][at.column]
   })
-}
-
-// The way to a cell's next neighbor.
-table Direction | rows: Size | columns: Size {
-  next_speed    | 0          | 1
-  next_load     | 1          | 0
-}
-
-// Returns each pair of neighbors that differ by more than `limit`.
-pub fn abrupt_steps(grid: Grid<Value>, limit: Value) -> List<Step> {
-  claim every at: Position, next: Position {
-    if step_between(grid, at, next, limit) is some(step) { result.has(step) }
-  }
-
-  claim every step in result {
-    any at: Position, next: Position { step_between(grid, at, next, limit) == step }
-  }
-
-  steps_along(grid, :next_speed, limit) + steps_along(grid, :next_load, limit)
-}
-
-spec fn step_between(grid: Grid<Value>, at: Position, next: Position, limit: Value) -> Step? {
-  is_next = (next.row == at.row and next.column == at.column + 1)
-    or (next.row == at.row + 1 and next.column == at.column)
-  if not (is_next and is_abrupt(grid, at, next.row, next.column, limit)) { return none }
-  Step { from: End.of(grid, at.row, at.column), to: End.of(grid, next.row, next.column) }
-}
-
-fn steps_along(grid: Grid<Value>, direction: Direction, limit: Value) -> List<Step> {
-  step_positions(grid, direction, limit).map(at => {
-    (row, column) = (at.row + direction.rows, at.column + direction.columns)
-    Step { from: End.of(grid, at.row, at.column), to: End.of(grid, row, column) }
-  })
-}
-
-fn step_positions(grid: Grid<Value>, direction: Direction, limit: Value) -> List<Position> {
-  claim every at: Position {
-    result.has(at) == match direction {
-      :next_speed => is_abrupt(grid, at, at.row, at.column + 1, limit)
-      :next_load => is_abrupt(grid, at, at.row + 1, at.column, limit)
-    }
-  }
-
-  grid.axes.positions().filter(at => {
-    (row, column) = (at.row + direction.rows, at.column + direction.columns)
-    row < grid.axes.loads.size
-      and column < grid.axes.speeds.size
-      and (grid.rows[row][column].units - grid.rows[at.row][at.column].units).abs() > limit.units
-  })
-}
-
-spec fn is_abrupt(grid: Grid<Value>, at: Position, row: Int, column: Int, limit: Value) -> Bool {
-  if not grid.axes.has(at)
-      or not (0 <= row < grid.rows.size and 0 <= column < grid.rows[row].size) {
-    return false
-  }
-
-  (here, there) = (grid.rows[at.row][at.column].units, grid.rows[row][column].units)
-  here > there + limit.units or there > here + limit.units
 }
 
 // Returns the cells that are above `ceiling`, a row at a time.
