@@ -1,9 +1,9 @@
 // Saves that an update has displaced.
 //
-// Editors take no lock, so a save can land just before step 3. A rename would destroy it. The swap
-// leaves it under the draft's name, where `settle` finds it and puts it back. That undoes step 3,
-// and may displace a second save. No text can then say which file is which, so the intent first
-// notes the inode of the one that's being put back.
+// Editors take no lock, so a save can land just before an update's swap. A rename would destroy it.
+// The swap leaves it under the draft's name, where `settle` finds it and puts it back. That undoes
+// the update, and may displace a second save. No text can then say which file is which, so the
+// intent first notes the inode of the one that's being put back.
 part of store
 
 // Puts a displaced save back if it can, and returns the intent as it's now saved.
@@ -28,17 +28,18 @@ fn Store.put_back(self, intent: Intent) -> Intent {
 }
 
 fn Store.can_put_back(self, intent: Intent) -> Bool {
-  @has_displaced_save(intent) and @holds(intent.name, intent.after) and not @is_foreign(intent.name)
+  @must_keep_draft(intent) and @holds(intent.name, intent.after) and not @is_foreign(intent.name)
 }
 
-fn Store.has_displaced_save(self, intent: Intent) -> Bool {
+// Whether the file under the draft's name holds a save, or may yet get one. That includes another
+// user's old table, though it's unchanged, since nothing says whether an editor has it open.
+fn Store.must_keep_draft(self, intent: Intent) -> Bool {
   draft = intent.draft_file()
   if not @folder.exists(draft) { return false }
 
   // This is asked first, since a writer that closes in between has finished by the time we read.
   if @is_open(draft) { return true }
 
-  // The old table may be open even so, if it's foreign.
   if @holds(draft, intent.before) { @is_foreign(draft) } else { not @holds(draft, intent.after) }
 }
 

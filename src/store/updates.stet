@@ -9,22 +9,25 @@
 // 4. `settle` saves the record if step 3 happened, ends the changed steps' acceptances, and clears
 //    up.
 //
-// After a crash, only step 4 is run. It tells by the draft and not by the table, which someone may
-// have edited since. An update that didn't reach step 3 is dropped, and the pass works it out
-// again. If both the draft and the table are gone, as with a subfolder that isn't mounted yet,
-// there's no telling, so the intent waits under another name until the table is back. It also waits
-// while access to either is denied.
+// After a crash, only step 4 is run, and `is_applied` tells it whether the update stands. One that
+// doesn't is dropped, and the pass works it out again. If both the draft and the table are gone, as
+// with a subfolder that isn't mounted yet, there's no telling, so the intent waits under another
+// name until the table is back. It also waits while access to either is denied.
 part of store
 
+// The note of an update that's under way. `before` and `after` are the table's texts.
 data Intent {
   name: Text,
   before: Text,
   after: Text,
   record: Record,
+  // An update always sets these three. Their defaults are only for reading an older build's intent.
   modified: FileTime? = none,  // when the table was last saved before the update
   draft: Text? = none,
   ended: Set<Step> = Set(),  // the acceptances of the steps that the update changes
-  displaced: Int? = none,    // the inode of the save that's being put back
+  // This is none until a save is being put back, and is then that file's inode. An older build's
+  // intent never has one.
+  displaced: Int? = none,
 }
 
 Intent is Bytes { is_saved = true }
@@ -123,10 +126,9 @@ fn Store.settle_intent(self, found: Intent) -> Bool {
     @sync_table(intent.name)
   }
 
-  // If a save is still displaced, the table was saved again meanwhile or may yet be, and a person
-  // has to merge them.
+  // What couldn't be put back is set aside, for a person to merge with the table.
   draft = intent.draft_file()
-  if @has_displaced_save(intent) { @rescue(intent.name, draft) }
+  if @must_keep_draft(intent) { @rescue(intent.name, draft) }
 
   // The intent has to go first, since without the draft it's harder to tell what happened.
   @folder.remove(intent_file)
@@ -148,18 +150,21 @@ fn Store.end_acceptances(self, intent: Intent) {
   @save_acceptances(intent.name, recorded.difference(intent.ended))
 }
 
+// Whether the swap happened, and wasn't undone by putting a save back. Someone may have edited the
+// table since, so this goes by the draft where it can.
 fn Store.is_applied(self, intent: Intent) -> Bool {
   draft = intent.draft_file()
 
-  // The update stands if the save never got back. The text is for a folder that has been copied, or
-  // whose draft has been deleted.
+  // A save was being put back, and the update stands if that's still under the draft's name. The
+  // table's text is for a folder that has been copied, or whose draft has been deleted.
   if intent.displaced is some(inode) {
     return @inode(draft) == inode or @holds(intent.name, intent.after)
   }
 
+  // The draft has the new text until it's swapped.
   if @folder.exists(draft) { return not @holds(draft, intent.after) }
 
-  // The draft was renamed, or else someone deleted it. The time tells a table that was never
-  // replaced from one whose old values were put back.
+  // The draft was renamed, or else someone deleted it, so only the table can say. Its time tells
+  // one that was never replaced from one whose old values were put back.
   not (@holds(intent.name, intent.before) and @modified(intent.name) == intent.modified)
 }
