@@ -2,7 +2,7 @@
 
 ## Rules that must always hold
 1. A cell that I tuned is never changed automatically, not even by a ceiling. Respacing the headings keeps every tuned
-   value that differs from its parent's.
+   value that differs from its parent's, within the limits that README.md gives for respacing.
 2. A cell that I left alone, or only undid, gets its parent's value, or its table's ceiling if that's smaller, through
    any number of variants. A value that the watcher wrote never counts as my override.
 3. A table whose axes differ from its parent's isn't changed, and is listed for review.
@@ -111,8 +111,6 @@
   next update.
 - If a table and its draft are both gone after a crash, as when their subfolder is away, its update is settled when
   the table is back. It also waits while access to either is denied. The other tables carry on meanwhile.
-- If, after a crash, a table's draft is deleted and the table is saved, its update counts as done. Cells that still
-  have their old values become overrides, and go on the review list.
 - While .calflow/intent is damaged, every run fails and says so, and changes nothing.
 
 ### Watching

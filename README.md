@@ -1,46 +1,57 @@
 # calflow
 
-A watcher for Linux that carries edits from a base engine table into its variants, and on into theirs,
-cell by cell. A cell that someone edits in a variant becomes an *override*, which calflow leaves alone.
+Engine engineers keep tables of settings by speed and load, with a full copy for each vehicle variant. calflow is a
+Linux program that keeps those copies in step. When you save a base table, it carries the changed cells into the
+table's variants, and on into theirs.
+
+A cell that someone edits in a variant becomes an *override*, which calflow leaves alone. It writes a *review list* of
+what a person should look at, such as an override whose base value has moved, or an abrupt step between two
+neighboring cells.
 
 Build it with `stet release -o out/calflow`, and put out/ on your PATH.
 
-## Try it
-A table is a CSV file, with speeds across and loads down. calflow.csv lists each table's parent, and the
+## Watch a folder
+A table is a CSV file, with speeds across and loads down. The folder's calflow.csv lists each table's parent, and the
 largest step between neighboring cells that isn't abrupt. A variant with no `max_step` has its parent's.
 
-    mkdir spark
-    printf 'table,parent,max_step\nbase.csv,,5\nsport.csv,base.csv,\n' > spark/calflow.csv
-    printf 'load/rpm,1000,2000\n20,10,12\n80,8,9\n' > spark/base.csv
-    printf 'load/rpm,1000,2000\n20,10,13\n80,8,9\n' > spark/sport.csv
-    calflow sync spark
+Make a base table, and a variant in which the 12 has been tuned to 13:
 
-    printf 'load/rpm,1000,2000\n20,7,11\n80,8,9\n' > spark/base.csv
-    calflow sync spark
-    cat spark/calflow-review.csv
+    $ mkdir spark
+    $ printf 'table,parent,max_step\nbase.csv,,5\nsport.csv,base.csv,\n' > spark/calflow.csv
+    $ printf 'load/rpm,1000,2000\n20,10,12\n80,8,9\n' > spark/base.csv
+    $ printf 'load/rpm,1000,2000\n20,10,13\n80,8,9\n' > spark/sport.csv
 
-sport.csv has taken the 7 and kept its 13, so the review list says:
+Start the watcher in the background. Each `sleep` here gives it a moment to do its work.
 
+    $ calflow watch spark & sleep 1
+    found sport.csv with overrides: 1
+    nothing to review
+
+Now change the base's 10 to 7, and its 12 to 11:
+
+    $ printf 'load/rpm,1000,2000\n20,7,11\n80,8,9\n' > spark/base.csv; sleep 1
+    updated sport.csv from base.csv
+    2 items to review in calflow-review.csv
+
+sport.csv has taken the 7 and kept its 13. The review list says that the base has moved under the 13, and that the step
+up to it is now abrupt.
+
+    $ cat spark/sport.csv
+    load/rpm,1000,2000
+    20,7,13
+    80,8,9
+    $ cat spark/calflow-review.csv
     table,kind,speed,load,detail
     sport.csv,base moved,2000,20,kept 13 while the base went from 12 to 11
     sport.csv,abrupt step,1000,20,from 7 to 13 at speed 2000 and load 20 is more than 5
 
-If a variant gains a speed or a load, or one is respaced, each new cell that differs from the parent's, and from
-what it would inherit under a ceiling, is an override too. It's listed as a `new override` until you `keep` it
-or `inherit`.
+The watcher runs until you stop it. If you'd rather not leave it running, `calflow sync spark` does the same job once.
 
-The files can't say whether you respaced an axis, or dropped one breakpoint and added another. So if an axis has both
-lost and gained one, each of its breakpoints that's now in another column or row counts as new. After 1000,2000,3000
-becomes 1000,3000,4000, that includes 3000. But an override that still has the value which was recorded at its speed and
-load stays as it was, listed or not. Only adding, only dropping or reversing makes no old breakpoint new.
-
-To undo a change, put the base back, with or without its variants, as `git checkout .` does. An inherited cell goes on
-following if it's put back to one of the last 16 values that calflow replaced there, and that's also what it would
-inherit in that pass. Any other edit is an override. **So is a variant that's put back in an earlier pass than its
-parent.** Put the parent back first, or both at once, or use `inherit` afterward.
+    $ kill $!
 
 ## Work the list down
-Now lower the base's idle column on purpose. That leaves two abrupt steps in each table, and the moved base.
+An item stays on the review list until its cause goes, or you make a decision about it. To see that, lower the base's
+idle column on purpose. That leaves two abrupt steps in each table, and the moved base. `accept` takes steps off the list.
 
     $ printf 'load/rpm,1000,2000\n20,2,11\n80,3,9\n' > spark/base.csv
     $ calflow accept spark base.csv 1000 all
@@ -50,6 +61,7 @@ Now lower the base's idle column on purpose. That leaves two abrupt steps in eac
     2 items to review in calflow-review.csv
 
 sport.csv has the same step from 3 to 9, so that has left the list too. Its step from 2 to 13 is its own.
+Accept that one as well, and `keep` the override. `accepted` then shows which steps were left off.
 
     $ calflow accept spark sport.csv 500..1500 20
     sport.csv accepts the step from 2 at speed 1000 and load 20 to 13 at speed 2000 and load 20
@@ -67,6 +79,29 @@ sport.csv has the same step from 3 to 9, so that has left the list too. Its step
 An acceptance is of those two cells with those two values. It ends for good when either value changes, or the
 cells stop being neighbors, though not while the table is open for writing. It flows down through the variants
 that have the same step, and stops at one whose limit is smaller than its parent's, or whose parent can't be read.
+
+## Commands
+| Command | What it does |
+|-|-|
+| `calflow watch spark` | Updates the variants and the review list whenever a table is saved, until it's stopped |
+| `calflow sync spark` | Does that once |
+| `calflow keep spark sport.csv 2000 20` | Takes each override in the block off the list, until its base moves again |
+| `calflow inherit spark sport.csv 2000 20` | Gives up each override in the block, so its cell follows the parent again |
+| `calflow accept spark base.csv 1000 all` | Takes each listed step with a cell in the block off the list |
+| `calflow reopen spark base.csv 1000 all` | Ends the table's own acceptances with a cell in the block. One from above is reopened there |
+| `calflow accepted spark` | Syncs, and prints the abrupt steps that are left off the list |
+
+`keep`, `inherit`, `accept` and `reopen` are the *decisions*. In each, the speed and the load choose a *block* of cells.
+Each is a number, `all`, or a range such as `-20..37.5`. A range includes its ends, which may come in either order
+and needn't be *breakpoints*, the speeds and loads that head a table. A block with nothing to act on is refused.
+
+Every command brings the whole folder up to date, in what's called a *pass*. The commands can run at the same time.
+
+The exit code is 1 for a failure, 2 for a wrong command line, and 3 if a table is *held*. That's one whose axes differ
+from its parent's, that can't be read, or whose update has to wait because it's read-only, open for writing or another
+user's. It's on the review list, and catches up by itself.
+
+Overrides and acceptances are remembered in the folder's .calflow/, so back that up with the tables.
 
 ## Give a variant a ceiling
 calflow.csv may have a fourth column, `ceiling`. A cell inherits the smaller of its parent's value and its table's
@@ -104,26 +139,21 @@ are listed, as are those of a held variant. That doesn't change the exit code, a
 Other columns of calflow.csv are ignored. But if none is headed `ceiling`, a number in one of them makes the file invalid,
 so that a misspelled heading can't turn the ceilings off. To keep a column of years, add an empty `ceiling` column.
 
-## Commands
-| Command | What it does |
-|-|-|
-| `calflow watch spark` | Updates the variants and the review list whenever a table is saved, until it's stopped |
-| `calflow sync spark` | Does that once |
-| `calflow keep spark sport.csv 2000 20` | Takes each override in the block off the list, until its base moves again |
-| `calflow inherit spark sport.csv 2000 20` | Gives up each override in the block, so its cell follows the parent again |
-| `calflow accept spark base.csv 1000 all` | Takes each listed step with a cell in the block off the list |
-| `calflow reopen spark base.csv 1000 all` | Ends the table's own acceptances with a cell in the block. One from above is reopened there |
-| `calflow accepted spark` | Syncs, and prints the abrupt steps that are left off the list |
+## Undo a change
+To undo a change, put the base back, with or without its variants, as `git checkout .` does. An inherited cell goes on
+following if it's put back to one of the last 16 values that calflow replaced there, and that's also what it would
+inherit in that pass. Any other edit is an override. **So is a variant that's put back in an earlier pass than its
+parent.** Put the parent back first, or both at once, or use `inherit` afterward.
 
-The speed and the load choose a *block*. Each is a number, `all`, or a range such as `-20..37.5`. A range includes
-its ends, which may come in either order and needn't be breakpoints. A block with nothing to act on is refused.
+## Change the speeds or loads
+If a variant gains a speed or a load, or one is respaced, each new cell that differs from the parent's, and from
+what it would inherit under a ceiling, is an override too. It's listed as a `new override` until you `keep` it
+or `inherit`.
 
-The commands can run at the same time. The exit code is 1 for a failure, 2 for a wrong command line, and 3 if a
-table is *held*. That's one whose axes differ from its parent's, that can't be read, or whose update has
-to wait because it's read-only, open for writing or another user's. It's on the review list, and catches
-up by itself.
-
-Overrides and acceptances are remembered in the folder's .calflow/, so back that up with the tables.
+The files can't say whether you respaced an axis, or dropped one breakpoint and added another. So if an axis has both
+lost and gained one, each of its breakpoints that's now in another column or row counts as new. After 1000,2000,3000
+becomes 1000,3000,4000, that includes 3000. But an override that still has the value which was recorded at its speed and
+load stays as it was, listed or not. Only adding, only dropping or reversing makes no old breakpoint new.
 
 ## A folder that several people save in
 Run calflow as root, on the machine whose disk has the folder, as in `sudo calflow watch spark`. Linux only
@@ -148,20 +178,31 @@ before. So use a local disk.
 - If you really did drop one breakpoint and add another, the cells that shifted are judged afresh. One that's due an update
   becomes a `new override`, and one that you've just tuned to its parent's value follows. To avoid that, sync in between.
 - At a respaced breakpoint, a tuned cell that has its parent's value, or what it would inherit, follows from then on.
+- A copy that's listed after its parent has changed, or been lowered to a ceiling, keeps the old values as overrides, and
+  they aren't on the review list. So list a copy, and let calflow see it, before its parent changes.
+- A cell over a ceiling is listed for the table with that ceiling, and not for its variants that have none, though they
+  inherit the value.
 - A renamed table is a newly listed variant. Its review items go, and its overrides are just the cells that
   differ from its parent's and from what they'd inherit, so review its items before you rename it.
 - A new table under a deleted one's name is the old one coming back. It has the old overrides, and each cell
   that differs from the old table's becomes one.
 - A variant belongs in only one calflow.csv. If an inner and an outer folder both list it, each takes the
   other's updates for edits.
+- A private table's record in .calflow/, and the review list, can show its cells to other users.
+- If calflow reads another user's table while it's half written, that can leave an override which isn't listed until its
+  base moves.
+- An update is first written to a hidden draft beside its table. If you delete that after a crash, a new time on the
+  table's file counts as a save, even one from `touch` or from copying the folder. The update is then taken as done, so
+  the cells that missed it become overrides, and are listed.
 
 ## What's proved
-Each rule below is proved of one step of a run, given the numbers and records that the step is handed. Unless a rule
-says otherwise, it's only tested that a run hands each step the right ones, and writes what it finds to the review list.
-So it's also only tested that a change goes all the way down through variants of variants.
+In short, it's proved that the rules give each cell the right value and leave overrides alone, that they find just the
+right items for review, and that a decision changes only its block. The work with files is mostly only tested, and so
+are watching and recovery from a crash. The next section says more about that.
 
-Of the cells:
+Each rule below is proved of one step of a run, given the numbers and records that the step is handed.
 
+### How cells get their values
 - An override, or a cell that has just been edited, keeps its value, whatever the ceiling, unless its breakpoint counts
   as new. Every cell that follows gets its parent's value, or the ceiling if that's smaller. So calflow never changes a
   cell to a value above the ceiling.
@@ -178,7 +219,8 @@ Of the cells:
   and load. Both are for axes that are respaced or unchanged, so respacing one while you reverse or extend the other is
   only tested.
 
-Of what's found for review, each with the right place and values:
+### What's found for review
+Each of these is found with the right place and values.
 
 - The moved bases are exactly the overrides whose remembered base isn't today's.
 - The new overrides are exactly those with no base. So a known variant's cell at a new breakpoint is found if it has
@@ -188,8 +230,7 @@ Of what's found for review, each with the right place and values:
 - An abrupt step is left off the list just if the same cells and values are accepted in its table, or are left off for
   its parent and its own limit is no smaller. The nearest table that accepted it is the one named.
 
-Of decisions:
-
+### What a decision records
 - What `keep` or `inherit` records leaves no moved base or new override in its block, and changes no cell but the
   block's overrides. Neither records anything if the table, as it was read, has an edit that calflow hasn't recorded.
 - `accept` adds just the table's listed steps that touch the block, and `reopen` removes just its acceptances that
@@ -198,14 +239,12 @@ Of decisions:
 - When a pass reads a table, it ends an acceptance only if the table is closed and no longer has that step. That every
   such acceptance does end, and which ones an update ends, are only tested.
 
-Of calflow.csv, once it has been read and found valid:
+### How calflow.csv is understood
+- Once the file has been read and found valid, each row gives one table, with the parent that it names, its own step
+  limit or else that parent's, and its own ceiling or none.
+- Parents are dealt with before their variants.
 
-- Each row gives one table, with the parent that it names, its own step limit or else that parent's, and its own
-  ceiling or none. Parents are dealt with before their variants. That a valid file is accepted is only tested, and
-  so is refusing a number under a misspelled heading.
-
-Of what's written:
-
+### When files are written
 - A table is only updated by the rules for cells, from the parent and the ceiling that calflow.csv gives it, and not if it
   was found open or read-only. It's checked on every write that the new CSV reads back as the intended values.
 - An update that has to wait, because its table is open, read-only or another user's, isn't remembered as done.
@@ -217,12 +256,23 @@ Of what's written:
   before any save is set aside.
 - A pass goes on to write the review list, unless it fails at calflow.csv, at recording new cells or at recovery.
 
-**It isn't proved that an update comes out right on disk.** It's only tested that one which is due does happen, that no
-save is lost, and that the right copy ends up in place and remembered, after a crash or a save in the middle of it.
+## What's only tested
+- **It isn't proved that an update comes out right on disk.** It's only tested that one which is due does happen, that no
+  save is lost, and that the right copy ends up in place and remembered, after a crash or a save in the middle of it.
+- Unless a rule above says otherwise, it's only tested that a run hands each step the right numbers and records, and
+  writes what it finds to the review list. So it's also only tested that a change goes all the way down through
+  variants of variants.
+- Reading the command line, numbers, files and records is only tested. That includes accepting a valid calflow.csv, and
+  refusing a number under a misspelled heading.
+- Watching is only tested.
 
-Reading the command line, numbers, files and records is only tested too, and so is watching. The tests
-compare the whole program with plain models, through edits, undos, decisions, acceptances, holds, new and respaced axes,
-ceilings and changes to calflow.csv. They try a kill, a power cut, a failing disk and an editor's save at each file operation of an
-update, interrupt each kind of decision, and move, delete, open or unlist files between a crash and the next run.
-They also run one folder inside another, and as root and as ordinary users on each other's tables. The scripts in
-test/ use real files, signals and kills, but only one user. They also time long lists of tables in several orders.
+The tests run the whole program on a simulated machine, and compare it with plain models, through edits, undos,
+decisions, acceptances, holds, new and respaced axes, ceilings and changes to calflow.csv. They try a kill, a power cut,
+a failing disk and an editor's save at each file operation of an update. They interrupt each kind of decision, and they
+move, delete, open or unlist files between a crash and the next run. They also run one folder inside another, and run as
+root and as ordinary users on each other's tables.
+
+The scripts in test/ use real files, signals and kills, but only one user. They also time long lists of tables in
+several orders.
+
+To check all of this, run `stet prove --thorough`, and then `stet test --thorough --scripts`.
